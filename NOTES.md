@@ -1,0 +1,14 @@
+# Notes
+
+## Open questions
+- SPEC.md speaks of "a limit" and names none. There are two, which the caller can change: one on the work, and one on the number of sets that are listed.
+- "How much fixing it would help" is taken to be how far the top event's probability falls if that cause never fails.
+- If a voting gate lists an input twice, is that one vote or two? Such a gate is refused. An and gate or an or gate may repeat an input, since that has only one meaning.
+
+## Rules that must always hold
+1. Every listed set causes the top event, and no member can be left out.
+2. A result that says it's complete has every such set, once.
+3. A cause that appears in several branches is one event: the probability is that of the tree as I described it.
+4. When a limit cuts the work short, the result says so, and the true probability is within its bounds.
+5. A cause is ranked by how much fixing it really lowers the top event's probability.
+6. A tree that makes no sense is refused with the name of what's wrong, and is never given an answer.
