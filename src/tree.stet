@@ -1,0 +1,58 @@
+// A fault tree as its author writes it. Its parts refer to each other by name, in any order.
+
+// `top` names the gate or event whose causes are wanted.
+pub data Tree { top: Text, gates: List<Gate>, events: List<Event> }
+
+// A basic failure, which is independent of all the others.
+pub data Event { name: Text, probability: F64 }
+
+// Each input names an event or another gate. A name means the same thing wherever it appears.
+pub data Gate { name: Text, kind: GateKind, inputs: List<Text> }
+
+// How many of a gate's inputs have to fail for the gate to fail.
+pub type GateKind = all_of | any_of | at_least(Int)
+
+pub fn Event.new(name: Str, probability: F64) -> Event { Event { name, probability } }
+
+// An and gate, which fails when all of its inputs do.
+pub fn Gate.all_of(name: Str, take inputs: List<Text>) -> Gate {
+  Gate { name, kind: :all_of, inputs }
+}
+
+// An or gate, which fails when any of its inputs does.
+pub fn Gate.any_of(name: Str, take inputs: List<Text>) -> Gate {
+  Gate { name, kind: :any_of, inputs }
+}
+
+// A voting gate, which fails when `votes` or more of its inputs do.
+pub fn Gate.at_least(name: Str, votes: Int, take inputs: List<Text>) -> Gate {
+  Gate { name, kind: :at_least(votes), inputs }
+}
+
+// Why a tree was refused. `name` is the event or gate that's at fault.
+pub data InvalidTree { name: Text, reason: Reason }
+
+pub type Reason =
+  | defined_twice
+  | undefined
+  | bad_probability
+  | no_inputs
+  | bad_vote_count
+  | repeated_voter(Text)
+  | cycle
+
+pub InvalidTree is Shown {
+  fn text(self) -> Text {
+    problem = match @reason {
+      :defined_twice => "is defined twice"
+      :undefined => "is used, but isn't an event or a gate"
+      :bad_probability => "needs a probability from 0 to 1"
+      :no_inputs => "has no inputs"
+      :bad_vote_count => "needs a number of votes from 1 to its number of inputs"
+      :repeated_voter(input) => "is a voting gate that lists \"{input}\" twice"
+      :cycle => "is among its own causes"
+    }
+
+    "\"{@name}\" {problem}"
+  }
+}
