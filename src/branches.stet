@@ -1,0 +1,111 @@
+// Separates out a tree's self-contained branches, which the literature calls modules. Nothing under
+// such a branch is used outside it, so it can be solved alone, and then stands in the branch above
+// as if it were one independent event.
+import ./graph { Graph, Visit }
+
+pub data Branch {
+  // Each gate comes after its inputs, so the last is the branch's head.
+  gates: List<Size>,
+  // The events and the heads of smaller branches that those gates use, in the order to split on.
+  leaves: List<Size>,
+}
+
+pub fn Branch.head(self) -> Size { @gates[@gates.size - 1] }
+
+// Returns the branches under the root, each after those that it uses. The last is the root's own.
+pub fn separate(graph: Graph) -> List<Branch> {
+  is_head = find_heads(graph)
+  weights = leaf_counts(graph)
+
+  var branches = List<Branch>(), is_placed = List.filled(graph.nodes.size, false)
+  for head in 0..graph.nodes.size {
+    if not is_head[head] { continue }
+
+    var gates = List<Size>(), leaves = List<Size>(), visits = List<Visit>()
+    plan_visits(graph, head, weights, edit visits)
+    while visits.pop() is some(visit) {
+      match visit {
+        :enter(id) if is_placed[id] => {}
+        :enter(id) => {
+          is_placed[id] = true
+          if graph.is_event(id) or is_head[id] {
+            leaves.push(id)
+          } else {
+            plan_visits(graph, id, weights, edit visits)
+          }
+        }
+        :leave(id) => gates.push(id)
+      }
+    }
+
+    branches.push(Branch { gates, leaves })
+  }
+
+  branches
+}
+
+// A depth-first order keeps related leaves together, which keeps decision diagrams small. A gate's
+// lighter inputs go first, since it's cheap to add to a diagram's top and costly to add to its end.
+fn plan_visits(graph: Graph, gate: Size, weights: [F64], edit visits: List<Visit>) {
+  visits.push(:leave(gate))
+  lightest_first = graph.nodes[gate].inputs.sorted_by(input => weights[input])
+  for input in reverse lightest_first { visits.push(:enter(input)) }
+}
+
+// Counts the events under each node, once for each path. Sharing can make that too many for an Int.
+fn leaf_counts(graph: Graph) -> List<F64> {
+  var counts = List.filled(graph.events.size, 1.0)
+  for gate in graph.nodes[graph.events.size..] {
+    counts.push(gate.inputs.sum(input => counts[input]))
+  }
+
+  counts
+}
+
+// When a depth-first walk first came to a node, finished with its inputs, and last came to it.
+data Times { first: Int, finished: Int, last: Int }
+
+// Dutuit and Rauzy's test: a gate is self-contained if the walk only ever came to the nodes below
+// it between its first coming to the gate and its finishing with it.
+fn find_heads(graph: Graph) -> List<Bool> {
+  var is_head = List.filled(graph.nodes.size, false)
+
+  // These cover a node and all that's below it.
+  var earliest = List.filled(graph.nodes.size, 0), latest = List.filled(graph.nodes.size, 0)
+  for id, visited in walk_times(graph) {
+    times = visited else continue
+    inputs = graph.nodes[id].inputs
+    is_head[id] = not graph.is_event(id)
+      and inputs.all(input => times.first < earliest[input] and latest[input] < times.finished)
+
+    earliest[id] = times.first
+    latest[id] = times.last
+    for input in inputs {
+      earliest[id] = min(earliest[id], earliest[input])
+      latest[id] = max(latest[id], latest[input])
+    }
+  }
+
+  is_head
+}
+
+// A node that isn't under the root has no times.
+fn walk_times(graph: Graph) -> List<Times?> {
+  var all_times = List<Times?>.filled(graph.nodes.size, none), now = 0
+  var visits: List<Visit> = [:enter(graph.root())]
+  while visits.pop() is some(visit) {
+    now += 1
+    match visit {
+      :enter(id) => if edit all_times[id] is some(times) {
+        times.last = now
+      } else {
+        all_times[id] = Times { first: now, finished: now, last: now }
+        visits.push(:leave(id))
+        for input in graph.nodes[id].inputs { visits.push(:enter(input)) }
+      }
+      :leave(id) => if edit all_times[id] is some(times) { times.finished = now }
+    }
+  }
+
+  all_times
+}

@@ -1,0 +1,44 @@
+// Trees for tests to analyze.
+import random
+import /src/tree { Event, Gate, Tree }
+
+// A tree of up to nine events, in which events and gates are often shared, and sometimes repeated
+// in a gate or left unused. Its probabilities include 0, 1 and ties.
+pub fn small_tree(seed: Int) -> Tree {
+  var rng = random.new(seed)
+  events = List.filled_by(Size(3 + rng.below(7)), i => {
+    odd_probabilities = [0.0, 1.0, 0.5, 0.01, 0.01, 0.001, 0.999]
+    Event("e{i}", odd_probabilities.get(rng.below(14)) else rng.float())
+  })
+
+  // Gates mostly take inputs that nothing uses yet, so that some branches are self-contained.
+  var names = events.map(event => event.name), unused = copy names, gates = List<Gate>()
+  sharing = rng.float()
+  while unused.size > 1 {
+    rng.shuffle(edit unused)
+    var inputs = unused.split_off(unused.size - min(unused.size, 1 + rng.below(3)))
+    for _ in 0..2 {
+      if rng.chance(sharing) { inputs.push(names[rng.below(names.size)]) }
+    }
+
+    name = "g{gates.size}"
+    gates.push(random_gate(name, inputs, edit rng))
+    names.push(name)
+    unused.push(name)
+  }
+
+  rng.shuffle(edit gates)
+  top = if rng.chance(0.1) { names[rng.below(names.size)] } else { unused[0] }
+  Tree { top, gates, events }
+}
+
+fn random_gate(name: Str, take inputs: List<Text>, edit rng: random.Rng) -> Gate {
+  match rng.below(3) {
+    0 => Gate.all_of(name, inputs)
+    1 => Gate.any_of(name, inputs)
+    else => {
+      voters = Set.of(inputs).keys()
+      Gate.at_least(name, 1 + rng.below(voters.size), voters)
+    }
+  }
+}
