@@ -1,0 +1,100 @@
+// Works out when a branch fails, as a decision diagram. A path splits on each leaf at most once,
+// which is how a cause that several gates share is treated as one event.
+import ./branches { Branch }
+import ./diagram { Diagram, Id, Split, Store, no, yes }
+import ./graph { Graph }
+
+pub fn diagram_of(graph: Graph, branch: Branch) -> Diagram {
+  var builder = Builder { store: Store(), solved: Map() }, roots = Map<Size, Id>()
+  for level, leaf in branch.leaves { roots[leaf] = builder.split(level, no, yes) }
+
+  for gate in branch.gates {
+    node = graph.nodes[gate]
+    roots[gate] = builder.at_least(node.needed, node.inputs.map(input => root_of(roots, input)))
+  }
+
+  builder.store.extract(root_of(roots, branch.head()))
+}
+
+fn root_of(roots: Map<Size, Id>, node: Size) -> Id {
+  roots.get(node) else panic("a branch lists each gate after its inputs")
+}
+
+type Operator = both | either
+
+data Task { operator: Operator, left: Id, right: Id }
+
+type Builder { store: Store, solved: Map<Task, Id> }
+
+fn Builder.at_least(edit self, needed: Size, take inputs: List<Id>) -> Id {
+  // The deepest inputs are taken first, so that each of the others goes on top of what's built.
+  inputs.sort_by_int(input => @store.splits[input].level)
+
+  // reached[n] is whether n or more of the inputs so far have failed. Only the counts that can
+  // still decide the gate are updated, which for an and gate or an or gate is just one.
+  var reached = List.filled(needed + 1, no)
+  reached[0] = yes
+  for inputs_left, input in reverse inputs {
+    fewest = max(1, needed - inputs_left)
+    most = min(needed, inputs.size - inputs_left)
+    for count in reverse fewest..most + 1 {
+      with_input = @combine(Task { operator: :both, left: input, right: reached[count - 1] })
+      reached[count] = @combine(Task { operator: :either, left: with_input, right: reached[count] })
+    }
+  }
+
+  reached[needed]
+}
+
+// Splits both operands on their first leaf, and combines the halves. It keeps its own stack, since
+// a path can be as long as the branch has leaves.
+fn Builder.combine(edit self, goal: Task) -> Id {
+  if @known(goal) is some(id) { return id }
+
+  var task = goal, waiting = List<Task>()
+  loop {
+    level = min(@store.splits[task.left].level, @store.splits[task.right].level)
+    left = @halves(task.left, level)
+    right = @halves(task.right, level)
+    working = Task { ..task, left: left.if_working, right: right.if_working }
+    failed = Task { ..task, left: left.if_failed, right: right.if_failed }
+
+    if_working = @known(working) else {
+      waiting.push(replace(edit task, working))
+      continue
+    }
+
+    if_failed = @known(failed) else {
+      waiting.push(replace(edit task, failed))
+      continue
+    }
+
+    id = @split(level, if_working, if_failed)
+    @solved[task] = id
+    task = waiting.pop() else return id
+  }
+}
+
+// Returns a task's result if it takes no more splitting.
+fn Builder.known(self, task: Task) -> Id? {
+  (decisive, neutral) = match task.operator {
+    :both => (no, yes)
+    :either => (yes, no)
+  }
+
+  if task.left == decisive or task.right == decisive { return decisive }
+  if task.left == neutral or task.left == task.right { return task.right }
+  if task.right == neutral { return task.left }
+  @solved.get(task)
+}
+
+// A diagram that doesn't start at this level is the same either way.
+fn Builder.halves(self, id: Id, level: Size) -> Split {
+  split = @store.splits[id]
+  if split.level == level { split } else { Split { level, if_working: id, if_failed: id } }
+}
+
+fn Builder.split(edit self, level: Size, if_working: Id, if_failed: Id) -> Id {
+  if if_working == if_failed { return if_working }
+  @store.add(Split { level, if_working, if_failed })
+}
