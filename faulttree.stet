@@ -5,7 +5,9 @@ pub module
 
 import ./src/branches { separate }
 import ./src/graph { Graph }
+import ./src/listing { Lister }
 import ./src/logic
+import ./src/minimal
 import ./src/probability
 import ./src/tree as trees
 
@@ -15,12 +17,40 @@ pub type Gate = trees.Gate
 pub type GateKind = trees.GateKind
 pub type InvalidTree = trees.InvalidTree
 pub type Reason = trees.Reason
+pub type Order = listing.Order
 
-pub data Report { probability: F64 }
+pub data Options { order: Order = :smallest_first }
 
-pub fn analyze(tree: Tree) -> Report fails InvalidTree {
+// Events that cause the top event if they all fail, and of which none can be left out. They're in
+// order of name. `probability` is that of their all failing.
+pub data CutSet { events: List<Text>, probability: F64 }
+
+pub data Report { probability: F64, cut_sets: List<CutSet> }
+
+pub fn analyze(tree: Tree, options: Options = Options {}) -> Report fails InvalidTree {
   graph = Graph(tree)
   branches = separate(graph)
   diagrams = branches.map(branch => logic.diagram_of(graph, branch))
-  Report { probability: probability.of_nodes(graph, branches, diagrams)[graph.root()] }
+  families = diagrams.map(diagram => minimal.sets_of(diagram))
+
+  var lister = Lister(graph, branches, families, options.order), cut_sets = List<CutSet>()
+  while lister.next() is some(events) { cut_sets.push(cut_set(graph, events)) }
+  sort_sets(edit cut_sets, options.order)
+
+  Report { probability: probability.of_nodes(graph, branches, diagrams)[graph.root()], cut_sets }
+}
+
+fn cut_set(graph: Graph, events: [Size]) -> CutSet {
+  // The factors are sorted so that sets with the same ones round alike, and tie.
+  var product = 1.0
+  for factor in events.map(id => graph.events[id].probability).sorted() { product *= factor }
+  CutSet { events: events.map(id => graph.events[id].name).sorted(), probability: product }
+}
+
+// The lister goes by logarithms and leaves ties to chance, so this settles the exact order.
+fn sort_sets(edit sets: List<CutSet>, order: Order) {
+  match order {
+    :smallest_first => sets.sort_by(set => (set.events.size, -set.probability, set.events[..]))
+    :likeliest_first => sets.sort_by(set => (-set.probability, set.events.size, set.events[..]))
+  }
 }

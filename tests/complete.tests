@@ -1,5 +1,5 @@
 // Analyses that no limit cuts short.
-import faulttree { Event, Gate, InvalidTree, Tree, analyze }
+import faulttree { CutSet, Event, Gate, InvalidTree, Options, Order, Tree, analyze }
 import ./model
 import ./samples
 
@@ -32,4 +32,32 @@ test "the probability is that of all the outages together" (seed: Int) {
   tree = samples.small_tree(seed)
   expected = model.probability(tree, model.outages(tree))
   expect analyze(tree).probability.is_near(expected, 1e-13 * expected)
+}
+
+test "sets come smallest first, or likeliest first on request" {
+  power = CutSet { events: ["power"], probability: 0.0625 }
+  servers = CutSet { events: ["a", "b"], probability: 0.125 }
+  expect analyze(two_servers()).cut_sets == [power, servers]
+  expect analyze(two_servers(), Options { order: :likeliest_first }).cut_sets == [servers, power]
+}
+
+test "a vote expands to each way of losing it, and ties go by name" {
+  report = analyze(Tree {
+    top: "quorum",
+    gates: [Gate.at_least("quorum", 2, ["c", "a", "b"])],
+    events: [Event("c", 0.5), Event("b", 0.5), Event("a", 0.5)],
+  })
+
+  expect report.cut_sets.map(set => set.events.join("")) == ["ab", "ac", "bc"]
+  expect report.probability == 0.5
+}
+
+test "every minimal set is listed once, and no other set is" (seed: Int, order: Order) {
+  tree = samples.small_tree(seed)
+  listed = analyze(tree, Options { order }).cut_sets
+  expect listed.map(set => set.events).sorted() == model.minimal_sets(model.outages(tree))
+  for set in listed {
+    expected = model.probability_of_all(tree, set.events)
+    expect set.probability.is_near(expected, 1e-14 * expected)
+  }
 }

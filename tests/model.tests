@@ -34,3 +34,21 @@ pub fn probability(tree: Tree, all_outages: [List<Text>], fixed: Str? = none) ->
     product
   })
 }
+
+// The outages that contain no other outage, in order of their names.
+pub fn minimal_sets(all_outages: [List<Text>]) -> List<List<Text>> {
+  minimal = all_outages.filter(outage => {
+    not all_outages.any(other => other.size < outage.size and other.all(name => outage.has(name)))
+  })
+
+  minimal.sorted()
+}
+
+pub fn probability_of_all(tree: Tree, failed: [Text]) -> F64 {
+  var product = 1.0
+  for event in tree.events {
+    if failed.has(event.name) { product *= event.probability }
+  }
+
+  product
+}
