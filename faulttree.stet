@@ -8,7 +8,7 @@ import ./src/graph { Graph }
 import ./src/listing { Lister }
 import ./src/logic
 import ./src/minimal
-import ./src/probability
+import ./src/probability { Estimate }
 import ./src/tree as trees
 
 pub type Tree = trees.Tree
@@ -25,7 +25,11 @@ pub data Options { order: Order = :smallest_first }
 // order of name. `probability` is that of their all failing.
 pub data CutSet { events: List<Text>, probability: F64 }
 
-pub data Report { probability: F64, cut_sets: List<CutSet> }
+// `reduction` is how far the top event's probability falls if this event never fails.
+pub data Cause { event: Text, reduction: F64 }
+
+// `ranking` has each of the tree's events once, with the greatest reduction first.
+pub data Report { probability: F64, cut_sets: List<CutSet>, ranking: List<Cause> }
 
 pub fn analyze(tree: Tree, options: Options = Options {}) -> Report fails InvalidTree {
   graph = Graph(tree)
@@ -37,7 +41,13 @@ pub fn analyze(tree: Tree, options: Options = Options {}) -> Report fails Invali
   while lister.next() is some(events) { cut_sets.push(cut_set(graph, events)) }
   sort_sets(edit cut_sets, options.order)
 
-  Report { probability: probability.of_nodes(graph, branches, diagrams)[graph.root()], cut_sets }
+  estimate = Estimate(graph, branches, diagrams)
+  var ranking = List.filled_by(graph.events.size, id => {
+    Cause { event: graph.events[id].name, reduction: estimate.reduction(id) }
+  })
+
+  ranking.sort_by(cause => (-cause.reduction, cause.event[..]))
+  Report { probability: estimate.chances[graph.root()].failed, cut_sets, ranking }
 }
 
 fn cut_set(graph: Graph, events: [Size]) -> CutSet {

@@ -1,5 +1,5 @@
 // Analyses that no limit cuts short.
-import faulttree { CutSet, Event, Gate, InvalidTree, Options, Order, Tree, analyze }
+import faulttree { Cause, CutSet, Event, Gate, InvalidTree, Options, Order, Tree, analyze }
 import ./model
 import ./samples
 
@@ -59,5 +59,39 @@ test "every minimal set is listed once, and no other set is" (seed: Int, order: 
   for set in listed {
     expected = model.probability_of_all(tree, set.events)
     expect set.probability.is_near(expected, 1e-14 * expected)
+  }
+}
+
+test "a cause is ranked by what fixing it saves, and not by its own probability" {
+  var tree = two_servers()
+  tree.events = [Event("b", 0.25), Event("a", 0.25), Event("power", 0.125), Event("unused", 1.0)]
+  expect analyze(tree).ranking == [
+    Cause { event: "power", reduction: 0.125 * (1.0 - 0.0625) },
+    Cause { event: "a", reduction: 0.875 * 0.0625 },
+    Cause { event: "b", reduction: 0.875 * 0.0625 },
+    Cause { event: "unused", reduction: 0.0 },
+  ]
+}
+
+test "causes are still told apart when the top event is all but certain" {
+  events = List.filled_by(100, i => Event("e{i}", 0.99 - 0.001 * F64(i)))
+  names = events.map(event => event.name)
+  report = analyze(Tree { top: "top", gates: [Gate.any_of("top", names)], events })
+  expect report.probability == 1.0
+  expect report.ranking.map(cause => cause.event) == names
+}
+
+test "each reduction is what's saved when that event never fails, and the greatest is first" (
+  seed: Int,
+) {
+  tree = samples.small_tree(seed)
+  outages = model.outages(tree)
+  before = model.probability(tree, outages)
+  ranking = analyze(tree).ranking
+  expect ranking.map(cause => cause.event).sorted() == tree.events.map(event => event.name)
+  for at, cause in ranking {
+    after = model.probability(tree, outages, fixed: cause.event)
+    expect cause.reduction.is_near(before - after, 1e-13 * before)
+    expect at == 0 or ranking[at - 1].reduction >= cause.reduction
   }
 }
