@@ -125,9 +125,11 @@ fn Lister.sorted_options(self, choice: Choice) -> List<Option> {
   options
 }
 
-// Returns the events of the next set, or none when all have been listed.
-pub fn Lister.next(edit self) -> List<Size>? {
-  candidate = try @candidates.pop(is_cheaper)
+pub fn Lister.has_next(self) -> Bool { not @candidates.is_empty() }
+
+// Returns the events of the next set.
+pub fn Lister.next(edit self) -> List<Size> {
+  candidate = @candidates.pop(is_cheaper) else panic("the caller asks has_next first")
   var picks = List<Size>()
   if candidate.departure is some(Departure { parent, at }) {
     picks.extend(@listed_picks[parent][..at + 1])

@@ -42,3 +42,16 @@ fn random_gate(name: Str, take inputs: List<Text>, edit rng: random.Rng) -> Gate
     }
   }
 }
+
+// An outage needs a failure in each of the groups, so there are size^groups minimal sets.
+pub fn redundant_groups(groups: Size, size: Size) -> Tree {
+  var gates = List<Gate>(), events = List<Event>()
+  for group in 0..groups {
+    parts = List.filled_by(size, i => Event("part {group}.{i}", 0.1 / F64(i + 1)))
+    gates.push(Gate.any_of("group {group}", parts.map(each => each.name)))
+    events.append(parts)
+  }
+
+  gates.push(Gate.all_of("top", gates.map(gate => gate.name)))
+  Tree { top: "top", gates, events }
+}

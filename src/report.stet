@@ -1,0 +1,66 @@
+// What an analysis returns, and the order that it's put in.
+import ./listing { Order }
+import ./tree { Event }
+
+pub type Analysis =
+  | complete(Report<F64>)
+  // Every set in the report is right, but there may be others. The list has the limits that were
+  // reached.
+  | cut_short(Report<Bounds>, List<Limit>)
+
+// Each is named for the option that sets it.
+pub type Limit = | max_sets
+
+pub data Report<Number: Owned> {
+  // The probability of the top event.
+  probability: Number,
+  cut_sets: List<CutSet>,
+  // Each of the tree's events, with the greatest reduction first.
+  ranking: List<Cause<Number>>,
+}
+
+// Events that cause the top event if they all fail, and of which none can be left out. They're in
+// order of name. `probability` is that of their all failing.
+pub data CutSet { events: List<Text>, probability: F64 }
+
+// `reduction` is how far the top event's probability falls if this event never fails.
+pub data Cause<Number: Owned> { event: Text, reduction: Number }
+
+// The true value is from `low` to `high`, apart from floating-point rounding.
+pub data Bounds { low: F64, high: F64 }
+
+pub Bounds is Shown {
+  fn text(self) -> Text { "{@low} to {@high}" }
+}
+
+pub fn cut_set_of(events: [Event], members: [Size]) -> CutSet {
+  // The factors are sorted so that sets with the same ones round alike, and tie.
+  var product = 1.0
+  for factor in members.map(id => events[id].probability).sorted() { product *= factor }
+  CutSet { events: members.map(id => events[id].name).sorted(), probability: product }
+}
+
+// Puts what was found in order, and says whether it's the whole answer.
+pub fn conclude(take found: Report<Bounds>, order: Order, take reached: List<Limit>) -> Analysis {
+  sort_sets(edit found.cut_sets, order)
+  found.ranking.sort_by(cause => (-cause.reduction.low, -cause.reduction.high, cause.event[..]))
+  if not reached.is_empty() { return :cut_short(found, reached) }
+
+  // With no limit reached, each pair of bounds is one number.
+  :complete(Report {
+    probability: found.probability.low,
+    ranking: found.ranking.map(cause => Cause {
+      event: cause.event,
+      reduction: cause.reduction.low,
+    }),
+    cut_sets: take found.cut_sets,
+  })
+}
+
+// The lister goes by logarithms and doesn't break ties, so this settles the exact order.
+fn sort_sets(edit sets: List<CutSet>, order: Order) {
+  match order {
+    :smallest_first => sets.sort_by(set => (set.events.size, -set.probability, set.events[..]))
+    :likeliest_first => sets.sort_by(set => (-set.probability, set.events.size, set.events[..]))
+  }
+}
