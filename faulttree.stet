@@ -6,9 +6,9 @@ pub module
 import ./src/branches { separate }
 import ./src/graph { Graph }
 import ./src/listing { Lister }
-import ./src/logic
+import ./src/logic { Cutoff }
 import ./src/minimal
-import ./src/probability { Estimate }
+import ./src/probability { Estimates }
 import ./src/report
 import ./src/tree as trees
 
@@ -40,7 +40,7 @@ pub data Options {
 pub fn analyze(tree: Tree, options: Options = Options {}) -> Analysis fails InvalidTree {
   graph = Graph(tree)
   branches = separate(graph)
-  diagrams = branches.map(branch => logic.diagram_of(graph, branch))
+  diagrams = branches.map(branch => logic.diagram_of(graph, branch, Cutoff.exact(branch)))
   families = diagrams.map(diagram => minimal.sets_of(diagram))
 
   var cut_sets = List<CutSet>(), reached = List<Limit>()
@@ -54,18 +54,13 @@ pub fn analyze(tree: Tree, options: Options = Options {}) -> Analysis fails Inva
     cut_sets.push(report.cut_set_of(graph.events, lister.next()))
   }
 
-  estimate = Estimate(graph, branches, diagrams)
+  var estimates = Estimates(graph)
+  for at, branch in branches { estimates.add(branch, diagrams[at]) }
+  reductions = estimates.reductions(graph, branches)
   ranking = List.filled_by(graph.events.size, id => {
-    Cause<Bounds> { event: graph.events[id].name, reduction: exactly(estimate.reduction(id)) }
+    Cause<Bounds> { event: graph.events[id].name, reduction: reductions[id] }
   })
 
-  found = Report<Bounds> {
-    probability: exactly(estimate.chances[graph.root()].failed),
-    cut_sets,
-    ranking,
-  }
-
+  found = Report<Bounds> { probability: estimates.probability(graph.root()), cut_sets, ranking }
   report.conclude(found, options.order, reached)
 }
-
-fn exactly(value: F64) -> Bounds { Bounds { low: value, high: value } }

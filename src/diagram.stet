@@ -4,10 +4,11 @@
 // A split's position in its diagram.
 pub type Id = Size
 
-// The first positions hold the answers.
+// The first positions hold the answers. `unknown` ends a path that wasn't worked out.
 pub const no: Id = 0
 pub const yes: Id = 1
-pub const answer_count: Size = 2
+pub const unknown: Id = 2
+pub const answer_count: Size = 3
 
 // An answer sorts below every leaf.
 const answer_level: Size = 1 << 50
@@ -17,6 +18,13 @@ pub data Split { level: Size, if_working: Id, if_failed: Id }
 
 // Each split comes after those that it leads to, and all but the answers are under the root.
 pub data Diagram { splits: List<Split>, root: Id }
+
+pub fn Diagram.is_exact(self) -> Bool {
+  @root != unknown
+    and @splits[answer_count..].all(
+      split => split.if_working != unknown and split.if_failed != unknown
+    )
+}
 
 // Holds the splits of diagrams that are being built.
 pub type Store { pub readonly splits: List<Split>, ids: Map<Split, Id> }

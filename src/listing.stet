@@ -10,19 +10,14 @@ import ./branches { Branch }
 import ./diagram { Id, answer_count, no, yes }
 import ./graph { Graph }
 import ./minimal { Family }
+import ./probability { rarity }
 
 // With `smallest_first`, the likelier of two sets of the same size comes first.
 pub type Order = smallest_first | likeliest_first
 
-// Sets are listed by rising cost, and a set's cost is the sum of its members'. `rarity` is minus
-// the binary logarithm of a probability. `size` stays 0 if the order ignores it.
+// Sets are listed by rising cost, and a set's cost is the sum of its members'. `size` stays 0 if
+// the order ignores it.
 data Cost { size: Int, rarity: F64 }
-
-const free = Cost { size: 0, rarity: 0.0 }
-
-// Stands for a probability of 0. It's rarer than any other F64, but finite, so it can be
-// subtracted.
-const rarity_of_zero = 1100.0
 
 fn Cost.of_event(probability: F64, order: Order) -> Cost {
   size = match order {
@@ -30,7 +25,7 @@ fn Cost.of_event(probability: F64, order: Order) -> Cost {
     :likeliest_first => 0
   }
 
-  Cost { size, rarity: if probability == 0.0 { rarity_of_zero } else { -probability.log2() } }
+  Cost { size, rarity: rarity(probability) }
 }
 
 fn Cost.plus(self, other: Cost) -> Cost {
@@ -43,6 +38,10 @@ fn Cost.minus(self, other: Cost) -> Cost {
 
 fn Cost.is_below(self, other: Cost) -> Bool {
   if @size == other.size { @rarity < other.rarity } else { @size < other.size }
+}
+
+fn lower_cost(first: Cost?, second: Cost?) -> Cost? {
+  if first is some(a) and second is some(b) and b.is_below(a) { second } else { first else second }
 }
 
 // The sets under one split of one branch's family.
@@ -61,9 +60,10 @@ pub type Lister {
   branches: [Branch],
   families: [Family],
   branch_by_head: Map<Size, Size>,
-  // The cost of the best set, for each event and head, and for each split of each family.
-  node_costs: List<Cost>,
-  split_costs: List<List<Cost>>,
+  // The cost of the best set, for each event and head, and for each split of each family. It's none
+  // if no set is known.
+  node_costs: List<Cost?>,
+  split_costs: List<List<Cost?>>,
   // The options of the choices that have come up, best first.
   options: Map<Choice, List<Option>>,
   candidates: Heap<Candidate>,
@@ -77,29 +77,30 @@ pub fn Lister.new(graph: Graph, branches: [Branch], families: [Family], order: O
     branches,
     families,
     branch_by_head: Map(),
-    node_costs: graph.events.map(event => Cost.of_event(event.probability, order)),
+    node_costs: graph.events.map(event => some(Cost.of_event(event.probability, order))),
     split_costs: [],
     options: Map(),
     candidates: Heap(),
     listed_picks: [],
   }
 
-  lister.node_costs.grow_to(graph.nodes.size, free)
+  lister.node_costs.grow_to(graph.nodes.size, none)
   for branch in 0..branches.size { lister.add_costs(branch) }
-  best = Candidate { cost: lister.node_costs[graph.root()], departure: none }
-  lister.candidates.push(best, is_cheaper)
+  if lister.node_costs[graph.root()] is some(cost) {
+    lister.candidates.push(Candidate { cost, departure: none }, is_cheaper)
+  }
+
   lister
 }
 
 fn Lister.add_costs(edit self, branch: Size) {
   diagram = @families[branch].diagram
-  @split_costs.push(List.filled(answer_count, free))
+  @split_costs.push(List<Cost?>.filled(answer_count, none))
+  @split_costs[branch][yes] = Cost { size: 0, rarity: 0.0 }
   for id in answer_count..diagram.splits.size {
-    with_leaf = @option(branch, id).cost
-    others = diagram.splits[id].if_working
-    without_leaf = @split_costs[branch][others]
-    is_best = others == no or with_leaf.is_below(without_leaf)
-    @split_costs[branch].push(if is_best { with_leaf } else { without_leaf })
+    without_leaf = @split_costs[branch][diagram.splits[id].if_working]
+    best = lower_cost(@cost_with_leaf(branch, id), without_leaf)
+    @split_costs[branch].push(best)
   }
 
   head = @branches[branch].head()
@@ -107,16 +108,16 @@ fn Lister.add_costs(edit self, branch: Size) {
   @branch_by_head[head] = branch
 }
 
-fn Lister.option(self, branch: Size, id: Id) -> Option {
+fn Lister.cost_with_leaf(self, branch: Size, id: Id) -> Cost? {
   split = @families[branch].diagram.splits[id]
   leaf = @branches[branch].leaves[split.level]
-  Option { id, cost: @node_costs[leaf].plus(@split_costs[branch][split.if_failed]) }
+  (try @node_costs[leaf]).plus(try @split_costs[branch][split.if_failed])
 }
 
 fn Lister.sorted_options(self, choice: Choice) -> List<Option> {
   var options = List<Option>(), id = choice.id
   while id >= answer_count {
-    options.push(@option(choice.branch, id))
+    if @cost_with_leaf(choice.branch, id) is some(cost) { options.push(Option { id, cost }) }
     id = @families[choice.branch].diagram.splits[id].if_working
   }
 

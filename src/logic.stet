@@ -1,11 +1,38 @@
 // Works out when a branch fails, as a decision diagram. A path splits on each leaf at most once,
 // which is how a cause that several gates share is treated as one event.
 import ./branches { Branch }
-import ./diagram { Diagram, Id, Split, Store, no, yes }
+import ./diagram { Diagram, Id, Split, Store, no, unknown, yes }
 import ./graph { Graph }
+import ./probability { Chance, rarity }
 
-pub fn diagram_of(graph: Graph, branch: Branch) -> Diagram {
-  var builder = Builder { store: Store(), solved: Map() }, roots = Map<Size, Id>()
+// Says which paths are too unlikely to work out. Each split on a path takes a toll from the
+// allowance, and the path ends at `unknown` once that's overdrawn.
+pub type Cutoff { allowance: Int, tolls: List<Toll> }
+
+// The rarity of each of a leaf's two states.
+data Toll { if_working: Int, if_failed: Int }
+
+// Follows every path to its end.
+pub fn Cutoff.exact(branch: Branch) -> Cutoff {
+  Cutoff {
+    allowance: 0,
+    tolls: List.filled(branch.leaves.size, Toll { if_working: 0, if_failed: 0 }),
+  }
+}
+
+// Gives up on a path when its probability falls below about 2^-allowance.
+pub fn Cutoff.new(allowance: Int, leaves: [Chance]) -> Cutoff {
+  tolls = leaves.map(leaf => Toll { if_working: toll(leaf.working), if_failed: toll(leaf.failed) })
+  Cutoff { allowance, tolls }
+}
+
+// Whole numbers let more of the paths that meet reuse each other's work.
+fn toll(probability: F64) -> Int {
+  rarity(probability).round().to_int() else panic("a rarity is finite")
+}
+
+pub fn diagram_of(graph: Graph, branch: Branch, cutoff: Cutoff) -> Diagram {
+  var builder = Builder { cutoff, store: Store(), solved: Map() }, roots = Map<Size, Id>()
   for level, leaf in branch.leaves { roots[leaf] = builder.split(level, no, yes) }
 
   for gate in branch.gates {
@@ -24,7 +51,10 @@ type Operator = both | either
 
 data Task { operator: Operator, left: Id, right: Id }
 
-type Builder { store: Store, solved: Map<Task, Id> }
+// A task's result, and the allowance that it was worked out with.
+data Solved { id: Id, allowance: Int }
+
+type Builder { cutoff: read Cutoff, store: Store, solved: Map<Task, Solved> }
 
 fn Builder.at_least(edit self, needed: Size, take inputs: List<Id>) -> Id {
   // The deepest inputs are taken first, so that each of the others goes on top of what's built.
@@ -49,9 +79,9 @@ fn Builder.at_least(edit self, needed: Size, take inputs: List<Id>) -> Id {
 // Splits both operands on their first leaf, and combines the halves. It keeps its own stack, since
 // a path can be as long as the branch has leaves.
 fn Builder.combine(edit self, goal: Task) -> Id {
-  if @known(goal) is some(id) { return id }
+  if @known(goal, @cutoff.allowance) is some(id) { return id }
 
-  var task = goal, waiting = List<Task>()
+  var task = goal, allowance = @cutoff.allowance, waiting = List<(Task, Int)>()
   loop {
     level = min(@store.splits[task.left].level, @store.splits[task.right].level)
     left = @halves(task.left, level)
@@ -59,24 +89,27 @@ fn Builder.combine(edit self, goal: Task) -> Id {
     working = Task { ..task, left: left.if_working, right: right.if_working }
     failed = Task { ..task, left: left.if_failed, right: right.if_failed }
 
-    if_working = @known(working) else {
-      waiting.push(replace(edit task, working))
+    tolls = @cutoff.tolls[level]
+    if_working = @known(working, allowance - tolls.if_working) else {
+      waiting.push((task, allowance))
+      (task, allowance) = (working, allowance - tolls.if_working)
       continue
     }
 
-    if_failed = @known(failed) else {
-      waiting.push(replace(edit task, failed))
+    if_failed = @known(failed, allowance - tolls.if_failed) else {
+      waiting.push((task, allowance))
+      (task, allowance) = (failed, allowance - tolls.if_failed)
       continue
     }
 
     id = @split(level, if_working, if_failed)
-    @solved[task] = id
-    task = waiting.pop() else return id
+    @solved[task] = Solved { id, allowance }
+    (task, allowance) = waiting.pop() else return id
   }
 }
 
 // Returns a task's result if it takes no more splitting.
-fn Builder.known(self, task: Task) -> Id? {
+fn Builder.known(self, task: Task, allowance: Int) -> Id? {
   (decisive, neutral) = match task.operator {
     :both => (no, yes)
     :either => (yes, no)
@@ -85,7 +118,8 @@ fn Builder.known(self, task: Task) -> Id? {
   if task.left == decisive or task.right == decisive { return decisive }
   if task.left == neutral or task.left == task.right { return task.right }
   if task.right == neutral { return task.left }
-  @solved.get(task)
+  if @solved.get(task) is some(solved) and solved.allowance >= allowance { return solved.id }
+  if allowance < 0 { unknown } else { none }
 }
 
 // A diagram that doesn't start at this level is the same either way.

@@ -1,13 +1,14 @@
 // Expands a branch's diagram into its minimal sets of failures, by Rauzy's method.
-import ./diagram { Diagram, Id, Split, Store, answer_count, no, yes }
+import ./diagram { Diagram, Id, Split, Store, answer_count, no, unknown, yes }
 
 // A family of sets of leaves, as a zero-suppressed diagram. Each path to yes is one set: the leaves
 // at which it took `if_failed`. A small diagram can hold more sets than could ever be listed.
 pub data Family { diagram: Diagram }
 
+// If the diagram isn't exact, this leaves out any set that it can't show to be minimal.
 pub fn sets_of(diagram: Diagram) -> Family {
   var expander = Expander { conditions: diagram.splits, store: Store(), solved: Map() }
-  var families: List<Id> = [no, yes]
+  var families: List<Id> = [no, yes, no]  // By answer. As a family, yes is just the empty set.
   for split in diagram.splits[answer_count..] {
     // A set only needs this leaf if the rest of the set isn't enough.
     needing_leaf =
@@ -68,7 +69,7 @@ fn Expander.divide(self, task: Task) -> (Size, Task, Task) {
 // Returns a task's result if it takes no more splitting.
 fn Expander.known(self, task: Task) -> Id? {
   if task.unless == no { return task.family }
-  if task.family == no or task.unless == yes { return no }
+  if task.family == no or task.unless == yes or task.unless == unknown { return no }
   @solved.get(task)
 }
 

@@ -2,6 +2,15 @@
 import ./branches { Branch }
 import ./diagram { Diagram, Split, answer_count }
 import ./graph { Graph }
+import ./report { Bounds }
+
+// Rarer than any positive F64, but finite, so that it can be subtracted.
+const rarity_of_zero = 1100.0
+
+// How many halvings it takes to get from 1 to this probability.
+pub fn rarity(probability: F64) -> F64 {
+  if probability == 0.0 { rarity_of_zero } else { -probability.log2() }
+}
 
 // A probability and its complement. Both are kept so that two probabilities can be told apart as
 // well near 1 as near 0.
@@ -28,42 +37,33 @@ fn Chance.minus(self, other: Chance) -> F64 {
   if @failed <= other.working { @failed - other.failed } else { other.working - @working }
 }
 
-// Both lists are by node, and are filled in for the events and the branches' heads.
-pub data Estimate {
+// What follows from giving every path that wasn't worked out the same outcome.
+type Estimate {
+  if_unknown: Chance,
+  // Both lists are by node, and are filled in for the events and the branches' heads.
   chances: List<Chance>,
-  // How much likelier the top event is if the node has failed than if it works, which is known as
-  // its Birnbaum importance.
+  // How much likelier a leaf's branch is to fail if the leaf has failed than if it works.
   slopes: List<F64>,
 }
 
-// There's a diagram for each branch.
-pub fn Estimate.new(graph: Graph, branches: [Branch], diagrams: [Diagram]) -> Estimate {
+fn Estimate.new(graph: Graph, if_unknown: Chance) -> Estimate {
   var chances = graph.events.map(event => Chance.of_failing(event.probability))
-  chances.grow_to(graph.nodes.size, Chance.of_failing(0.0))
-
-  // Going up finds each leaf's slope within its own branch, and going down multiplies those.
-  var slopes = List.filled(graph.nodes.size, 0.0)
-  for at, branch in branches {
-    diagram = diagrams[at]
-    leaves = branch.leaves.map(leaf => chances[leaf])
-    outcomes = split_chances(diagram, leaves)
-    chances[branch.head()] = outcomes[diagram.root]
-    for level, slope in leaf_slopes(diagram, leaves, outcomes) {
-      slopes[branch.leaves[level]] = slope
-    }
-  }
-
-  slopes[graph.root()] = 1.0
-  for _, branch in reverse branches {
-    for leaf in branch.leaves { slopes[leaf] *= slopes[branch.head()] }
-  }
-
-  Estimate { chances, slopes }
+  chances.grow_to(graph.nodes.size, if_unknown)
+  Estimate { if_unknown, chances, slopes: List.filled(graph.nodes.size, 0.0) }
 }
 
-// Returns the chance of ending at yes from each split.
-fn split_chances(diagram: Diagram, leaves: [Chance]) -> List<Chance> {
-  var outcomes: List<Chance> = [Chance.of_failing(0.0), Chance.of_failing(1.0)]
+fn Estimate.add(edit self, branch: Branch, diagram: Diagram) {
+  leaves = branch.leaves.map(leaf => @chances[leaf])
+  outcomes = split_chances(diagram, leaves, @if_unknown)
+  @chances[branch.head()] = outcomes[diagram.root]
+  for level, slope in leaf_slopes(diagram, leaves, outcomes) {
+    @slopes[branch.leaves[level]] = slope
+  }
+}
+
+// Returns the chance that the branch fails, from each split.
+fn split_chances(diagram: Diagram, leaves: [Chance], if_unknown: Chance) -> List<Chance> {
+  var outcomes: List<Chance> = [Chance.of_failing(0.0), Chance.of_failing(1.0), if_unknown]
   for split in diagram.splits[answer_count..] {
     outcomes.push(leaves[split.level].choose(outcomes[split.if_failed], outcomes[split.if_working]))
   }
@@ -85,8 +85,65 @@ fn leaf_slopes(diagram: Diagram, leaves: [Chance], outcomes: [Chance]) -> List<F
   slopes
 }
 
-// How far the top event's probability falls if this event never fails.
-pub fn Estimate.reduction(self, event: Size) -> F64 {
-  // No failure makes the top event less likely, so a slope can only be negative by rounding.
-  @chances[event].failed * max(@slopes[event], 0.0)
+// The best case and the worst. No failure makes a gate less likely to fail, so the truth is between
+// them. They're the same if all the diagrams are exact.
+pub type Estimates { best: Estimate, worst: Estimate }
+
+pub fn Estimates.new(graph: Graph) -> Estimates {
+  Estimates {
+    best: Estimate(graph, Chance.of_failing(0.0)),
+    worst: Estimate(graph, Chance.of_failing(1.0)),
+  }
 }
+
+// Takes in a branch, after the branches that it uses.
+pub fn Estimates.add(edit self, branch: Branch, diagram: Diagram) {
+  @best.add(branch, diagram)
+  @worst.add(branch, diagram)
+}
+
+pub fn Estimates.worst_leaves(self, branch: Branch) -> List<Chance> {
+  branch.leaves.map(leaf => @worst.chances[leaf])
+}
+
+pub fn Estimates.probability(self, node: Size) -> Bounds {
+  between(@best.chances[node].failed, @worst.chances[node].failed)
+}
+
+// Returns how far the top event's probability falls if each event never fails. That's the event's
+// own probability, times the probability that it decides its branch, that its branch decides the
+// next one up, and so on.
+pub fn Estimates.reductions(self, graph: Graph, branches: [Branch]) -> List<Bounds> {
+  var decides_top = List.filled(graph.nodes.size, Bounds { low: 0.0, high: 0.0 })
+  decides_top[graph.root()] = Bounds { low: 1.0, high: 1.0 }
+  for branch in reverse branches {
+    head = branch.head()
+    for leaf in branch.leaves {
+      decides_top[leaf] = product(@decides(leaf, head), decides_top[head])
+    }
+  }
+
+  List.filled_by(graph.events.size, event => product(@probability(event), decides_top[event]))
+}
+
+// The probability that a branch fails if the leaf has failed, less that if the leaf works. The low
+// bound takes the first from the best case and the second from the worst, and the high bound does
+// the opposite. They're written with slopes, to avoid subtracting numbers that are nearly equal.
+fn Estimates.decides(self, leaf: Size, head: Size) -> Bounds {
+  (best, best_slope) = (@best.chances[leaf], @best.slopes[leaf])
+  (worst, worst_slope) = (@worst.chances[leaf], @worst.slopes[leaf])
+
+  // A wide gap can cancel the slopes and leave only their rounding, which would pass for a lower
+  // bound on a far smaller value. Widening it a little rules that out.
+  gap = @worst.chances[head].minus(@best.chances[head]) * (1.0 + 1e-9)
+  low = best.working * best_slope + worst.failed * worst_slope - gap
+  high = worst.working * worst_slope + best.failed * best_slope + gap
+
+  // The true value is a probability, so a bound beyond 0 or 1 can be tightened.
+  between(low.clamp(0.0, 1.0), high.clamp(0.0, 1.0))
+}
+
+// Rounding can cross two bounds that are all but equal.
+fn between(low: F64, high: F64) -> Bounds { Bounds { low: min(low, high), high: max(low, high) } }
+
+fn product(a: Bounds, b: Bounds) -> Bounds { Bounds { low: a.low * b.low, high: a.high * b.high } }

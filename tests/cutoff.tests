@@ -1,0 +1,47 @@
+// Diagrams whose unlikely paths weren't worked out. Each branch gets a cutoff of its own, so that
+// uncertain branches are often nested.
+import /src/branches { separate }
+import /src/graph { Graph }
+import /src/listing { Lister }
+import /src/logic { Cutoff }
+import /src/minimal { Family }
+import /src/probability { Estimates }
+import /src/report
+import ./model
+import ./samples
+
+test "at any cutoff, the sets are minimal and the bounds hold" (seed: Int) { check_cutoffs(seed) }
+
+test "rounding in a wide gap doesn't make a useless fix look useful" { check_cutoffs(518) }
+
+fn check_cutoffs(seed: Int) {
+  tree = samples.small_tree(seed)
+  outages = model.outages(tree)
+  minimal_sets = model.minimal_sets(outages)
+  truth = model.probability(tree, outages)
+  savings = tree.events.map(event => truth - model.probability(tree, outages, fixed: event.name))
+  rounding = 1e-13 * truth
+
+  graph = Graph(tree)
+  branches = separate(graph)
+  for allowance in -1..10 {
+    var estimates = Estimates(graph), families = List<Family>()
+    for at, branch in branches {
+      cutoff = Cutoff(allowance + at % 3, estimates.worst_leaves(branch))
+      diagram = logic.diagram_of(graph, branch, cutoff)
+      estimates.add(branch, diagram)
+      families.push(minimal.sets_of(diagram))
+    }
+
+    top = estimates.probability(graph.root())
+    expect top.low - rounding <= truth <= top.high + rounding
+    for event, bounds in estimates.reductions(graph, branches) {
+      expect bounds.low - rounding <= savings[event] <= bounds.high + rounding
+    }
+
+    var lister = Lister(graph, branches, families, :smallest_first)
+    while lister.has_next() {
+      expect minimal_sets.has(report.cut_set_of(tree.events, lister.next()).events)
+    }
+  }
+}
