@@ -4,12 +4,11 @@
 pub module
 
 import ./src/branches { separate }
+import ./src/budget { Budget, OutOfSteps }
 import ./src/graph { Graph }
 import ./src/listing { Lister }
-import ./src/logic { Cutoff }
-import ./src/minimal
-import ./src/probability { Estimates }
 import ./src/report
+import ./src/solver
 import ./src/tree as trees
 
 pub type Tree = trees.Tree
@@ -34,33 +33,40 @@ pub data Options {
   // The most sets to list. A tree of a hundred events can have billions. The probability and the
   // ranking don't depend on the list, so this limit leaves them exact.
   max_sets: Size = 10_000,
+  // The most work to do in each of three stages: solving exactly, closing in on what that left
+  // unsolved, and listing sets. This bounds both time and memory.
+  max_steps: Size = 5_000_000,
 }
 
 // Finds a tree's minimal cut sets, the probability of its top event, and a ranking of its events.
 pub fn analyze(tree: Tree, options: Options = Options {}) -> Analysis fails InvalidTree {
   graph = Graph(tree)
   branches = separate(graph)
-  diagrams = branches.map(branch => logic.diagram_of(graph, branch, Cutoff.exact(branch)))
-  families = diagrams.map(diagram => minimal.sets_of(diagram))
+  solution = solver.solve(graph, branches, options.max_steps)
+  (cut_sets, listing_limit) =
+    list_sets(graph, Lister(graph, branches, solution.families, options.order), options)
 
-  var cut_sets = List<CutSet>(), reached = List<Limit>()
-  var lister = Lister(graph, branches, families, options.order)
-  while lister.has_next() {
-    if cut_sets.size == options.max_sets {
-      reached.push(:max_sets)
-      break
-    }
+  var reached = List<Limit>()
+  if not solution.is_complete { reached.push(:max_steps) }
+  if listing_limit is some(limit) { reached.push_unique(limit) }
 
-    cut_sets.push(report.cut_set_of(graph.events, lister.next()))
-  }
-
-  var estimates = Estimates(graph)
-  for at, branch in branches { estimates.add(branch, diagrams[at]) }
-  reductions = estimates.reductions(graph, branches)
+  reductions = solution.estimates.reductions(graph, branches)
   ranking = List.filled_by(graph.events.size, id => {
     Cause<Bounds> { event: graph.events[id].name, reduction: reductions[id] }
   })
 
-  found = Report<Bounds> { probability: estimates.probability(graph.root()), cut_sets, ranking }
-  report.conclude(found, options.order, reached)
+  probability = solution.estimates.probability(graph.root())
+  report.conclude(Report<Bounds> { probability, cut_sets, ranking }, options.order, reached)
+}
+
+// Returns the sets, and the limit that stopped the list early, if one did.
+fn list_sets(graph: Graph, take lister: Lister, options: Options) -> (List<CutSet>, Limit?) {
+  var sets = List<CutSet>(), budget = Budget(options.max_steps)
+  while lister.has_next() {
+    if sets.size == options.max_sets { return (sets, :max_sets) }
+    members = lister.next(edit budget) catch OutOfSteps(_) { return (sets, :max_steps) }
+    sets.push(report.cut_set_of(graph.events, members))
+  }
+
+  (sets, none)
 }

@@ -19,6 +19,8 @@ pub data Split { level: Size, if_working: Id, if_failed: Id }
 // Each split comes after those that it leads to, and all but the answers are under the root.
 pub data Diagram { splits: List<Split>, root: Id }
 
+pub fn Diagram.always(answer: Id) -> Diagram { Diagram { splits: answers(), root: answer } }
+
 pub fn Diagram.is_exact(self) -> Bool {
   @root != unknown
     and @splits[answer_count..].all(

@@ -7,6 +7,7 @@
 // one choice, and the best ones after it, so each set that's listed adds those to the candidates.
 // This is Lawler's method.
 import ./branches { Branch }
+import ./budget { Budget }
 import ./diagram { Id, answer_count, no, yes }
 import ./graph { Graph }
 import ./minimal { Family }
@@ -114,9 +115,10 @@ fn Lister.cost_with_leaf(self, branch: Size, id: Id) -> Cost? {
   (try @node_costs[leaf]).plus(try @split_costs[branch][split.if_failed])
 }
 
-fn Lister.sorted_options(self, choice: Choice) -> List<Option> {
+fn Lister.sorted_options(self, choice: Choice, edit budget: Budget) -> List<Option> {
   var options = List<Option>(), id = choice.id
   while id >= answer_count {
+    budget.spend()
     if @cost_with_leaf(choice.branch, id) is some(cost) { options.push(Option { id, cost }) }
     id = @families[choice.branch].diagram.splits[id].if_working
   }
@@ -128,8 +130,8 @@ fn Lister.sorted_options(self, choice: Choice) -> List<Option> {
 
 pub fn Lister.has_next(self) -> Bool { not @candidates.is_empty() }
 
-// Returns the events of the next set.
-pub fn Lister.next(edit self) -> List<Size> {
+// Returns the events of the next set. If the steps run out, the listing can't be resumed.
+pub fn Lister.next(edit self, edit budget: Budget) -> List<Size> {
   candidate = @candidates.pop(is_cheaper) else panic("the caller asks has_next first")
   var picks = List<Size>()
   if candidate.departure is some(Departure { parent, at }) {
@@ -141,7 +143,8 @@ pub fn Lister.next(edit self) -> List<Size> {
   var position: Size = 0
   while choices.pop() is some(choice) {
     if choice.id == yes { continue }
-    if not @options.has(choice) { @options[choice] = @sorted_options(choice) }
+    budget.spend()
+    if not @options.has(choice) { @options[choice] = @sorted_options(choice, edit budget) }
     options = @options.get(choice) else panic("the options were just added")
 
     if position == picks.size { picks.push(0) }

@@ -1,6 +1,7 @@
 // Works out when a branch fails, as a decision diagram. A path splits on each leaf at most once,
 // which is how a cause that several gates share is treated as one event.
 import ./branches { Branch }
+import ./budget { Budget }
 import ./diagram { Diagram, Id, Split, Store, no, unknown, yes }
 import ./graph { Graph }
 import ./probability { Chance, rarity }
@@ -26,18 +27,27 @@ pub fn Cutoff.new(allowance: Int, leaves: [Chance]) -> Cutoff {
   Cutoff { allowance, tolls }
 }
 
+// Lets rarer paths through. A rise of less than the smallest toll would often let none through, and
+// only repeat the same work.
+pub fn Cutoff.loosen(edit self) {
+  smallest =
+    @tolls.map(each => max(each.if_working, each.if_failed)).min() else panic("a branch has a leaf")
+  @allowance += max(smallest, 2 + @allowance / 5)
+}
+
 // Whole numbers let more of the paths that meet reuse each other's work.
 fn toll(probability: F64) -> Int {
   rarity(probability).round().to_int() else panic("a rarity is finite")
 }
 
-pub fn diagram_of(graph: Graph, branch: Branch, cutoff: Cutoff) -> Diagram {
+pub fn diagram_of(graph: Graph, branch: Branch, cutoff: Cutoff, edit budget: Budget) -> Diagram {
   var builder = Builder { cutoff, store: Store(), solved: Map() }, roots = Map<Size, Id>()
   for level, leaf in branch.leaves { roots[leaf] = builder.split(level, no, yes) }
 
   for gate in branch.gates {
     node = graph.nodes[gate]
-    roots[gate] = builder.at_least(node.needed, node.inputs.map(input => root_of(roots, input)))
+    inputs = node.inputs.map(input => root_of(roots, input))
+    roots[gate] = builder.at_least(node.needed, inputs, edit budget)
   }
 
   builder.store.extract(root_of(roots, branch.head()))
@@ -56,7 +66,7 @@ data Solved { id: Id, allowance: Int }
 
 type Builder { cutoff: read Cutoff, store: Store, solved: Map<Task, Solved> }
 
-fn Builder.at_least(edit self, needed: Size, take inputs: List<Id>) -> Id {
+fn Builder.at_least(edit self, needed: Size, take inputs: List<Id>, edit budget: Budget) -> Id {
   // The deepest inputs are taken first, so that each of the others goes on top of what's built.
   inputs.sort_by_int(input => @store.splits[input].level)
 
@@ -68,8 +78,11 @@ fn Builder.at_least(edit self, needed: Size, take inputs: List<Id>) -> Id {
     fewest = max(1, needed - inputs_left)
     most = min(needed, inputs.size - inputs_left)
     for count in reverse fewest..most + 1 {
-      with_input = @combine(Task { operator: :both, left: input, right: reached[count - 1] })
-      reached[count] = @combine(Task { operator: :either, left: with_input, right: reached[count] })
+      budget.spend()
+      with_input =
+        @combine(Task { operator: :both, left: input, right: reached[count - 1] }, edit budget)
+      reached[count] =
+        @combine(Task { operator: :either, left: with_input, right: reached[count] }, edit budget)
     }
   }
 
@@ -78,7 +91,7 @@ fn Builder.at_least(edit self, needed: Size, take inputs: List<Id>) -> Id {
 
 // Splits both operands on their first leaf, and combines the halves. It keeps its own stack, since
 // a path can be as long as the branch has leaves.
-fn Builder.combine(edit self, goal: Task) -> Id {
+fn Builder.combine(edit self, goal: Task, edit budget: Budget) -> Id {
   if @known(goal, @cutoff.allowance) is some(id) { return id }
 
   var task = goal, allowance = @cutoff.allowance, waiting = List<(Task, Int)>()
@@ -102,6 +115,7 @@ fn Builder.combine(edit self, goal: Task) -> Id {
       continue
     }
 
+    budget.spend()
     id = @split(level, if_working, if_failed)
     @solved[task] = Solved { id, allowance }
     (task, allowance) = waiting.pop() else return id

@@ -1,4 +1,5 @@
 // Expands a branch's diagram into its minimal sets of failures, by Rauzy's method.
+import ./budget { Budget }
 import ./diagram { Diagram, Id, Split, Store, answer_count, no, unknown, yes }
 
 // A family of sets of leaves, as a zero-suppressed diagram. Each path to yes is one set: the leaves
@@ -6,13 +7,13 @@ import ./diagram { Diagram, Id, Split, Store, answer_count, no, unknown, yes }
 pub data Family { diagram: Diagram }
 
 // If the diagram isn't exact, this leaves out any set that it can't show to be minimal.
-pub fn sets_of(diagram: Diagram) -> Family {
+pub fn sets_of(diagram: Diagram, edit budget: Budget) -> Family {
   var expander = Expander { conditions: diagram.splits, store: Store(), solved: Map() }
   var families: List<Id> = [no, yes, no]  // By answer. As a family, yes is just the empty set.
   for split in diagram.splits[answer_count..] {
     // A set only needs this leaf if the rest of the set isn't enough.
-    needing_leaf =
-      expander.sift(Task { family: families[split.if_failed], unless: split.if_working })
+    task = Task { family: families[split.if_failed], unless: split.if_working }
+    needing_leaf = expander.sift(task, edit budget)
     families.push(expander.split(split.level, families[split.if_working], needing_leaf))
   }
 
@@ -24,7 +25,7 @@ data Task { family: Id, unless: Id }
 
 type Expander { conditions: [Split], store: Store, solved: Map<Task, Id> }
 
-fn Expander.sift(edit self, goal: Task) -> Id {
+fn Expander.sift(edit self, goal: Task, edit budget: Budget) -> Id {
   if @known(goal) is some(id) { return id }
 
   var task = goal, waiting = List<Task>()
@@ -40,6 +41,7 @@ fn Expander.sift(edit self, goal: Task) -> Id {
       continue
     }
 
+    budget.spend()
     id = @split(level, if_working, if_failed)
     @solved[task] = id
     task = waiting.pop() else return id

@@ -9,7 +9,7 @@ pub type Analysis =
   | cut_short(Report<Bounds>, List<Limit>)
 
 // Each is named for the option that sets it.
-pub type Limit = | max_sets
+pub type Limit = max_steps | max_sets
 
 pub data Report<Number: Owned> {
   // The probability of the top event.

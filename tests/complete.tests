@@ -100,3 +100,9 @@ test "each reduction is what's saved when that event never fails, and the greate
     expect at == 0 or ranking[at - 1].reduction >= cause.reduction
   }
 }
+
+test "a tree in which all 49 events are shared agrees with its formula" {
+  report = report_on(samples.disk_grid(7, 0.01))
+  expect report.probability.is_near(samples.disk_grid_probability(7, 0.01), 1e-13)
+  expect report.cut_sets.size == 14 * 21  // Each row and column has 21 pairs.
+}

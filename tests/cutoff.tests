@@ -1,6 +1,7 @@
 // Diagrams whose unlikely paths weren't worked out. Each branch gets a cutoff of its own, so that
 // uncertain branches are often nested.
 import /src/branches { separate }
+import /src/budget { Budget }
 import /src/graph { Graph }
 import /src/listing { Lister }
 import /src/logic { Cutoff }
@@ -25,12 +26,12 @@ fn check_cutoffs(seed: Int) {
   graph = Graph(tree)
   branches = separate(graph)
   for allowance in -1..10 {
-    var estimates = Estimates(graph), families = List<Family>()
+    var estimates = Estimates(graph), families = List<Family>(), budget = Budget(1_000_000)
     for at, branch in branches {
       cutoff = Cutoff(allowance + at % 3, estimates.worst_leaves(branch))
-      diagram = logic.diagram_of(graph, branch, cutoff)
+      diagram = logic.diagram_of(graph, branch, cutoff, edit budget)
       estimates.add(branch, diagram)
-      families.push(minimal.sets_of(diagram))
+      families.push(minimal.sets_of(diagram, edit budget))
     }
 
     top = estimates.probability(graph.root())
@@ -41,7 +42,7 @@ fn check_cutoffs(seed: Int) {
 
     var lister = Lister(graph, branches, families, :smallest_first)
     while lister.has_next() {
-      expect minimal_sets.has(report.cut_set_of(tree.events, lister.next()).events)
+      expect minimal_sets.has(report.cut_set_of(tree.events, lister.next(edit budget)).events)
     }
   }
 }

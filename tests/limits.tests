@@ -1,5 +1,6 @@
 // Analyses that a limit cuts short.
-import faulttree { Bounds, Options, Order, analyze }
+import faulttree { Bounds, Event, Gate, Options, Order, analyze }
+import ./model
 import ./samples
 
 test "max_sets keeps the first sets, and is reported only if it left one out" (
@@ -36,4 +37,67 @@ test "the likeliest of 10^30 sets are found without going through the rest" {
   expect report.cut_sets[0].probability.is_near(1e-30, 1e-44)
   expect report.cut_sets[1..31].all(set => set.probability.is_near(1e-30 / 2.0, 1e-44))
   expect report.cut_sets[31].probability.is_near(1e-30 / 3.0, 1e-44)
+}
+
+test "wherever the steps run out, the result is either right or says that it's partial" (
+  seed: Int,
+) {
+  tree = samples.small_tree(seed)
+  outages = model.outages(tree)
+  minimal_sets = model.minimal_sets(outages)
+  truth = model.probability(tree, outages)
+  savings = Map.of(tree.events, event => {
+    (event.name, truth - model.probability(tree, outages, fixed: event.name))
+  })
+
+  rounding = 1e-13 * truth
+  var max_steps: Size = 0
+  while analyze(tree, Options { max_steps }) is :cut_short(report, reached) {
+    expect reached == [:max_steps]
+    expect report.probability.low - rounding <= truth <= report.probability.high + rounding
+    expect report.cut_sets.all(set => minimal_sets.has(set.events))
+    expect report.ranking.size == tree.events.size
+    for cause in report.ranking {
+      expect savings.get(cause.event) is some(saving)
+        and cause.reduction.low - rounding <= saving <= cause.reduction.high + rounding
+    }
+
+    max_steps += 1 + max_steps / 16
+  }
+
+  :complete(report) = analyze(tree, Options { max_steps }) else panic("the loop ended on this")
+  expect report.probability.is_near(truth, rounding)
+  expect report.cut_sets.map(set => set.events).sorted() == minimal_sets
+}
+
+test "a tangled tree gets closer bounds from more steps" {
+  tree = samples.disk_grid(10, 0.001)
+  truth = samples.disk_grid_probability(10, 0.001)
+  var width = 1.0
+  for max_steps in [Size(10_000), 50_000, 100_000] {
+    :cut_short(report, reached) = analyze(tree, Options { max_steps }) else panic("too few steps")
+    expect reached == [:max_steps]
+    expect report.probability.low <= truth <= report.probability.high
+    expect report.probability.high - report.probability.low < width
+    width = report.probability.high - report.probability.low
+  }
+
+  expect width < 0.05 * truth
+}
+
+test "a branch that's too hard doesn't spoil the rest of the tree" {
+  var tree = samples.disk_grid(20, 0.01)
+  tree.events.append([Event("power", 0.001), Event("backup", 1e-9)])
+  tree.gates.push(Gate.all_of("data gone", ["data loss", "backup"]))
+  tree.gates.push(Gate.any_of("outage", ["data gone", "power"]))
+  tree.top = "outage"
+
+  :cut_short(report, _) = analyze(tree, Options { max_steps: 1000 }) else panic("too few steps")
+  expect 0.001 <= report.probability.low and report.probability.high <= 0.001 + 1e-9
+  expect report.cut_sets[0].events == ["power"] and report.ranking[0].event == "power"
+}
+
+test "both limits are named if both are reached" {
+  analysis = analyze(samples.disk_grid(10, 0.001), Options { max_steps: 50_000, max_sets: 5 })
+  expect analysis is :cut_short(_, reached) and reached == [:max_steps, :max_sets]
 }

@@ -55,3 +55,30 @@ pub fn redundant_groups(groups: Size, size: Size) -> Tree {
   gates.push(Gate.all_of("top", gates.map(gate => gate.name)))
   Tree { top: "top", gates, events }
 }
+
+// A square of disks, which loses data if two fail in the same row or column. Every disk is shared,
+// and the exact diagram grows exponentially with `side`, whatever order it splits in.
+pub fn disk_grid(side: Size, probability: F64) -> Tree {
+  var gates = List<Gate>(), events = List<Event>()
+  for i in 0..side {
+    events.append(List.filled_by(side, j => Event("disk {i}.{j}", probability)))
+    gates.push(Gate.at_least("row {i}", 2, List.filled_by(side, j => "disk {i}.{j}")))
+    gates.push(Gate.at_least("column {i}", 2, List.filled_by(side, j => "disk {j}.{i}")))
+  }
+
+  gates.push(Gate.any_of("data loss", gates.map(gate => gate.name)))
+  Tree { top: "data loss", gates, events }
+}
+
+// The grid survives when its failed disks stand like rooks that don't attack each other, and the
+// ways to place those can be counted.
+pub fn disk_grid_probability(side: Size, probability: F64) -> F64 {
+  var survives = 0.0, term = (1.0 - probability).powi(side * side)
+  for rooks in 0..=side {
+    survives += term
+    term *= F64((side - rooks) * (side - rooks)) / F64(rooks + 1) * probability
+      / (1.0 - probability)
+  }
+
+  1.0 - survives
+}

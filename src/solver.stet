@@ -1,0 +1,89 @@
+// Solves all of a tree's branches within a limit on the work: exactly where it can, and otherwise
+// as closely as it can.
+import ./branches { Branch }
+import ./budget { Budget, OutOfSteps }
+import ./diagram { Diagram, no, unknown }
+import ./graph { Graph }
+import ./logic { Cutoff }
+import ./minimal { Family }
+import ./probability { Chance, Estimates }
+
+pub data Solution {
+  // The minimal sets that were found, for each branch.
+  families: List<Family>,
+  estimates: Estimates,
+  // Whether those are all the sets, and the estimates are exact.
+  is_complete: Bool,
+}
+
+// The exact pass and the approximate one may each take `max_steps`.
+pub fn solve(graph: Graph, branches: [Branch], max_steps: Size) -> Solution {
+  var attempts = List.filled(branches.size, Attempt())
+
+  // Small branches go first, so that a large one can't use up the steps that they need.
+  var exact_budget = Budget(max_steps)
+  positions = List<Size>.filled_by(branches.size, at => at)
+  for at in positions.sorted_by(each => branches[each].gates.size) {
+    attempts[at].improve(
+      graph,
+      branches[at],
+      Cutoff.exact(branches[at]),
+      edit exact_budget,
+    ) catch OutOfSteps(_) {
+      break
+    }
+  }
+
+  // Each unfinished branch gets an equal share, and passes on what it doesn't use.
+  var estimates = Estimates(graph), steps_left = max_steps
+  var unfinished = attempts.count(attempt => not attempt.is_complete)
+  for at, branch in branches {
+    if not attempts[at].is_complete {
+      share = steps_left / unfinished
+      var budget = Budget(share)
+      attempts[at].approximate(graph, branch, estimates.worst_leaves(branch), edit budget)
+      steps_left -= share - budget.steps_left
+      unfinished -= 1
+    }
+
+    estimates.add(branch, attempts[at].diagram)
+  }
+
+  is_complete = attempts.all(attempt => attempt.is_complete)
+  Solution { families: attempts.map(attempt => attempt.family), estimates, is_complete }
+}
+
+// The most that's known so far about one branch.
+data Attempt { diagram: Diagram, family: Family, is_complete: Bool }
+
+fn Attempt.new() -> Attempt {
+  Attempt {
+    diagram: Diagram.always(unknown),
+    family: Family { diagram: Diagram.always(no) },
+    is_complete: false,
+  }
+}
+
+fn Attempt.improve(edit self, graph: Graph, branch: Branch, cutoff: Cutoff, edit budget: Budget) {
+  diagram = logic.diagram_of(graph, branch, cutoff, edit budget)
+
+  // An exact diagram is kept for its probabilities, even if it was too large to expand into sets.
+  if not @diagram.is_exact() { @diagram = diagram }
+  @family = minimal.sets_of(diagram, edit budget)
+  @is_complete = diagram.is_exact()
+}
+
+// Works out ever rarer paths, until the steps run out or no path is left.
+fn Attempt.approximate(
+  edit self,
+  graph: Graph,
+  branch: Branch,
+  leaves: [Chance],
+  edit budget: Budget,
+) {
+  var cutoff = Cutoff(0, leaves)
+  while not @is_complete {
+    @improve(graph, branch, cutoff, edit budget) catch OutOfSteps(_) { return }
+    cutoff.loosen()
+  }
+}
