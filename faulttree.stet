@@ -5,6 +5,7 @@ pub module
 
 import ./src/branches { separate }
 import ./src/budget { Budget, OutOfSteps }
+import ./src/checker { Checker }
 import ./src/graph { Graph }
 import ./src/listing { Lister }
 import ./src/report
@@ -61,12 +62,29 @@ pub fn analyze(tree: Tree, options: Options = Options {}) -> Analysis fails Inva
 
 // Returns the sets, and the limit that stopped the list early, if one did.
 fn list_sets(graph: Graph, take lister: Lister, options: Options) -> (List<CutSet>, Limit?) {
-  var sets = List<CutSet>(), budget = Budget(options.max_steps)
+  var sets = List<CutSet>(), checker = Checker(graph), budget = Budget(options.max_steps)
   while lister.has_next() {
     if sets.size == options.max_sets { return (sets, :max_sets) }
-    members = lister.next(edit budget) catch OutOfSteps(_) { return (sets, :max_steps) }
-    sets.push(report.cut_set_of(graph.events, members))
+    set = next_set(graph, edit lister, edit checker, edit budget) catch OutOfSteps(_) {
+      return (sets, :max_steps)
+    }
+
+    sets.push(set)
   }
 
   (sets, none)
+}
+
+fn next_set(
+  graph: Graph,
+  edit lister: Lister,
+  edit checker: Checker,
+  edit budget: Budget,
+) -> CutSet {
+  members = lister.next(edit budget)
+  if not checker.accepts(graph, members, edit budget) {
+    panic("the lister only finds minimal cut sets")
+  }
+
+  report.cut_set_of(graph, members)
 }

@@ -1,6 +1,6 @@
 // What an analysis returns, and the order that it's put in.
+import ./graph { Graph }
 import ./listing { Order }
-import ./tree { Event }
 
 pub type Analysis =
   | complete(Report<F64>)
@@ -33,11 +33,11 @@ pub Bounds is Shown {
   fn text(self) -> Text { "{@low} to {@high}" }
 }
 
-pub fn cut_set_of(events: [Event], members: [Size]) -> CutSet {
+pub fn cut_set_of(graph: Graph, members: [Size]) -> CutSet {
   // The factors are sorted so that sets with the same ones round alike, and tie.
   var product = 1.0
-  for factor in members.map(id => events[id].probability).sorted() { product *= factor }
-  CutSet { events: members.map(id => events[id].name).sorted(), probability: product }
+  for factor in members.map(id => graph.events[id].probability).sorted() { product *= factor }
+  CutSet { events: members.map(id => graph.events[id].name).sorted(), probability: product }
 }
 
 // Puts what was found in order, and says whether it's the whole answer.

@@ -7,7 +7,6 @@ import /src/listing { Lister }
 import /src/logic { Cutoff }
 import /src/minimal { Family }
 import /src/probability { Estimates }
-import /src/report
 import ./model
 import ./samples
 
@@ -42,7 +41,7 @@ fn check_cutoffs(seed: Int) {
 
     var lister = Lister(graph, branches, families, :smallest_first)
     while lister.has_next() {
-      expect minimal_sets.has(report.cut_set_of(tree.events, lister.next(edit budget)).events)
+      expect minimal_sets.has(lister.next(edit budget).map(id => tree.events[id].name).sorted())
     }
   }
 }

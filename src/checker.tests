@@ -1,0 +1,24 @@
+import /tests/model
+import /tests/samples
+import ./budget { OutOfSteps }
+import ./tree { Event, Gate, Tree }
+
+test "of all the sets of events, it accepts just the minimal cut sets" (seed: Int) {
+  tree = samples.small_tree(seed)
+  minimal_sets = model.minimal_sets(model.outages(tree))
+  graph = Graph(tree)
+  ids = List<Size>.filled_by(tree.events.size, id => id)
+  var checker = Checker(graph), budget = Budget(1_000_000)
+  for bits in 0..1 << ids.size {
+    members = ids.filter(id => (bits >> id) % 2 == 1)
+    names = members.map(id => tree.events[id].name)
+    expect checker.accepts(graph, members, edit budget) == minimal_sets.has(names)
+  }
+}
+
+test "a failure that reaches many gates counts against the limit" {
+  gates = List.filled_by(1000, i => Gate.any_of("g{i}", ["power"]))
+  graph = Graph(Tree { top: "g0", gates, events: [Event("power", 0.1)] })
+  var checker = Checker(graph), budget = Budget(10)
+  expect checker.accepts(graph, [0], edit budget) fails OutOfSteps {}
+}
