@@ -64,6 +64,8 @@ pub fn analyze(tree: Tree, options: Options = Options {}) -> Analysis fails Inva
 fn list_sets(graph: Graph, take lister: Lister, options: Options) -> (List<CutSet>, Limit?) {
   var sets = List<CutSet>(), checker = Checker(graph), budget = Budget(options.max_steps)
   while lister.has_next() {
+    invariant checker.shows(graph, [])
+
     if sets.size == options.max_sets { return (sets, :max_sets) }
     set = next_set(graph, edit lister, edit checker, edit budget) catch OutOfSteps(_) {
       return (sets, :max_steps)
@@ -81,6 +83,9 @@ fn next_set(
   edit checker: Checker,
   edit budget: Budget,
 ) -> CutSet {
+  proved require checker.shows(graph, [])
+  claim if succeeds { checker.shows(graph, []) }
+
   members = lister.next(edit budget)
   if not checker.accepts(graph, members, edit budget) {
     panic("the lister only finds minimal cut sets")

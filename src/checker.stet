@@ -2,6 +2,7 @@
 // sets, so a mistake there can't put a wrong set in a report.
 import ./budget { Budget }
 import ./graph { Graph }
+import ./meaning { causes_top, failures_among, happens, is_minimal_cut, leaving_out }
 
 // Passing a change to a gate is this many times quicker than a step of building a diagram.
 const updates_per_step = 64
@@ -15,6 +16,8 @@ pub type Checker {
 }
 
 pub fn Checker.new(graph: Graph) -> Checker {
+  claim result.shows(graph, [])
+
   size = graph.nodes.size
   Checker {
     users: users_of(graph),
@@ -24,9 +27,40 @@ pub fn Checker.new(graph: Graph) -> Checker {
 }
 
 fn users_of(graph: Graph) -> List<List<Size>> {
+  claim are_users(graph, result)
+
   var users = List.filled(graph.nodes.size, List<Size>())
   for gate in graph.events.size..graph.nodes.size {
-    for input in graph.nodes[gate].inputs { users[input].push(gate) }
+    invariant users.size == graph.nodes.size
+    invariant every id in 0..users.size {
+      every user in users[id] { graph.events.size <= user < gate }
+    }
+
+    invariant every id in 0..users.size {
+      every other in graph.events.size..graph.nodes.size {
+        times(users[id], other)
+          == if other < gate { times(graph.nodes[other].inputs, id) } else { 0 }
+      }
+    }
+
+    inputs = graph.nodes[gate].inputs
+    for at, input in inputs {
+      invariant users.size == graph.nodes.size
+      invariant every id in 0..users.size {
+        every user in users[id] { graph.events.size <= user <= gate }
+      }
+
+      invariant every id in 0..users.size { times(users[id], gate) == times(inputs[..at], id) }
+      invariant every id in 0..users.size {
+        every other in graph.events.size..graph.nodes.size {
+          other == gate
+            or times(users[id], other)
+              == if other < gate { times(graph.nodes[other].inputs, id) } else { 0 }
+        }
+      }
+
+      users[input].push(gate)
+    }
   }
 
   users
@@ -35,24 +69,58 @@ fn users_of(graph: Graph) -> List<List<Size>> {
 // Fails the members, mends each in turn, and then mends them all.
 pub fn Checker.accepts(edit self, graph: Graph, members: [Size], edit budget: Budget) -> Bool {
   require members.all(member => member < graph.events.size)
+  proved require @shows(graph, [])
+  claim if succeeds { result == is_minimal_cut(graph, members) }
+  claim if succeeds { @shows(graph, []) }
 
-  for member in members { @set_event(graph, member, true, edit budget) }
+  for at, member in members {
+    invariant @shows(graph, members[..at])
+
+    @set_event(graph, member, true, edit budget)
+  }
+
+  proof settled_state_is_right(self, graph, members, graph.root())
   var is_minimal = @is_failed[graph.root()]
-  for member in members {
+  for at, member in members {
+    invariant @shows(graph, members)
+    invariant is_minimal
+      == (causes_top(graph, members)
+        and every tried in members[..at] { not causes_top(graph, leaving_out(members, tried)) })
+
     @set_event(graph, member, false, edit budget)
+    proof settled_state_is_right(self, graph, leaving_out(members, member), graph.root())
     if @is_failed[graph.root()] { is_minimal = false }
     @set_event(graph, member, true, edit budget)
   }
 
-  for member in members { @set_event(graph, member, false, edit budget) }
+  for at, member in members {
+    invariant @is_settled(graph, [])
+    invariant every event in 0..graph.events.size {
+      if @is_failed[event] { members[at..].any(each => each == event) }
+    }
+
+    @set_event(graph, member, false, edit budget)
+  }
+
   is_minimal
 }
 
 fn Checker.set_event(edit self, graph: Graph, event: Size, is_failed: Bool, edit budget: Budget) {
+  proved require event < graph.events.size and @is_settled(graph, [])
+  claim @is_settled(graph, [])
+  claim every id in 0..graph.events.size {
+    @is_failed[id] == if id == event { is_failed } else { (old @is_failed)[id] }
+  }
+
   var pending = List<Size>(), updates: Size = 0
-  @set(event, is_failed, edit pending)
+  @set(graph, event, is_failed, edit pending)
   while pending.pop() is some(gate) {
-    @set(gate, @failed_inputs[gate] >= graph.nodes[gate].needed, edit pending)
+    invariant @is_settled(graph, pending)
+    invariant every id in 0..graph.events.size {
+      @is_failed[id] == if id == event { is_failed } else { (old @is_failed)[id] }
+    }
+
+    @set(graph, gate, @failed_inputs[gate] >= graph.nodes[gate].needed, edit pending)
     updates += 1
   }
 
@@ -60,10 +128,112 @@ fn Checker.set_event(edit self, graph: Graph, event: Size, is_failed: Bool, edit
 }
 
 // Sets one node, and adds the gates that this may change to `pending`.
-fn Checker.set(edit self, id: Size, is_failed: Bool, edit pending: List<Size>) {
+fn Checker.set(edit self, graph: Graph, id: Size, is_failed: Bool, edit pending: List<Size>) {
+  proved require id < graph.nodes.size and @counts_are_right(graph)
+  claim @counts_are_right(graph) and @users == old @users
+  claim @is_failed == (old @is_failed).with_item_at(id, is_failed)
+  claim pending == old pending or pending == old pending + @users[id]
+  claim every gate in graph.events.size..graph.nodes.size {
+    @failed_inputs[gate] == (old @failed_inputs)[gate] or times(pending, gate) > 0
+  }
+
   if @is_failed[id] == is_failed { return }
   @is_failed[id] = is_failed
   change = if is_failed { 1 } else { -1 }
-  for user in @users[id] { @failed_inputs[user] += change }
+  for at, user in @users[id] {
+    invariant @failed_inputs.size == graph.nodes.size
+    invariant every gate in 0..graph.nodes.size {
+      @failed_inputs[gate] == (old @failed_inputs)[gate] + change * times(@users[id][..at], gate)
+    }
+
+    @failed_inputs[user] += change
+  }
+
+  prove every gate in graph.events.size..graph.nodes.size {
+    @failed_inputs[gate] == failures(@is_failed, graph.nodes[gate].inputs)
+  } by {
+    flip_changes_count(old @is_failed, @is_failed, id, graph.nodes[gate].inputs)
+  }
+
   pending.extend(@users[id])
+}
+
+// The claims above are written in terms of these definitions.
+
+// Exactly these events have failed, and every gate is up to date.
+pub spec fn Checker.shows(self, graph: Graph, failed: [Size]) -> Bool {
+  @is_settled(graph, [])
+    and every id in 0..graph.events.size { @is_failed[id] == failed.any(event => event == id) }
+}
+
+// Every gate agrees with its inputs, unless it's pending.
+spec fn Checker.is_settled(self, graph: Graph, pending: [Size]) -> Bool {
+  @counts_are_right(graph)
+    and (every gate in pending { graph.events.size <= gate < graph.nodes.size })
+    and every gate in graph.events.size..graph.nodes.size {
+      times(pending, gate) > 0
+        or @is_failed[gate] == (@failed_inputs[gate] >= graph.nodes[gate].needed)
+    }
+}
+
+spec fn Checker.counts_are_right(self, graph: Graph) -> Bool {
+  are_users(graph, @users)
+    and @is_failed.size == graph.nodes.size
+    and @failed_inputs.size == graph.nodes.size
+    and every gate in graph.events.size..graph.nodes.size {
+      @failed_inputs[gate] == failures(@is_failed, graph.nodes[gate].inputs)
+    }
+}
+
+spec fn are_users(graph: Graph, users: [List<Size>]) -> Bool {
+  users.size == graph.nodes.size
+    and (every id in 0..users.size {
+      every user in users[id] { graph.events.size <= user < graph.nodes.size }
+    })
+    and every id in 0..users.size {
+      every gate in graph.events.size..graph.nodes.size {
+        times(users[id], gate) == times(graph.nodes[gate].inputs, id)
+      }
+    }
+}
+
+spec fn times(ids: [Size], id: Int) -> Int { ids.count(each => each == id) }
+
+spec fn failures(is_failed: [Bool], ids: [Size]) -> Int {
+  ids.count(id => id < is_failed.size and is_failed[id])
+}
+
+proof fn flip_changes_count(before: [Bool], after: [Bool], id: Size, ids: [Size]) {
+  require id < before.size and after == before.with_item_at(id, not before[id])
+  claim failures(after, ids)
+    == failures(before, ids) + if before[id] { -times(ids, id) } else { times(ids, id) }
+}
+
+// If each gate agrees with its inputs, then each has the state that the tree's meaning gives it.
+proof fn settled_state_is_right(checker: Checker, graph: Graph, failed: [Size], id: Size) {
+  require checker.shows(graph, failed) and id < graph.nodes.size
+  claim checker.is_failed[id] == happens(graph, failed, id)
+  decreases id
+
+  if id >= graph.events.size {
+    prove every input in graph.nodes[id].inputs {
+      checker.is_failed[input] == happens(graph, failed, input)
+    } by {
+      settled_state_is_right(checker, graph, failed, input)
+    }
+
+    counts_agree(checker.is_failed, graph, failed, id, graph.nodes[id].inputs)
+  }
+}
+
+proof fn counts_agree(is_failed: [Bool], graph: Graph, failed: [Size], gate: Int, inputs: [Size]) {
+  require every input in inputs {
+    input < gate <= is_failed.size and is_failed[input] == happens(graph, failed, input)
+  }
+
+  claim failures(is_failed, inputs) == failures_among(graph, failed, gate, inputs)
+
+  if inputs.size > 0 {
+    counts_agree(is_failed, graph, failed, gate, inputs[..inputs.size - 1])
+  }
 }

@@ -3,7 +3,7 @@ import ./tree { Event, Gate, InvalidTree, Tree }
 
 // A gate fails when at least `needed` of its inputs do, which covers all three kinds. An event is a
 // node with no inputs.
-pub data Node { needed: Size, inputs: List<Size> }
+pub data Node { needed: Size, inputs: List<Size> } where needed >= 1
 
 // The first nodes are the events, in the tree's order. Each gate comes after its inputs. The last
 // node is an extra gate that passes on the tree's top, so the root is a gate even if the top isn't.

@@ -1,6 +1,7 @@
 // What an analysis returns, and the order that it's put in.
 import ./graph { Graph }
 import ./listing { Order }
+import ./meaning { is_minimal_cut }
 
 pub type Analysis =
   | complete(Report<F64>)
@@ -34,6 +35,8 @@ pub Bounds is Shown {
 }
 
 pub fn cut_set_of(graph: Graph, members: [Size]) -> CutSet {
+  proved require is_minimal_cut(graph, members)
+
   // The factors are sorted so that sets with the same ones round alike, and tie.
   var product = 1.0
   for factor in members.map(id => graph.events[id].probability).sorted() { product *= factor }
