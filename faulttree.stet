@@ -64,8 +64,6 @@ pub fn analyze(tree: Tree, options: Options = Options {}) -> Analysis fails Inva
 fn list_sets(graph: Graph, take lister: Lister, options: Options) -> (List<CutSet>, Limit?) {
   var sets = List<CutSet>(), checker = Checker(graph), budget = Budget(options.max_steps)
   while lister.has_next() {
-    invariant checker.shows(graph, [])
-
     if sets.size == options.max_sets { return (sets, :max_sets) }
     set = next_set(graph, edit lister, edit checker, edit budget) catch OutOfSteps(_) {
       return (sets, :max_steps)

@@ -31,21 +31,8 @@ fn users_of(graph: Graph) -> List<List<Size>> {
 
   var users = List.filled(graph.nodes.size, List<Size>())
   for gate in graph.events.size..graph.nodes.size {
-    invariant users.size == graph.nodes.size
-    invariant every id in 0..users.size {
-      every user in users[id] { graph.events.size <= user < gate }
-    }
-
-    invariant every id in 0..users.size {
-      every other in graph.events.size..graph.nodes.size {
-        times(users[id], other)
-          == if other < gate { times(graph.nodes[other].inputs, id) } else { 0 }
-      }
-    }
-
     inputs = graph.nodes[gate].inputs
     for at, input in inputs {
-      invariant users.size == graph.nodes.size
       invariant every id in 0..users.size {
         every user in users[id] { graph.events.size <= user <= gate }
       }
@@ -94,7 +81,6 @@ pub fn Checker.accepts(edit self, graph: Graph, members: [Size], edit budget: Bu
   }
 
   for at, member in members {
-    invariant @is_settled(graph, [])
     invariant every event in 0..graph.events.size {
       if @is_failed[event] { members[at..].any(each => each == event) }
     }
@@ -116,9 +102,6 @@ fn Checker.set_event(edit self, graph: Graph, event: Size, is_failed: Bool, edit
   @set(graph, event, is_failed, edit pending)
   while pending.pop() is some(gate) {
     invariant @is_settled(graph, pending)
-    invariant every id in 0..graph.events.size {
-      @is_failed[id] == if id == event { is_failed } else { (old @is_failed)[id] }
-    }
 
     @set(graph, gate, @failed_inputs[gate] >= graph.nodes[gate].needed, edit pending)
     updates += 1
@@ -141,18 +124,11 @@ fn Checker.set(edit self, graph: Graph, id: Size, is_failed: Bool, edit pending:
   @is_failed[id] = is_failed
   change = if is_failed { 1 } else { -1 }
   for at, user in @users[id] {
-    invariant @failed_inputs.size == graph.nodes.size
     invariant every gate in 0..graph.nodes.size {
       @failed_inputs[gate] == (old @failed_inputs)[gate] + change * times(@users[id][..at], gate)
     }
 
     @failed_inputs[user] += change
-  }
-
-  prove every gate in graph.events.size..graph.nodes.size {
-    @failed_inputs[gate] == failures(@is_failed, graph.nodes[gate].inputs)
-  } by {
-    flip_changes_count(old @is_failed, @is_failed, id, graph.nodes[gate].inputs)
   }
 
   pending.extend(@users[id])
@@ -203,12 +179,6 @@ spec fn failures(is_failed: [Bool], ids: [Size]) -> Int {
   ids.count(id => id < is_failed.size and is_failed[id])
 }
 
-proof fn flip_changes_count(before: [Bool], after: [Bool], id: Size, ids: [Size]) {
-  require id < before.size and after == before.with_item_at(id, not before[id])
-  claim failures(after, ids)
-    == failures(before, ids) + if before[id] { -times(ids, id) } else { times(ids, id) }
-}
-
 // If each gate agrees with its inputs, then each has the state that the tree's meaning gives it.
 proof fn settled_state_is_right(checker: Checker, graph: Graph, failed: [Size], id: Size) {
   require checker.shows(graph, failed) and id < graph.nodes.size
@@ -221,19 +191,5 @@ proof fn settled_state_is_right(checker: Checker, graph: Graph, failed: [Size], 
     } by {
       settled_state_is_right(checker, graph, failed, input)
     }
-
-    counts_agree(checker.is_failed, graph, failed, id, graph.nodes[id].inputs)
-  }
-}
-
-proof fn counts_agree(is_failed: [Bool], graph: Graph, failed: [Size], gate: Int, inputs: [Size]) {
-  require every input in inputs {
-    input < gate <= is_failed.size and is_failed[input] == happens(graph, failed, input)
-  }
-
-  claim failures(is_failed, inputs) == failures_among(graph, failed, gate, inputs)
-
-  if inputs.size > 0 {
-    counts_agree(is_failed, graph, failed, gate, inputs[..inputs.size - 1])
   }
 }

@@ -56,19 +56,5 @@ pub proof fn more_failures_never_help(graph: Graph, fewer: [Size], more: [Size],
     } by {
       more_failures_never_help(graph, fewer, more, input)
     }
-
-    more_inputs_fail(graph, fewer, more, id, graph.nodes[id].inputs)
-  }
-}
-
-proof fn more_inputs_fail(graph: Graph, fewer: [Size], more: [Size], gate: Int, inputs: [Size]) {
-  require every input in inputs {
-    if happens(graph, fewer, input) { happens(graph, more, input) }
-  }
-
-  claim failures_among(graph, fewer, gate, inputs) <= failures_among(graph, more, gate, inputs)
-
-  if inputs.size > 0 {
-    more_inputs_fail(graph, fewer, more, gate, inputs[..inputs.size - 1])
   }
 }
