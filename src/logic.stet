@@ -4,7 +4,8 @@ import ./branches { Branch }
 import ./budget { Budget }
 import ./diagram { Diagram, Id, Split, Store, no, unknown, yes }
 import ./graph { Graph }
-import ./probability { Chance, rarity }
+import ./probability { rarity }
+import ./report { Bounds }
 
 // Says which paths are too unlikely to work out. Each split on a path takes a toll from the
 // allowance, and the path ends at `unknown` once that's overdrawn.
@@ -21,9 +22,10 @@ pub fn Cutoff.exact(branch: Branch) -> Cutoff {
   }
 }
 
-// Gives up on a path when its probability falls below about 2^-allowance.
-pub fn Cutoff.new(allowance: Int, leaves: [Chance]) -> Cutoff {
-  tolls = leaves.map(leaf => Toll { if_working: toll(leaf.working), if_failed: toll(leaf.failed) })
+// Gives up on a path when its probability falls below about 2^-allowance. Where a leaf's
+// probability is uncertain, each state is taken to be as likely as it could be.
+pub fn Cutoff.new(allowance: Int, leaves: [Bounds]) -> Cutoff {
+  tolls = leaves.map(leaf => Toll { if_working: toll(1.0 - leaf.low), if_failed: toll(leaf.high) })
   Cutoff { allowance, tolls }
 }
 
@@ -38,6 +40,14 @@ pub fn Cutoff.loosen(edit self) {
 // Whole numbers let more of the paths that meet reuse each other's work.
 fn toll(probability: F64) -> Int {
   rarity(probability).round().to_int() else panic("a rarity is finite")
+}
+
+// The steps that a branch's diagram takes even if nothing has to be split.
+pub fn fewest_steps(graph: Graph, branch: Branch) -> Int {
+  branch.gates.sum(gate => {
+    node = graph.nodes[gate]
+    node.needed * (node.inputs.size - node.needed + 1)
+  })
 }
 
 pub fn diagram_of(graph: Graph, branch: Branch, cutoff: Cutoff, edit budget: Budget) -> Diagram {

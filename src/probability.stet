@@ -102,8 +102,8 @@ pub fn Estimates.add(edit self, branch: Branch, diagram: Diagram) {
   @worst.add(branch, diagram)
 }
 
-pub fn Estimates.worst_leaves(self, branch: Branch) -> List<Chance> {
-  branch.leaves.map(leaf => @worst.chances[leaf])
+pub fn Estimates.of_leaves(self, branch: Branch) -> List<Bounds> {
+  branch.leaves.map(leaf => @probability(leaf))
 }
 
 pub fn Estimates.probability(self, node: Size) -> Bounds {

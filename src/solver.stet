@@ -6,7 +6,8 @@ import ./diagram { Diagram, no, unknown }
 import ./graph { Graph }
 import ./logic { Cutoff }
 import ./minimal { Family }
-import ./probability { Chance, Estimates }
+import ./probability { Estimates }
+import ./report { Bounds }
 
 pub data Solution {
   // The minimal sets that were found, for each branch.
@@ -23,7 +24,8 @@ pub fn solve(graph: Graph, branches: [Branch], max_steps: Size) -> Solution {
   // Small branches go first, so that a large one can't use up the steps that they need.
   var exact_budget = Budget(max_steps)
   positions = List<Size>.filled_by(branches.size, at => at)
-  for at in positions.sorted_by(each => branches[each].gates.size) {
+  sizes = branches.map(branch => logic.fewest_steps(graph, branch))
+  for at in positions.sorted_by(each => sizes[each]) {
     attempts[at].improve(
       graph,
       branches[at],
@@ -41,7 +43,7 @@ pub fn solve(graph: Graph, branches: [Branch], max_steps: Size) -> Solution {
     if not attempts[at].is_complete {
       share = steps_left / unfinished
       var budget = Budget(share)
-      attempts[at].approximate(graph, branch, estimates.worst_leaves(branch), edit budget)
+      attempts[at].approximate(graph, branch, estimates.of_leaves(branch), edit budget)
       steps_left -= share - budget.steps_left
       unfinished -= 1
     }
@@ -78,7 +80,7 @@ fn Attempt.approximate(
   edit self,
   graph: Graph,
   branch: Branch,
-  leaves: [Chance],
+  leaves: [Bounds],
   edit budget: Budget,
 ) {
   var cutoff = Cutoff(0, leaves)

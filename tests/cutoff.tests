@@ -27,7 +27,7 @@ fn check_cutoffs(seed: Int) {
   for allowance in -1..10 {
     var estimates = Estimates(graph), families = List<Family>(), budget = Budget(1_000_000)
     for at, branch in branches {
-      cutoff = Cutoff(allowance + at % 3, estimates.worst_leaves(branch))
+      cutoff = Cutoff(allowance + at % 3, estimates.of_leaves(branch))
       diagram = logic.diagram_of(graph, branch, cutoff, edit budget)
       estimates.add(branch, diagram)
       families.push(minimal.sets_of(diagram, edit budget))

@@ -1,5 +1,5 @@
 // Analyses that a limit cuts short.
-import faulttree { Bounds, Event, Gate, Options, Order, analyze }
+import faulttree { Bounds, Event, Gate, Options, Order, Tree, analyze }
 import ./model
 import ./samples
 
@@ -100,4 +100,37 @@ test "a branch that's too hard doesn't spoil the rest of the tree" {
 test "both limits are named if both are reached" {
   analysis = analyze(samples.disk_grid(10, 0.001), Options { max_steps: 50_000, max_sets: 5 })
   expect analysis is :cut_short(_, reached) and reached == [:max_steps, :max_sets]
+}
+
+test "a hard branch that's shared doesn't hide the outages in which it works" {
+  var tree = samples.disk_grid(20, 0.2)
+  tree.events.append([Event("a", 0.1), Event("b", 0.1), Event("c", 0.1)])
+
+  // This chain makes the top branch the larger, so that it's left for the approximate pass too.
+  tree.gates.push(Gate.any_of("link 0", ["data loss", "a"]))
+  for i in 1..=2000 { tree.gates.push(Gate.any_of("link {i}", ["link {i - 1}"])) }
+  tree.gates.push(Gate.all_of("both", ["link 2000", "b", "c"]))
+  tree.gates.push(Gate.any_of("outage", ["data loss", "both"]))
+  tree.top = "outage"
+
+  :cut_short(report, _) = analyze(tree, Options { max_steps: 30_000 }) else panic("too few steps")
+  expect report.cut_sets.any(set => set.events == ["a", "b", "c"])
+}
+
+test "one large vote doesn't use up the steps that the easy branches need" {
+  var events = List.filled_by(200, i => Event("voter {i}", 0.5))
+  var gates: List<Gate> = [Gate.at_least("vote", 100, events.map(event => event.name))]
+  for group in 0..100 {
+    parts = List.filled_by(if group == 0 { 500 } else { 1 }, i => Event("part {group}.{i}", 1e-6))
+    gates.push(Gate.any_of("group {group}", parts.map(event => event.name)))
+    events.append(parts)
+  }
+
+  events.push(Event("rare", 1e-9))
+  gates.push(Gate.all_of("rare vote", ["vote", "rare"]))
+  gates.push(Gate.any_of("top", gates[1..].map(gate => gate.name)))
+
+  analysis = analyze(Tree { top: "top", gates, events }, Options { max_steps: 2000 })
+  expect analysis is :cut_short(report, _)
+    and report.probability.high - report.probability.low <= 1e-9
 }
