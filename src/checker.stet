@@ -4,8 +4,8 @@ import ./budget { Budget }
 import ./graph { Graph }
 import ./meaning { causes_top, failures_among, happens, is_minimal_cut, leaving_out }
 
-// Passing a change to a gate is this many times quicker than a step of building a diagram.
-const updates_per_step = 64
+// Passing a change to a gate is about this many times quicker than a step of building a diagram.
+const updates_per_step = 256
 
 // The state of every node. Changing one event only visits the gates that it affects.
 pub type Checker {
