@@ -19,22 +19,7 @@ pub data Solution {
 
 // The exact pass and the approximate one may each take `max_steps`.
 pub fn solve(graph: Graph, branches: [Branch], max_steps: Size) -> Solution {
-  var attempts = List.filled(branches.size, Attempt())
-
-  // Small branches go first, so that a large one can't use up the steps that they need.
-  var exact_budget = Budget(max_steps)
-  positions = List<Size>.filled_by(branches.size, at => at)
-  sizes = branches.map(branch => logic.fewest_steps(graph, branch))
-  for at in positions.sorted_by(each => sizes[each]) {
-    attempts[at].improve(
-      graph,
-      branches[at],
-      Cutoff.exact(branches[at]),
-      edit exact_budget,
-    ) catch OutOfSteps(_) {
-      break
-    }
-  }
+  var attempts = solve_exactly(graph, branches, max_steps)
 
   // Each unfinished branch gets an equal share, and passes on what it doesn't use.
   var estimates = Estimates(graph), steps_left = max_steps
@@ -53,6 +38,18 @@ pub fn solve(graph: Graph, branches: [Branch], max_steps: Size) -> Solution {
 
   is_complete = attempts.all(attempt => attempt.is_complete)
   Solution { families: attempts.map(attempt => attempt.family), estimates, is_complete }
+}
+
+// Small branches go first, so that a large one can't use up the steps that they need.
+fn solve_exactly(graph: Graph, branches: [Branch], max_steps: Size) -> List<Attempt> {
+  var attempts = List.filled(branches.size, Attempt()), budget = Budget(max_steps)
+  sizes = branches.map(branch => logic.fewest_steps(graph, branch))
+  for at in List<Size>.filled_by(branches.size, i => i).sorted_by(i => sizes[i]) {
+    cutoff = Cutoff.exact(branches[at])
+    attempts[at].improve(graph, branches[at], cutoff, edit budget) catch OutOfSteps(_) { break }
+  }
+
+  attempts
 }
 
 // The most that's known so far about one branch.
