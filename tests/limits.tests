@@ -1,6 +1,7 @@
 // Analyses that a limit cuts short.
 import faulttree { Bounds, Event, Gate, Options, Order, Tree, analyze }
 import ./model
+import ./order { expect_in_order, with_exact_bounds }
 import ./samples
 
 test "max_sets keeps the first sets, and is reported only if it left one out" (
@@ -17,6 +18,7 @@ test "max_sets keeps the first sets, and is reported only if it left one out" (
       analyze(tree, Options { order, max_sets }) else panic("sets are missing")
     expect reached == [:max_sets] and report.cut_sets.size == max_sets
     expect report.probability == Bounds { low: full.probability, high: full.probability }
+    expect report.ranking == full.ranking.map(with_exact_bounds)
 
     // Either of two sets that tie may be the one that's kept.
     for at, set in report.cut_sets {
@@ -56,7 +58,8 @@ test "wherever the steps run out, the result is either right or says that it's p
     expect reached == [:max_steps]
     expect report.probability.low - rounding <= truth <= report.probability.high + rounding
     expect report.cut_sets.all(set => minimal_sets.has(set.events))
-    expect report.ranking.size == tree.events.size
+    expect_in_order(:cut_short(report, reached), :smallest_first)
+    expect report.ranking.map(cause => cause.event).sorted() == tree.events.map(event => event.name)
     for cause in report.ranking {
       expect savings.get(cause.event) is some(saving)
         and cause.reduction.low - rounding <= saving <= cause.reduction.high + rounding
@@ -83,6 +86,42 @@ test "a tangled tree gets closer bounds from more steps" {
   }
 
   expect width < 0.05 * truth
+}
+
+test "where failures are rare, a reduction's bounds are no wider than the probability's" {
+  var tree = samples.disk_grid(10, 0.001)
+  var saving = samples.disk_grid_reduction(10, 0.001)
+
+  // The grid is either the whole tree, or an uncertain leaf of a branch above it.
+  if each(false, true) {
+    tree.events.push(Event("backup", 0.25))
+    tree.gates.push(Gate.all_of("data gone", ["data loss", "backup"]))
+    tree.top = "data gone"
+    saving *= 0.25
+  }
+
+  :cut_short(report, _) = analyze(tree, Options { max_steps: 100_000 }) else panic("too few steps")
+  width = report.probability.high - report.probability.low
+  for cause in report.ranking {
+    Bounds { low, high } = cause.reduction
+    expect high - low <= width * 1.000001
+    expect cause.event == "backup" or low <= saving <= high
+  }
+}
+
+test "when the steps run out during the listing, the sets so far are kept, once each" {
+  tree = samples.redundant_groups(3, 4)
+  :complete(full) = analyze(tree) else panic("a limit was reached")
+  var counts = Set<Int>()
+  for max_steps in 30..600 by 3 {
+    :cut_short(report, reached) = analyze(tree, Options { max_steps }) else continue
+    expect reached == [:max_steps]
+    expect report.cut_sets.all(set => full.cut_sets.has(set))
+    expect_in_order(:cut_short(report, reached), :smallest_first)
+    counts.add(report.cut_sets.size)
+  }
+
+  expect every count in 10..full.cut_sets.size { counts.has(count) }
 }
 
 test "a branch that's too hard doesn't spoil the rest of the tree" {

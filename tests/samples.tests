@@ -70,15 +70,30 @@ pub fn disk_grid(side: Size, probability: F64) -> Tree {
   Tree { top: "data loss", gates, events }
 }
 
-// The grid survives when its failed disks stand like rooks that don't attack each other, and the
-// ways to place those can be counted.
 pub fn disk_grid_probability(side: Size, probability: F64) -> F64 {
-  var survives = 0.0, term = (1.0 - probability).powi(side * side)
+  1.0 - survivals(side, probability).sum()
+}
+
+// How far that falls if one of the disks never fails.
+pub fn disk_grid_reduction(side: Size, probability: F64) -> F64 {
+  var reduction = 0.0
+  for failed, survival in survivals(side, probability) {
+    given_that_it_works = survival * (1.0 - F64(failed) / F64(side * side)) / (1.0 - probability)
+    reduction += given_that_it_works - survival
+  }
+
+  reduction
+}
+
+// The probability that the grid survives with each number of failed disks. It does when they stand
+// like rooks that don't attack each other, and the ways to place those can be counted.
+fn survivals(side: Size, probability: F64) -> List<F64> {
+  var terms = List<F64>(), term = (1.0 - probability).powi(side * side)
   for rooks in 0..=side {
-    survives += term
+    terms.push(term)
     term *= F64((side - rooks) * (side - rooks)) / F64(rooks + 1) * probability
       / (1.0 - probability)
   }
 
-  1.0 - survives
+  terms
 }

@@ -1,0 +1,77 @@
+// The order of a result's sets and causes, as NOTES.md gives it. Each comparison is strict, so
+// nothing can be listed twice.
+import faulttree { Analysis, Bounds, Cause, CutSet, Event, Gate, Options, Order, Tree, analyze }
+import ./samples
+
+pub fn expect_in_order(analysis: Analysis, order: Order) {
+  (sets, ranking) = match analysis {
+    :complete(report) => (report.cut_sets, report.ranking.map(with_exact_bounds))
+    :cut_short(report, _) => (report.cut_sets, report.ranking)
+  }
+
+  for set in sets {
+    for at in 1..set.events.size { expect set.events[at - 1] < set.events[at] }
+  }
+
+  for at in 1..sets.size { expect set_comes_first(sets[at - 1], sets[at], order) }
+  for at in 1..ranking.size { expect cause_comes_first(ranking[at - 1], ranking[at]) }
+}
+
+pub fn with_exact_bounds(cause: Cause<F64>) -> Cause<Bounds> {
+  Cause { event: cause.event, reduction: Bounds { low: cause.reduction, high: cause.reduction } }
+}
+
+fn set_comes_first(a: CutSet, b: CutSet, order: Order) -> Bool {
+  if order == :smallest_first and a.events.size != b.events.size {
+    return a.events.size < b.events.size
+  }
+
+  if a.probability != b.probability { return a.probability > b.probability }
+  if a.events.size != b.events.size { return a.events.size < b.events.size }
+  a.events < b.events
+}
+
+fn cause_comes_first(a: Cause<Bounds>, b: Cause<Bounds>) -> Bool {
+  if a.reduction.low != b.reduction.low { return a.reduction.low > b.reduction.low }
+  if a.reduction.high != b.reduction.high { return a.reduction.high > b.reduction.high }
+  a.event < b.event
+}
+
+test "a result is in order, whichever limits it reached" (seed: Int, order: Order) {
+  tree = samples.small_tree(seed)
+  for max_sets in [Size(3), 10_000] {
+    for max_steps in [Size(0), 10, 20, 40, 80, 160, 5_000_000] {
+      expect_in_order(analyze(tree, Options { order, max_sets, max_steps }), order)
+    }
+  }
+}
+
+test "of two sets that are equally likely, the smaller is first" {
+  tree = Tree {
+    top: "outage",
+    gates: [Gate.any_of("outage", ["both", "power"]), Gate.all_of("both", ["a", "b"])],
+    events: [Event("a", 0.5), Event("b", 0.5), Event("power", 0.25)],
+  }
+
+  expect analyze(tree, Options { order: :likeliest_first }) is :complete(report)
+    and report.cut_sets.map(set => set.events.join(" ")) == ["power", "a b"]
+}
+
+test "a fix that's sure to help is ranked above one that only might help more" {
+  var tree = samples.disk_grid(20, 0.01)
+  tree.events.append([Event("power", 0.001), Event("backup", 0.1)])
+  tree.gates.push(Gate.all_of("data gone", ["data loss", "backup"]))
+  tree.gates.push(Gate.any_of("outage", ["data gone", "power"]))
+  tree.top = "outage"
+
+  :cut_short(report, _) = analyze(tree, Options { max_steps: 1000 }) else panic("too few steps")
+  expect report.ranking[0].event == "power" and report.ranking[1].event == "backup"
+  expect report.ranking[0].reduction.high < report.ranking[1].reduction.high
+}
+
+test "a probability of -0 ties with one of 0" {
+  events: List<Event> = [Event("c", 0.0), Event("b", -0.0), Event("a", 0.0)]
+  tree = Tree { top: "top", gates: [Gate.any_of("top", ["a", "b", "c"])], events }
+  order = each(Order.all)
+  expect_in_order(analyze(tree, Options { order }), order)
+}
