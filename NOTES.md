@@ -6,7 +6,7 @@
 - If a voting gate lists an input twice, is that one vote or two? Such a gate is refused. An and gate or an or gate may repeat an input, since that has only one meaning.
 
 ## Rules that must always hold
-1. Every listed set causes the top event, and no member can be left out.
+1. Every listed set causes the top event, and no member can be left out, so none is in it twice.
 2. A result that says it's complete has every such set, once.
 3. A cause that appears in several branches is one event: the probability is that of the tree as I described it.
 4. When a limit cuts the work short, the result says so, and the true probability is within its bounds.

@@ -60,9 +60,12 @@ pub fn Checker.accepts(edit self, graph: Graph, members: [Size], edit budget: Bu
   claim if succeeds { result == is_minimal_cut(graph, members) }
   claim if succeeds { @shows(graph, []) }
 
+  var has_repeat = false
   for at, member in members {
     invariant @shows(graph, members[..at])
+    invariant has_repeat != members[..at].all_distinct(each => each)
 
+    if @is_failed[member] { has_repeat = true }
     @set_event(graph, member, true, edit budget)
   }
 
@@ -88,7 +91,7 @@ pub fn Checker.accepts(edit self, graph: Graph, members: [Size], edit budget: Bu
     @set_event(graph, member, false, edit budget)
   }
 
-  is_minimal
+  is_minimal and not has_repeat
 }
 
 fn Checker.set_event(edit self, graph: Graph, event: Size, is_failed: Bool, edit budget: Budget) {

@@ -16,6 +16,19 @@ test "of all the sets of events, it accepts just the minimal cut sets" (seed: In
   }
 }
 
+test "a set that repeats a member is rejected, and leaves the check ready for the next" {
+  graph = Graph(Tree {
+    top: "top",
+    gates: [Gate.any_of("top", ["a", "both"]), Gate.all_of("both", ["b", "c"])],
+    events: [Event("a", 0.1), Event("b", 0.1), Event("c", 0.1)],
+  })
+
+  var checker = Checker(graph), budget = Budget(1000)
+  expect not checker.accepts(graph, [0, 0], edit budget)
+  expect not checker.accepts(graph, [1, 2, 1], edit budget)
+  expect checker.accepts(graph, [0], edit budget) and checker.accepts(graph, [1, 2], edit budget)
+}
+
 test "a failure that reaches many gates counts against the limit" {
   gates = List.filled_by(1000, i => Gate.any_of("g{i}", ["power"]))
   graph = Graph(Tree { top: "g0", gates, events: [Event("power", 0.1)] })

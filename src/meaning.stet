@@ -27,9 +27,11 @@ pub spec fn leaving_out(members: [Size], member: Int) -> [Size] {
   members.filter(other => other != member)
 }
 
-// The set causes the top event, and no member can be left out.
+// The set causes the top event, and no member can be left out. One that's there twice could be.
 pub spec fn is_minimal_cut(graph: Graph, members: [Size]) -> Bool {
-  causes_top(graph, members)
+  members.all(member => member < graph.events.size)
+    and members.all_distinct(member => member)
+    and causes_top(graph, members)
     and every member in members { not causes_top(graph, leaving_out(members, member)) }
 }
 
