@@ -1,7 +1,8 @@
 // Separates out a tree's self-contained branches, which the literature calls modules. Nothing under
 // such a branch is used outside it, so it can be solved alone, and then stands in the branch above
 // as if it were one independent event.
-import ./graph { Graph, Visit }
+import ./graph { Graph }
+import ./ordering { Visit }
 
 pub data Branch {
   // Each gate comes after its inputs, so the last is the branch's head.

@@ -1,5 +1,7 @@
 // Checks a tree, and turns its names into numbers.
-import ./tree { Event, Gate, InvalidTree, Tree }
+import ./ordering { inputs_first }
+import ./tree { Event, Gate, InvalidTree, Reason, Tree }
+import ./validity { has_fault, is_valid, gate_has_fault, names_in, has_input, is_caused_by }
 
 // A gate fails when at least `needed` of its inputs do, which covers all three kinds. An event is a
 // node with no inputs.
@@ -17,6 +19,9 @@ pub fn Graph.root(self) -> Size { @nodes.size - 1 }
 pub fn Graph.is_event(self, id: Size) -> Bool { id < @events.size }
 
 pub fn Graph.new(tree: Tree) -> Graph fails InvalidTree {
+  claim if fails refusal { has_fault(tree, refusal.name, refusal.reason) }
+  claim terminates
+
   for event in tree.events {
     if not 0.0 <= event.probability <= 1.0 {
       fail InvalidTree { name: event.name, reason: :bad_probability }
@@ -26,28 +31,51 @@ pub fn Graph.new(tree: Tree) -> Graph fails InvalidTree {
   names = tree.events.map(event => event.name) + tree.gates.map(gate => gate.name)
   positions = positions_by_name(names)
   top = position_of(positions, tree.top)
+  written = nodes_as_written(tree, positions)
+  numbering = inputs_first(tree, written.map(node => node.inputs), names)
 
-  var written = List.filled(tree.events.size, Node { needed: 1, inputs: [] })
-  for gate in tree.gates {
-    inputs = gate.inputs.map(input => position_of(positions, input))
-    written.push(Node { needed: failures_needed(gate), inputs })
-  }
-
-  order = inputs_first(written, names)
-  var ids = List<Size>.filled(written.size, 0)
-  for id, position in order { ids[position] = id }
-
-  var nodes = order.map(position => {
-    Node { needed: written[position].needed, inputs: written[position].inputs.map(at => ids[at]) }
+  var nodes = numbering.positions.map(position => {
+    Node {
+      needed: written[position].needed,
+      inputs: written[position].inputs.map(at => numbering.ids[at]),
+    }
   })
 
-  nodes.push(Node { needed: 1, inputs: [ids[top]] })
+  nodes.push(Node { needed: 1, inputs: [numbering.ids[top]] })
   Graph { events: tree.events, nodes }
 }
 
-fn positions_by_name(names: [Text]) -> Map<Text, Size> {
+// Returns a node for each of the tree's names, whose inputs are positions among those names.
+fn nodes_as_written(tree: Tree, positions: Map<Text, Size>) -> List<Node> fails InvalidTree {
+  proved require are_positions_of(names_in(tree), positions)
+  claim if succeeds { are_as_written(tree, result) }
+  claim if fails refusal { has_fault(tree, refusal.name, refusal.reason) }
+
+  var nodes = List.filled(tree.events.size, Node { needed: 1, inputs: [] })
+  for done, gate in tree.gates {
+    invariant nodes.size == tree.events.size + done
+    invariant every at in 0..tree.events.size { nodes[at].inputs.is_empty() }
+    invariant every at in 0..done {
+      stands_for(nodes[tree.events.size + at], tree.gates[at], names_in(tree))
+    }
+
+    inputs = gate.inputs.map(input => position_of(positions, input))
+    nodes.push(Node { needed: failures_needed(gate), inputs })
+  }
+
+  nodes
+}
+
+fn positions_by_name(names: [Text]) -> Map<Text, Size> fails InvalidTree {
+  claim if succeeds { are_positions_of(names, result) }
+  claim if fails refusal {
+    refusal.reason == :defined_twice and names.count_of(refusal.name) > 1
+  }
+
   var positions = Map<Text, Size>()
   for position, name in names {
+    invariant are_positions_of(names[..position], positions)
+
     if positions.has(name) { fail InvalidTree { name, reason: :defined_twice } }
     positions[name] = position
   }
@@ -59,7 +87,15 @@ fn position_of(positions: Map<Text, Size>, name: Str) -> Size {
   positions.get(name) else fail InvalidTree { name, reason: :undefined }
 }
 
-fn failures_needed(gate: Gate) -> Size {
+fn failures_needed(gate: Gate) -> Size fails InvalidTree {
+  claim if succeeds {
+    result == votes_of(gate) and every reason: Reason { not gate_has_fault(gate, reason) }
+  }
+
+  claim if fails refusal {
+    refusal.name == gate.name and gate_has_fault(gate, refusal.reason)
+  }
+
   name = gate.name
 
   // An empty gate is an unfinished branch. To say that it never fails would hide a risk.
@@ -73,7 +109,11 @@ fn failures_needed(gate: Gate) -> Size {
 
       // A repeated input could mean one vote or two, and the answers differ.
       var voters = Set<Text>()
-      for input in gate.inputs {
+      for at, input in gate.inputs {
+        invariant every voter: Text {
+          gate.inputs[..at].count_of(voter) == if voters.has(voter) { 1 } else { 0 }
+        }
+
         if voters.has(input) { fail InvalidTree { name, reason: :repeated_voter(input) } }
         voters.add(input)
       }
@@ -83,34 +123,33 @@ fn failures_needed(gate: Gate) -> Size {
   }
 }
 
-// A step of a depth-first walk. Walks keep their own stacks, so that a tree may have any depth.
-pub type Visit = enter(Size) | leave(Size)
+// The claims above are written in terms of these definitions.
 
-type Progress = unseen | open | placed
+spec fn are_positions_of(names: [Text], positions: Map<Text, Size>) -> Bool {
+  (every at, name in names { positions.get(name) == at })
+    and every name, at in positions { at < names.size and names[at] == name }
+}
 
-// Orders the nodes' positions so that each comes after its inputs. The events stay where they are.
-fn inputs_first(nodes: [Node], names: [Text]) -> List<Size> {
-  var order = List<Size>(), progress = List.filled(nodes.size, Progress.unseen)
-  var visits = List<Visit>()
-  for at in reverse 0..nodes.size { visits.push(:enter(at)) }
-
-  while visits.pop() is some(visit) {
-    match visit {
-      :enter(at) => match progress[at] {
-        :unseen => {
-          progress[at] = :open
-          visits.push(:leave(at))
-          for input in nodes[at].inputs { visits.push(:enter(input)) }
-        }
-        :open => fail InvalidTree { name: names[at], reason: :cycle }
-        :placed => {}
-      }
-      :leave(at) => {
-        progress[at] = :placed
-        order.push(at)
-      }
+spec fn are_as_written(tree: Tree, nodes: [Node]) -> Bool {
+  nodes.size == tree.events.size + tree.gates.size
+    and (every at in 0..tree.events.size { nodes[at].inputs.is_empty() })
+    and every at, gate in tree.gates {
+      stands_for(nodes[tree.events.size + at], gate, names_in(tree))
     }
-  }
+}
 
-  order
+// The gate has no fault of its own, and the node is the same gate with numbers in place of `names`.
+spec fn stands_for(node: Node, gate: Gate, names: [Text]) -> Bool {
+  (every reason: Reason { not gate_has_fault(gate, reason) })
+    and node.needed == votes_of(gate)
+    and node.inputs.size == gate.inputs.size
+    and every at, input in node.inputs { input < names.size and names[input] == gate.inputs[at] }
+}
+
+spec fn votes_of(gate: Gate) -> Int {
+  match gate.kind {
+    :all_of => gate.inputs.size
+    :any_of => 1
+    :at_least(votes) => votes
+  }
 }

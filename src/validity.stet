@@ -1,0 +1,74 @@
+// What it takes for a tree to make no sense, in the terms that the claims use. None of this is
+// compiled.
+import ./tree { Gate, InvalidTree, Reason, Tree }
+
+// There's nothing that the tree could truly be refused for.
+pub spec fn is_valid(tree: Tree) -> Bool {
+  every name: Text {
+    every reason: Reason { not has_fault(tree, name, reason) }
+  }
+}
+
+pub spec fn has_fault(tree: Tree, name: Text, reason: Reason) -> Bool {
+  match reason {
+    :defined_twice => names_in(tree).count_of(name) > 1
+    :undefined => not names_in(tree).has(name)
+      and (name == tree.top or tree.gates.any(gate => gate.inputs.has(name)))
+    :bad_probability =>
+      tree.events.any(event => { event.name == name and not 0.0 <= event.probability <= 1.0 })
+    :no_inputs | :bad_vote_count | :repeated_voter(_) =>
+      tree.gates.any(gate => { gate.name == name and gate_has_fault(gate, reason) })
+    :cycle => is_caused_by(tree, name, name)
+  }
+}
+
+pub spec fn gate_has_fault(gate: Gate, reason: Reason) -> Bool {
+  match reason {
+    :no_inputs => gate.inputs.is_empty()
+    :bad_vote_count => gate.kind is :at_least(votes) and not 1 <= votes <= gate.inputs.size
+    :repeated_voter(input) => gate.kind is :at_least(_) and gate.inputs.count_of(input) > 1
+    :defined_twice | :undefined | :bad_probability | :cycle => false
+  }
+}
+
+pub spec fn names_in(tree: Tree) -> [Text] {
+  tree.events.map(event => event.name) + tree.gates.map(gate => gate.name)
+}
+
+pub spec fn has_input(tree: Tree, name: Text, input: Text) -> Bool {
+  opaque
+  tree.gates.any(gate => gate.name == name and gate.inputs.has(input))
+}
+
+pub spec data Chain { names: List<Text> }
+
+// A chain of one or more inputs leads down from `effect` to `cause`.
+pub spec fn is_caused_by(tree: Tree, effect: Text, cause: Text) -> Bool {
+  opaque
+  any chain: Chain { links(tree, chain, effect, cause) }
+}
+
+pub spec fn links(tree: Tree, chain: Chain, effect: Text, cause: Text) -> Bool {
+  chain.names.size >= 2
+    and chain.names[0] == effect
+    and chain.names[chain.names.size - 1] == cause
+    and every at in 1..chain.names.size { has_input(tree, chain.names[at - 1], chain.names[at]) }
+}
+
+pub proof fn an_input_is_a_cause(tree: Tree, name: Text, input: Text) {
+  require has_input(tree, name, input)
+  claim is_caused_by(tree, name, input)
+
+  prove links(tree, Chain { names: [name, input] }, name, input)
+}
+
+pub proof fn so_is_its_input(tree: Tree, effect: Text, cause: Text, input: Text) {
+  require is_caused_by(tree, effect, cause) and has_input(tree, cause, input)
+  claim is_caused_by(tree, effect, input)
+
+  prove every chain: Chain {
+    if links(tree, chain, effect, cause) { is_caused_by(tree, effect, input) }
+  } by {
+    prove links(tree, Chain { names: chain.names + [input] }, effect, input)
+  }
+}
