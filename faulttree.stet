@@ -11,6 +11,7 @@ import ./src/listing { Lister }
 import ./src/report
 import ./src/solver
 import ./src/tree as trees
+import ./src/validity { has_fault, is_valid }
 
 pub type Tree = trees.Tree
 pub type Event = trees.Event
@@ -41,6 +42,12 @@ pub data Options {
 
 // Finds a tree's minimal cut sets, the probability of its top event, and a ranking of its events.
 pub fn analyze(tree: Tree, options: Options = Options {}) -> Analysis fails InvalidTree {
+  // Only a tree that makes sense gets an answer, and a refusal names a fault that's really there.
+  claim if succeeds { is_valid(tree) }
+  claim if fails refusal {
+    has_fault(tree, refusal.name, refusal.reason) and not is_valid(tree)
+  }
+
   graph = Graph(tree)
   branches = separate(graph)
   solution = solver.solve(graph, branches, options.max_steps)

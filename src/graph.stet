@@ -1,7 +1,9 @@
 // Checks a tree, and turns its names into numbers.
-import ./ordering { inputs_first }
+import ./ordering { Numbering, inputs_first }
 import ./tree { Event, Gate, InvalidTree, Reason, Tree }
-import ./validity { has_fault, is_valid, gate_has_fault, names_in, has_input, is_caused_by }
+import ./validity {
+  Chain, links, has_fault, is_valid, gate_has_fault, names_in, has_input, is_caused_by,
+}
 
 // A gate fails when at least `needed` of its inputs do, which covers all three kinds. An event is a
 // node with no inputs.
@@ -20,7 +22,9 @@ pub fn Graph.is_event(self, id: Size) -> Bool { id < @events.size }
 
 pub fn Graph.new(tree: Tree) -> Graph fails InvalidTree {
   claim if fails refusal { has_fault(tree, refusal.name, refusal.reason) }
+  claim if succeeds { is_valid(tree) }
   claim terminates
+  claim never panics
 
   for event in tree.events {
     if not 0.0 <= event.probability <= 1.0 {
@@ -33,6 +37,7 @@ pub fn Graph.new(tree: Tree) -> Graph fails InvalidTree {
   top = position_of(positions, tree.top)
   written = nodes_as_written(tree, positions)
   numbering = inputs_first(tree, written.map(node => node.inputs), names)
+  proof nothing_else_can_be_wrong(tree, positions, written, numbering)
 
   var nodes = numbering.positions.map(position => {
     Node {
@@ -152,4 +157,49 @@ spec fn votes_of(gate: Gate) -> Int {
     :any_of => 1
     :at_least(votes) => votes
   }
+}
+
+proof fn nothing_else_can_be_wrong(
+  tree: Tree,
+  positions: Map<Text, Size>,
+  written: [Node],
+  numbering: Numbering,
+) {
+  require every event in tree.events { 0.0 <= event.probability <= 1.0 }
+  require are_positions_of(names_in(tree), positions) and positions.has(tree.top)
+  require are_as_written(tree, written)
+  require numbering.is_right_for(written.map(node => node.inputs), tree.events.size)
+  claim is_valid(tree)
+
+  names = names_in(tree)
+  prove names.all_distinct(name => name)
+  prove every name: Text { not has_fault(tree, name, :defined_twice) }
+  prove every gate in tree.gates {
+    every input in gate.inputs { names.has(input) }
+  }
+
+  prove every name: Text { not has_fault(tree, name, :undefined) }
+
+  prove every name: Text {
+    every input: Text {
+      if has_input(tree, name, input) {
+        id_of(input, positions, numbering) < id_of(name, positions, numbering)
+      }
+    }
+  }
+
+  prove every name: Text { not is_caused_by(tree, name, name) } by {
+    prove every chain: Chain { not links(tree, chain, name, name) } by {
+      if links(tree, chain, name, name) {
+        prove every at in 1..chain.names.size {
+          id_of(chain.names[at], positions, numbering) < id_of(chain.names[0], positions, numbering)
+        }
+      }
+    }
+  }
+}
+
+spec fn id_of(name: Text, positions: Map<Text, Size>, numbering: Numbering) -> Int {
+  position = positions.get(name) else return -1
+  if position < numbering.ids.size { numbering.ids[position] } else { -1 }
 }
