@@ -8,10 +8,13 @@ import ./src/budget { Budget, OutOfSteps }
 import ./src/checker { Checker }
 import ./src/graph { Graph }
 import ./src/listing { Lister }
-import ./src/report
+import ./src/meaning { is_minimal_cut }
+import ./src/report { sets_in }
 import ./src/solver
+import ./src/translation
 import ./src/tree as trees
 import ./src/validity { has_fault, is_valid }
+import ./src/written
 
 pub type Tree = trees.Tree
 pub type Event = trees.Event
@@ -48,11 +51,16 @@ pub fn analyze(tree: Tree, options: Options = Options {}) -> Analysis fails Inva
     has_fault(tree, refusal.name, refusal.reason) and not is_valid(tree)
   }
 
+  // Every set that's listed causes the top event, and no member can be left out.
+  claim if succeeds {
+    every set in sets_in(result) { written.is_minimal_cut(tree, set.events) }
+  }
+
   graph = Graph(tree)
   branches = separate(graph)
   solution = solver.solve(graph, branches, options.max_steps)
   (cut_sets, listing_limit) =
-    list_sets(graph, Lister(graph, branches, solution.families, options.order), options)
+    list_sets(tree, graph, Lister(graph, branches, solution.families, options.order), options)
 
   var reached = List<Limit>()
   if not solution.is_complete { reached.push(:max_steps) }
@@ -68,14 +76,24 @@ pub fn analyze(tree: Tree, options: Options = Options {}) -> Analysis fails Inva
 }
 
 // Returns the sets, and the limit that stopped the list early, if one did.
-fn list_sets(graph: Graph, take lister: Lister, options: Options) -> (List<CutSet>, Limit?) {
+fn list_sets(
+  tree: Tree,
+  graph: Graph,
+  take lister: Lister,
+  options: Options,
+) -> (List<CutSet>, Limit?) {
+  proved require graph.describes(tree)
+  claim every set in result.0 { written.is_minimal_cut(tree, set.events) }
+
   var sets = List<CutSet>(), checker = Checker(graph), budget = Budget(options.max_steps)
   while lister.has_next() {
     if sets.size == options.max_sets { return (sets, :max_sets) }
-    set = next_set(graph, edit lister, edit checker, edit budget) catch OutOfSteps(_) {
+    members = next_set(graph, edit lister, edit checker, edit budget) catch OutOfSteps(_) {
       return (sets, :max_steps)
     }
 
+    set = report.cut_set_of(graph, members)
+    proof translation.minimal_by_name(graph, tree, members, set.events)
     sets.push(set)
   }
 
@@ -87,14 +105,14 @@ fn next_set(
   edit lister: Lister,
   edit checker: Checker,
   edit budget: Budget,
-) -> CutSet {
+) -> List<Size> {
   proved require checker.shows(graph, [])
-  claim if succeeds { checker.shows(graph, []) }
+  claim if succeeds { checker.shows(graph, []) and is_minimal_cut(graph, result) }
 
   members = lister.next(edit budget)
   if not checker.accepts(graph, members, edit budget) {
     panic("the lister only finds minimal cut sets")
   }
 
-  report.cut_set_of(graph, members)
+  members
 }

@@ -1,4 +1,6 @@
 // Checks a tree, and turns its names into numbers.
+part proofs/graph
+
 import ./ordering { Numbering, inputs_first }
 import ./tree { Event, Gate, InvalidTree, Reason, Tree }
 import ./validity {
@@ -11,7 +13,12 @@ pub data Node { needed: Size, inputs: List<Size> } where needed >= 1
 
 // The first nodes are the events, in the tree's order. Each gate comes after its inputs. The last
 // node is an extra gate that passes on the tree's top, so the root is a gate even if the top isn't.
-pub type Graph { pub readonly events: List<Event>, pub readonly nodes: List<Node> }
+pub type Graph {
+  pub readonly events: List<Event>,
+  pub readonly nodes: List<Node>,
+  // The name of each node but the root.
+  pub readonly names: ProofOnly<List<Text>>,
+}
   where events.size < nodes.size and every id, node in nodes {
     every input in node.inputs { input < id }
   }
@@ -22,7 +29,7 @@ pub fn Graph.is_event(self, id: Size) -> Bool { id < @events.size }
 
 pub fn Graph.new(tree: Tree) -> Graph fails InvalidTree {
   claim if fails refusal { has_fault(tree, refusal.name, refusal.reason) }
-  claim if succeeds { is_valid(tree) }
+  claim if succeeds { is_valid(tree) and result.describes(tree) }
   claim terminates
   claim never panics
 
@@ -47,7 +54,9 @@ pub fn Graph.new(tree: Tree) -> Graph fails InvalidTree {
   })
 
   nodes.push(Node { needed: 1, inputs: [numbering.ids[top]] })
-  Graph { events: tree.events, nodes }
+  spec new_names = numbering.positions.map(position => names[position])
+  proof renumbering_keeps_the_gates(tree, written, numbering, nodes, new_names)
+  Graph { events: tree.events, nodes, names: proof_only(new_names) }
 }
 
 // Returns a node for each of the tree's names, whose inputs are positions among those names.
@@ -130,6 +139,24 @@ fn failures_needed(gate: Gate) -> Size fails InvalidTree {
 
 // The claims above are written in terms of these definitions.
 
+// The graph has the tree's events, gates and top, and nothing else.
+pub spec fn Graph.describes(self, tree: Tree) -> Bool {
+  identical(@events, tree.events)
+    and @events.all_distinct(event => event.name)
+    and @names.size == tree.events.size + tree.gates.size
+    and @nodes.size == @names.size + 1
+    and (every id, event in @events {
+      @names[id] == event.name and not tree.gates.any(gate => gate.name == event.name)
+    })
+    and (every id in @events.size..@names.size {
+      tree.gates.first_where(each => each.name == @names[id]) is some(gate)
+        and stands_for(@nodes[id], gate, @names)
+    })
+    and @nodes[@names.size].needed == 1
+    and @nodes[@names.size].inputs is [top]
+    and @names[top] == tree.top
+}
+
 spec fn are_positions_of(names: [Text], positions: Map<Text, Size>) -> Bool {
   (every at, name in names { positions.get(name) == at })
     and every name, at in positions { at < names.size and names[at] == name }
@@ -144,7 +171,7 @@ spec fn are_as_written(tree: Tree, nodes: [Node]) -> Bool {
 }
 
 // The gate has no fault of its own, and the node is the same gate with numbers in place of `names`.
-spec fn stands_for(node: Node, gate: Gate, names: [Text]) -> Bool {
+pub spec fn stands_for(node: Node, gate: Gate, names: [Text]) -> Bool {
   (every reason: Reason { not gate_has_fault(gate, reason) })
     and node.needed == votes_of(gate)
     and node.inputs.size == gate.inputs.size
@@ -157,49 +184,4 @@ spec fn votes_of(gate: Gate) -> Int {
     :any_of => 1
     :at_least(votes) => votes
   }
-}
-
-proof fn nothing_else_can_be_wrong(
-  tree: Tree,
-  positions: Map<Text, Size>,
-  written: [Node],
-  numbering: Numbering,
-) {
-  require every event in tree.events { 0.0 <= event.probability <= 1.0 }
-  require are_positions_of(names_in(tree), positions) and positions.has(tree.top)
-  require are_as_written(tree, written)
-  require numbering.is_right_for(written.map(node => node.inputs), tree.events.size)
-  claim is_valid(tree)
-
-  names = names_in(tree)
-  prove names.all_distinct(name => name)
-  prove every name: Text { not has_fault(tree, name, :defined_twice) }
-  prove every gate in tree.gates {
-    every input in gate.inputs { names.has(input) }
-  }
-
-  prove every name: Text { not has_fault(tree, name, :undefined) }
-
-  prove every name: Text {
-    every input: Text {
-      if has_input(tree, name, input) {
-        id_of(input, positions, numbering) < id_of(name, positions, numbering)
-      }
-    }
-  }
-
-  prove every name: Text { not is_caused_by(tree, name, name) } by {
-    prove every chain: Chain { not links(tree, chain, name, name) } by {
-      if links(tree, chain, name, name) {
-        prove every at in 1..chain.names.size {
-          id_of(chain.names[at], positions, numbering) < id_of(chain.names[0], positions, numbering)
-        }
-      }
-    }
-  }
-}
-
-spec fn id_of(name: Text, positions: Map<Text, Size>, numbering: Numbering) -> Int {
-  position = positions.get(name) else return -1
-  if position < numbering.ids.size { numbering.ids[position] } else { -1 }
 }

@@ -2,6 +2,7 @@
 import ./graph { Graph }
 import ./listing { Order }
 import ./meaning { is_minimal_cut }
+import ./translation { are_names_of }
 
 pub type Analysis =
   | complete(Report<F64>)
@@ -34,8 +35,16 @@ pub Bounds is Shown {
   fn text(self) -> Text { "{@low} to {@high}" }
 }
 
+pub spec fn sets_in(analysis: Analysis) -> [CutSet] {
+  match analysis {
+    :complete(report) => report.cut_sets
+    :cut_short(report, _) => report.cut_sets
+  }
+}
+
 pub fn cut_set_of(graph: Graph, members: [Size]) -> CutSet {
   proved require is_minimal_cut(graph, members)
+  claim are_names_of(graph, members, result.events)
 
   // The factors are sorted so that sets with the same ones round alike, and tie.
   var product = 1.0
@@ -45,6 +54,8 @@ pub fn cut_set_of(graph: Graph, members: [Size]) -> CutSet {
 
 // Puts what was found in order, and says whether it's the whole answer.
 pub fn conclude(take found: Report<Bounds>, order: Order, take reached: List<Limit>) -> Analysis {
+  claim is_permutation(sets_in(result), found.cut_sets)
+
   sort_sets(edit found.cut_sets, order)
   found.ranking.sort_by(cause => (-cause.reduction.low, -cause.reduction.high, cause.event[..]))
   if not reached.is_empty() { return :cut_short(found, reached) }
@@ -62,6 +73,8 @@ pub fn conclude(take found: Report<Bounds>, order: Order, take reached: List<Lim
 
 // The lister goes by logarithms and doesn't break ties, so this settles the exact order.
 fn sort_sets(edit sets: List<CutSet>, order: Order) {
+  claim is_permutation(sets, old sets)
+
   match order {
     :smallest_first => sets.sort_by(set => (set.events.size, -set.probability, set.events[..]))
     :likeliest_first => sets.sort_by(set => (-set.probability, set.events.size, set.events[..]))

@@ -1,0 +1,118 @@
+// Why the numbered tree means the same as the one that was written. None of this is compiled.
+import ./graph { Graph, stands_for }
+import ./meaning
+import ./tree { Tree }
+import ./written
+
+// The two lists have the same events, in any order.
+pub spec fn are_same_events(graph: Graph, ids: [Size], names: [Text]) -> Bool {
+  every id, event in graph.events { ids.has(id) == names.has(event.name) }
+}
+
+pub spec fn ids_of(graph: Graph, names: [Text]) -> [Size] {
+  claim are_same_events(graph, result, names)
+  claim result.size <= graph.events.size and every id in result { id < graph.events.size }
+
+  var ids: [Size] = []
+  for id, event in graph.events {
+    invariant ids.size <= id and every each in ids { each < id }
+    invariant every each in 0..id { ids.has(each) == names.has(graph.events[each].name) }
+
+    if names.has(event.name) { ids = ids + [Size(id)] }
+  }
+
+  ids
+}
+
+pub proof fn same_top(graph: Graph, tree: Tree, ids: [Size], names: [Text]) {
+  require graph.describes(tree) and are_same_events(graph, ids, names)
+  claim meaning.causes_top(graph, ids) == written.causes_top(tree, names)
+
+  root = graph.nodes.size - 1
+  inputs = graph.nodes[root].inputs
+  same_node(graph, tree, ids, names, inputs[0], tree.gates.size)
+  prove meaning.failures_among(graph, ids, root, inputs[..0]) == 0
+}
+
+proof fn same_node(graph: Graph, tree: Tree, ids: [Size], names: [Text], id: Size, depth: Int) {
+  require graph.describes(tree) and are_same_events(graph, ids, names)
+  require id < graph.names.size and depth > id - graph.events.size
+  claim meaning.happens(graph, ids, id) == written.happens(tree, names, graph.names[id], depth)
+  decreases id
+
+  if id >= graph.events.size
+      and tree.gates.first_where(each => each.name == graph.names[id]) is some(gate) {
+    inputs = graph.nodes[id].inputs
+    prove stands_for(graph.nodes[id], gate, graph.names)
+    prove every at, input in inputs {
+      meaning.happens(graph, ids, input) == written.happens(tree, names, gate.inputs[at], depth - 1)
+    } by {
+      same_node(graph, tree, ids, names, input, depth - 1)
+    }
+
+    same_count(graph, tree, ids, names, id, inputs, gate.inputs, depth - 1)
+  }
+}
+
+proof fn same_count(
+  graph: Graph,
+  tree: Tree,
+  ids: [Size],
+  names: [Text],
+  gate: Size,
+  inputs: [Size],
+  input_names: [Text],
+  depth: Int,
+) {
+  require inputs.size == input_names.size
+  require every at, input in inputs {
+    input < gate
+      and meaning.happens(graph, ids, input) == written.happens(tree, names, input_names[at], depth)
+  }
+
+  claim meaning.failures_among(graph, ids, gate, inputs)
+    == written.failures_among(tree, names, input_names, depth)
+  decreases inputs.size
+
+  if inputs.size > 0 {
+    last = inputs.size - 1
+    same_count(graph, tree, ids, names, gate, inputs[..last], input_names[..last], depth)
+  }
+}
+
+// `names` has the name of each of the members, in any order.
+pub spec fn are_names_of(graph: Graph, members: [Size], names: [Text]) -> Bool {
+  members.all(member => member < graph.events.size)
+    and is_permutation(names, members.map(member => graph.events[member].name))
+}
+
+pub proof fn names_are_same_events(graph: Graph, tree: Tree, members: [Size], names: [Text]) {
+  require graph.describes(tree) and are_names_of(graph, members, names)
+  claim are_same_events(graph, members, names)
+  claim every name in names {
+    any member in members { graph.events[member].name == name }
+  }
+
+  permutation_has_same_items(names, members.map(member => graph.events[member].name))
+}
+
+pub proof fn minimal_by_name(graph: Graph, tree: Tree, members: [Size], names: [Text]) {
+  require graph.describes(tree) and are_names_of(graph, members, names)
+  require meaning.is_minimal_cut(graph, members)
+  claim written.is_minimal_cut(tree, names)
+
+  names_are_same_events(graph, tree, members, names)
+  same_top(graph, tree, members, names)
+  permutation_distinct(names, members.map(member => graph.events[member].name), name => name)
+  prove every others: List<Text> {
+    if others.all(other => names.has(other)) and written.causes_top(tree, others) {
+      names.all(name => others.has(name))
+    }
+  } by {
+    part = ids_of(graph, others)
+    same_top(graph, tree, part, others)
+    prove every member in members { part.has(member) } by {
+      if not part.has(member) { meaning.no_part_is_enough(graph, members, part, member) }
+    }
+  }
+}
