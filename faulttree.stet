@@ -9,7 +9,7 @@ import ./src/checker { Checker }
 import ./src/graph { Graph }
 import ./src/listing { Lister }
 import ./src/meaning { is_minimal_cut }
-import ./src/report { sets_in }
+import ./src/report { causes_in, sets_in }
 import ./src/solver
 import ./src/translation
 import ./src/tree as trees
@@ -56,6 +56,24 @@ pub fn analyze(tree: Tree, options: Options = Options {}) -> Analysis fails Inva
     every set in sets_in(result) { written.is_minimal_cut(tree, set.events) }
   }
 
+  // Members are in order of name, so a set can't be listed twice in different orders either.
+  claim if succeeds {
+    sets_in(result).all_distinct(set => set.events)
+      and every set in sets_in(result) { set.events.is_sorted() }
+  }
+
+  // Each event is ranked once.
+  claim if succeeds {
+    is_permutation(causes_in(result), tree.events.map(event => event.name))
+  }
+
+  // The list keeps to `max_sets`. A partial result names a limit, and only blames that one if the
+  // list is full.
+  claim if succeeds { sets_in(result).size <= options.max_sets }
+  claim if succeeds and result is :cut_short(found, limits) {
+    not limits.is_empty() and if limits.has(:max_sets) { found.cut_sets.size == options.max_sets }
+  }
+
   graph = Graph(tree)
   branches = separate(graph)
   solution = solver.solve(graph, branches, options.max_steps)
@@ -83,7 +101,12 @@ fn list_sets(
   options: Options,
 ) -> (List<CutSet>, Limit?) {
   proved require graph.describes(tree)
-  claim every set in result.0 { written.is_minimal_cut(tree, set.events) }
+  claim every set in result.0 {
+    written.is_minimal_cut(tree, set.events) and set.events.is_sorted()
+  }
+
+  claim result.0.size <= options.max_sets
+  claim if result.1 == Limit.max_sets { result.0.size == options.max_sets }
 
   var sets = List<CutSet>(), checker = Checker(graph), budget = Budget(options.max_steps)
   while lister.has_next() {

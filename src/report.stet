@@ -42,9 +42,16 @@ pub spec fn sets_in(analysis: Analysis) -> [CutSet] {
   }
 }
 
+pub spec fn causes_in(analysis: Analysis) -> [Text] {
+  match analysis {
+    :complete(report) => report.ranking.map(cause => cause.event)
+    :cut_short(report, _) => report.ranking.map(cause => cause.event)
+  }
+}
+
 pub fn cut_set_of(graph: Graph, members: [Size]) -> CutSet {
   proved require is_minimal_cut(graph, members)
-  claim are_names_of(graph, members, result.events)
+  claim are_names_of(graph, members, result.events) and result.events.is_sorted()
 
   // The factors are sorted so that sets with the same ones round alike, and tie.
   var product = 1.0
@@ -54,7 +61,12 @@ pub fn cut_set_of(graph: Graph, members: [Size]) -> CutSet {
 
 // Puts what was found in order, and says whether it's the whole answer.
 pub fn conclude(take found: Report<Bounds>, order: Order, take reached: List<Limit>) -> Analysis {
+  require are_all_different(found.cut_sets)
   claim is_permutation(sets_in(result), found.cut_sets)
+  claim sets_in(result).all_distinct(set => set.events)
+  claim is_permutation(causes_in(result), found.ranking.map(cause => cause.event))
+  claim if result is :cut_short(_, limits) { limits == reached }
+  claim (result is :complete(_)) == reached.is_empty()
 
   sort_sets(edit found.cut_sets, order)
   found.ranking.sort_by(cause => (-cause.reduction.low, -cause.reduction.high, cause.event[..]))
@@ -69,6 +81,22 @@ pub fn conclude(take found: Report<Bounds>, order: Order, take reached: List<Lim
     }),
     cut_sets: take found.cut_sets,
   })
+}
+
+fn are_all_different(sets: [CutSet]) -> Bool {
+  claim result == sets.all_distinct(set => set.events)
+
+  var seen = Set<[Text]>()
+  for at, set in sets {
+    invariant every events in seen {
+      any i in 0..at { sets[i].events == events }
+    }
+
+    if seen.has(set.events) { return false }
+    seen.add(set.events)
+  }
+
+  true
 }
 
 // The lister goes by logarithms and doesn't break ties, so this settles the exact order.
