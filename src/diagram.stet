@@ -1,5 +1,6 @@
 // Decision diagrams. Each split asks whether one of a branch's leaves has failed, and equal splits
 // are stored once.
+part proofs/diagram
 
 // A split's position in its diagram.
 pub type Id = Size
@@ -11,7 +12,7 @@ pub const unknown: Id = 2
 pub const answer_count: Size = 3
 
 // An answer sorts below every leaf.
-const answer_level: Size = 1 << 50
+pub const answer_level: Size = 1 << 50
 
 // `level` is the leaf's position in its branch. Levels only rise along a path.
 pub data Split { level: Size, if_working: Id, if_failed: Id }
@@ -19,7 +20,12 @@ pub data Split { level: Size, if_working: Id, if_failed: Id }
 // Each split comes after those that it leads to, and all but the answers are under the root.
 pub data Diagram { splits: List<Split>, root: Id }
 
-pub fn Diagram.always(answer: Id) -> Diagram { Diagram { splits: answers(), root: answer } }
+pub fn Diagram.always(answer: Id) -> Diagram {
+  require answer < answer_count
+  claim result.is_well_formed() and levels_rise(result.splits) and result.root == answer
+
+  Diagram { splits: answers(), root: answer }
+}
 
 pub fn Diagram.is_exact(self) -> Bool {
   @root != unknown
@@ -30,14 +36,26 @@ pub fn Diagram.is_exact(self) -> Bool {
 
 // Holds the splits of diagrams that are being built.
 pub type Store { pub readonly splits: List<Split>, ids: Map<Split, Id> }
+  claim are_well_formed(@splits)
+  claim every split, id in @ids { answer_count <= id < @splits.size and @splits[id] == split }
 
 fn answers() -> List<Split> {
   List.filled_by(answer_count, id => Split { level: answer_level, if_working: id, if_failed: id })
 }
 
-pub fn Store.new() -> Store { Store { splits: answers(), ids: Map() } }
+pub fn Store.new() -> Store {
+  claim result.splits.size == answer_count
+
+  Store { splits: answers(), ids: Map() }
+}
 
 pub fn Store.add(edit self, split: Split) -> Id {
+  require split.if_working < @splits.size and split.if_failed < @splits.size
+  claim answer_count <= result < @splits.size and @splits[result] == split
+  claim @splits == old @splits or @splits == old @splits + [split]
+  claim extends(@splits, old @splits)
+
+  proof adding_extends(@splits, split)
   id = @ids.get_or_insert(split, @splits.size)
   if id == @splits.size { @splits.push(split) }
   id
@@ -45,22 +63,104 @@ pub fn Store.add(edit self, split: Split) -> Id {
 
 // Copies out one diagram, leaving behind the splits that were only needed on the way to it.
 pub fn Store.extract(self, root: Id) -> Diagram {
-  var is_used = List.filled(@splits.size, false)
-  is_used[root] = true
-  for id, split in reverse @splits {
-    if is_used[id] {
-      is_used[split.if_working] = true
-      is_used[split.if_failed] = true
-    }
+  claim result.is_well_formed() and if levels_rise(@splits) { levels_rise(result.splits) }
+  claim every state: State {
+    answer(result.splits, result.root, state) == answer(@splits, root, state)
   }
 
+  is_used = @under(root)
   var splits = answers(), new_ids = List<Id>.filled_by(@splits.size, id => id)
   for id in answer_count..@splits.size {
+    invariant are_well_formed(splits) and new_ids.size == @splits.size
+    invariant are_copied(@splits, id, is_used, splits, new_ids)
+    invariant if levels_rise(@splits) { levels_rise(splits) }
+
     if not is_used[id] { continue }
     Split { level, if_working, if_failed } = @splits[id]
     new_ids[id] = splits.size
     splits.push(Split { level, if_working: new_ids[if_working], if_failed: new_ids[if_failed] })
   }
 
+  prove every state: State {
+    answer(splits, new_ids[root], state) == answer(@splits, root, state)
+  } by {
+    a_copy_is_the_same(@splits, is_used, splits, new_ids, root, state)
+  }
+
   Diagram { splits, root: new_ids[root] }
+}
+
+// Marks the root and the splits that it leads to.
+fn Store.under(self, root: Id) -> List<Bool> {
+  claim root < @splits.size and is_closed(@splits, result, 0) and result[root]
+
+  var is_used = List.filled(@splits.size, false)
+  is_used[root] = true
+  for id, split in reverse @splits {
+    invariant is_closed(@splits, is_used, id) and is_used[root]
+
+    if is_used[id] {
+      is_used[split.if_working] = true
+      is_used[split.if_failed] = true
+    }
+  }
+
+  is_used
+}
+
+// The claims above, and those about diagrams elsewhere, are written in terms of these definitions.
+
+// Which of a branch's leaves have failed, by level.
+pub spec data State { leaves: List<Bool> }
+
+pub spec fn State.has_failed(self, level: Int) -> Bool {
+  0 <= level < @leaves.size and @leaves[level]
+}
+
+// The answer at the end of the path that this state takes from a split.
+pub spec fn answer(splits: [Split], id: Id, state: State) -> Id {
+  claim result < answer_count
+  decreases id
+
+  if id < answer_count { return id }
+  split = splits.get(id) else return unknown
+  next = if state.has_failed(split.level) { split.if_failed } else { split.if_working }
+  if next < id { answer(splits, next, state) } else { unknown }
+}
+
+pub spec fn are_well_formed(splits: [Split]) -> Bool {
+  splits.size >= answer_count and every id, split in splits {
+    if id < answer_count {
+      split.level == answer_level and split.if_working == id and split.if_failed == id
+    } else {
+      split.if_working < id and split.if_failed < id
+    }
+  }
+}
+
+pub spec fn Diagram.is_well_formed(self) -> Bool {
+  are_well_formed(@splits) and @root < @splits.size
+}
+
+// So no path splits on the same leaf twice.
+pub spec fn levels_rise(splits: [Split]) -> Bool {
+  every id in answer_count..splits.size { is_above(splits[id], splits) }
+}
+
+pub spec fn is_above(split: Split, splits: [Split]) -> Bool {
+  split.if_working < splits.size
+    and split.level < splits[split.if_working].level
+    and split.if_failed < splits.size
+    and split.level < splits[split.if_failed].level
+}
+
+// All of the earlier splits are still there, and mean what they did.
+pub spec fn extends(splits: [Split], earlier: [Split]) -> Bool {
+  earlier.size <= splits.size
+    and (every id, split in earlier { splits[id] == split })
+    and every id: Id {
+      every state: State {
+        if id < earlier.size { answer(splits, id, state) == answer(earlier, id, state) }
+      }
+    }
 }
