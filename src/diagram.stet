@@ -148,7 +148,8 @@ pub spec fn levels_rise(splits: [Split]) -> Bool {
 }
 
 pub spec fn is_above(split: Split, splits: [Split]) -> Bool {
-  split.if_working < splits.size
+  split.level < answer_level
+    and split.if_working < splits.size
     and split.level < splits[split.if_working].level
     and split.if_failed < splits.size
     and split.level < splits[split.if_failed].level

@@ -1,9 +1,15 @@
 // Works out when a branch fails, as a decision diagram. A path splits on each leaf at most once,
 // which is how a cause that several gates share is treated as one event.
+part proofs/logic
+
 import ./branches { Branch }
 import ./budget { Budget }
-import ./diagram { Diagram, Id, Split, Store, no, unknown, yes }
+import ./diagram {
+  Diagram, Id, Split, State, Store, answer, answer_count, answer_level, are_well_formed, extends,
+  is_above, levels_rise, no, unknown, yes,
+}
 import ./graph { Graph }
+import ./meaning { failures_among, happens }
 import ./probability { rarity }
 import ./report { Bounds }
 
@@ -51,13 +57,28 @@ pub fn fewest_steps(graph: Graph, branch: Branch) -> Int {
 }
 
 pub fn diagram_of(graph: Graph, branch: Branch, cutoff: Cutoff, edit budget: Budget) -> Diagram {
+  require branch.gates.all(gate => not graph.is_event(gate))
+  claim if succeeds { is_diagram_of(graph, branch, result) }
+
   var builder = Builder { cutoff, store: Store(), solved: Map() }, roots = Map<Size, Id>()
-  for level, leaf in branch.leaves { roots[leaf] = builder.split(level, no, yes) }
+  for level, leaf in branch.leaves {
+    invariant builder.is_right() and are_roots(graph, branch, builder.store.splits, roots)
+
+    root = builder.split(level, no, yes)
+    proof a_leaf_is_its_split(graph, branch, builder.store.splits, level, root)
+    roots[leaf] = root
+  }
 
   for gate in branch.gates {
+    invariant builder.is_right() and are_roots(graph, branch, builder.store.splits, roots)
+
     node = graph.nodes[gate]
     inputs = node.inputs.map(input => root_of(roots, input))
-    roots[gate] = builder.at_least(node.needed, inputs, edit budget)
+    spec before = builder.store.splits
+    spec voters = inputs
+    root = builder.at_least(node.needed, inputs, edit budget)
+    proof a_gate_is_its_vote(graph, branch, before, builder.store.splits, gate, voters, root)
+    roots[gate] = root
   }
 
   builder.store.extract(root_of(roots, branch.head()))
@@ -77,35 +98,69 @@ data Solved { id: Id, allowance: Int }
 type Builder { cutoff: read Cutoff, store: Store, solved: Map<Task, Solved> }
 
 fn Builder.at_least(edit self, needed: Size, take inputs: List<Id>, edit budget: Budget) -> Id {
+  proved require @is_right() and every input in inputs { input < @store.splits.size }
+  claim if succeeds { @is_right() and extends(@store.splits, old @store.splits) }
+  claim if succeeds {
+    is_vote(old @store.splits, inputs, needed, @store.splits, result)
+  }
+
   // The deepest inputs are taken first, so that each of the others goes on top of what's built.
   inputs.sort_by_int(input => @store.splits[input].level)
+  spec voters = Voters { splits: @store.splits, ids: inputs }
 
   // reached[n] is whether n or more of the inputs so far have failed. Only the counts that can
   // still decide the gate are updated, which for an and gate or an or gate is just one.
   var reached = List.filled(needed + 1, no)
   reached[0] = yes
   for inputs_left, input in reverse inputs {
+    invariant @is_right() and extends(@store.splits, voters.splits) and reached.size == needed + 1
+    invariant voters.are_counted(inputs_left, 0, @store.splits, reached)
+
     fewest = max(1, needed - inputs_left)
     most = min(needed, inputs.size - inputs_left)
     for count in reverse fewest..most + 1 {
+      invariant @is_right() and extends(@store.splits, voters.splits) and reached.size == needed + 1
+      invariant voters.are_counted(inputs_left, count, @store.splits, reached)
+
       budget.spend()
-      with_input =
-        @combine(Task { operator: :both, left: input, right: reached[count - 1] }, edit budget)
-      reached[count] =
-        @combine(Task { operator: :either, left: with_input, right: reached[count] }, edit budget)
+      spec before = @store.splits
+      id = @with_voter(input, reached[count - 1], reached[count], edit budget)
+      proof one_more_voter(voters, inputs_left, count, before, reached, @store.splits, id)
+      reached[count] = id
     }
   }
 
+  proof all_have_voted(voters, old inputs, needed, @store.splits, reached)
   reached[needed]
+}
+
+// Some number of inputs fail if this one does and one fewer of the others, or if as many others do.
+fn Builder.with_voter(edit self, input: Id, one_fewer: Id, as_many: Id, edit budget: Budget) -> Id {
+  proved require @is_right() and max(input, max(one_fewer, as_many)) < @store.splits.size
+  claim if succeeds { @is_right() and extends(@store.splits, old @store.splits) }
+  claim if succeeds {
+    adds_voter(old @store.splits, input, one_fewer, as_many, @store.splits, result)
+  }
+
+  with_input = @combine(Task { operator: :both, left: input, right: one_fewer }, edit budget)
+  @combine(Task { operator: :either, left: with_input, right: as_many }, edit budget)
 }
 
 // Splits both operands on their first leaf, and combines the halves. It keeps its own stack, since
 // a path can be as long as the branch has leaves.
 fn Builder.combine(edit self, goal: Task, edit budget: Budget) -> Id {
+  proved require @is_right() and is_in(@store.splits, goal)
+  claim if succeeds { @is_right() and extends(@store.splits, old @store.splits) }
+  claim if succeeds { solves(@store.splits, goal, result) }
+
   if @known(goal, @cutoff.allowance) is some(id) { return id }
 
   var task = goal, allowance = @cutoff.allowance, waiting = List<(Task, Int)>()
   loop {
+    invariant @is_right() and extends(@store.splits, old @store.splits)
+    invariant is_in(@store.splits, task) and every each in waiting { is_in(@store.splits, each.0) }
+    invariant goal == if waiting.is_empty() { task } else { waiting[0].0 }
+
     level = min(@store.splits[task.left].level, @store.splits[task.right].level)
     left = @halves(task.left, level)
     right = @halves(task.right, level)
@@ -126,7 +181,9 @@ fn Builder.combine(edit self, goal: Task, edit budget: Budget) -> Id {
     }
 
     budget.spend()
+    spec before = @store.splits
     id = @split(level, if_working, if_failed)
+    proof halves_make_the_whole(before, @store.splits, task, level, if_working, if_failed, id)
     @solved[task] = Solved { id, allowance }
     (task, allowance) = waiting.pop() else return id
   }
@@ -134,6 +191,9 @@ fn Builder.combine(edit self, goal: Task, edit budget: Budget) -> Id {
 
 // Returns a task's result if it takes no more splitting.
 fn Builder.known(self, task: Task, allowance: Int) -> Id? {
+  proved require @is_right() and is_in(@store.splits, task)
+  claim if result is some(id) { solves(@store.splits, task, id) }
+
   (decisive, neutral) = match task.operator {
     :both => (no, yes)
     :either => (yes, no)
@@ -153,6 +213,44 @@ fn Builder.halves(self, id: Id, level: Size) -> Split {
 }
 
 fn Builder.split(edit self, level: Size, if_working: Id, if_failed: Id) -> Id {
+  spec wanted = Split { level, if_working, if_failed }
+  proved require @is_right() and is_above(wanted, @store.splits)
+  claim @is_right() and extends(@store.splits, old @store.splits)
+  claim stands_for(@store.splits, result, wanted)
+
   if if_working == if_failed { return if_working }
   @store.add(Split { level, if_working, if_failed })
+}
+
+// The claims above are written in terms of these definitions.
+
+// No path splits on a leaf twice. Whichever events fail, the diagram says what the tree's own gates
+// say, unless it says that it doesn't know.
+pub spec fn is_diagram_of(graph: Graph, branch: Branch, diagram: Diagram) -> Bool {
+  diagram.is_well_formed()
+    and levels_rise(diagram.splits)
+    and branch.gates.size > 0
+    and is_root_of(graph, branch, branch.gates[branch.gates.size - 1], diagram.splits, diagram.root)
+}
+
+pub spec fn is_root_of(
+  graph: Graph,
+  branch: Branch,
+  node: Size,
+  splits: [Split],
+  root: Id,
+) -> Bool {
+  root < splits.size and every failed: List<Size> {
+    answer(splits, root, state_of(graph, branch, failed))
+      != if happens(graph, failed, node) { no } else { yes }
+  }
+}
+
+pub spec fn state_of(graph: Graph, branch: Branch, failed: [Size]) -> State {
+  opaque
+
+  claim result.leaves.size == branch.leaves.size
+  claim every level, leaf in branch.leaves { result.leaves[level] == happens(graph, failed, leaf) }
+
+  State { leaves: branch.leaves.map(leaf => happens(graph, failed, leaf)) }
 }
