@@ -7,6 +7,7 @@ import ./src/branches { separate }
 import ./src/budget { Budget, OutOfSteps }
 import ./src/checker { Checker }
 import ./src/graph { Graph }
+import ./src/independence { are_self_contained }
 import ./src/listing { Lister }
 import ./src/meaning { is_minimal_cut }
 import ./src/report { causes_in, sets_in }
@@ -76,6 +77,8 @@ pub fn analyze(tree: Tree, options: Options = Options {}) -> Analysis fails Inva
 
   graph = Graph(tree)
   branches = separate(graph)
+  if not are_self_contained(graph, branches) { panic("only self-contained branches are separated") }
+
   solution = solver.solve(graph, branches, options.max_steps)
   (cut_sets, listing_limit) =
     list_sets(tree, graph, Lister(graph, branches, solution.families, options.order), options)

@@ -4,6 +4,7 @@ import ./branches { Branch }
 import ./budget { Budget, OutOfSteps }
 import ./diagram { Diagram, no, unknown }
 import ./graph { Graph }
+import ./independence { are_in_order, are_independent }
 import ./logic { Cutoff }
 import ./minimal { Family }
 import ./probability { Estimates }
@@ -19,6 +20,8 @@ pub data Solution {
 
 // The exact pass and the approximate one may each take `max_steps`.
 pub fn solve(graph: Graph, branches: [Branch], max_steps: Size) -> Solution {
+  proved require are_independent(graph, branches) and are_in_order(graph, branches)
+
   var attempts = solve_exactly(graph, branches, max_steps)
 
   // Each unfinished branch gets an equal share, and passes on what it doesn't use.
