@@ -28,6 +28,8 @@ pub fn Diagram.always(answer: Id) -> Diagram {
 }
 
 pub fn Diagram.is_exact(self) -> Bool {
+  claim result == @always_knows()
+
   @root != unknown
     and @splits[answer_count..].all(
       split => split.if_working != unknown and split.if_failed != unknown
@@ -164,4 +166,18 @@ pub spec fn extends(splits: [Split], earlier: [Split]) -> Bool {
         if id < earlier.size { answer(splits, id, state) == answer(earlier, id, state) }
       }
     }
+}
+
+pub spec fn Diagram.always_knows(self) -> Bool { @root != unknown and avoid_unknown(@splits) }
+
+pub spec fn avoid_unknown(splits: [Split]) -> Bool {
+  every id in answer_count..splits.size {
+    splits[id].if_working != unknown and splits[id].if_failed != unknown
+  }
+}
+
+pub proof fn an_exact_diagram_has_an_answer(splits: [Split], id: Id, state: State) {
+  require are_well_formed(splits) and avoid_unknown(splits) and id < splits.size and id != unknown
+  claim answer(splits, id, state) != unknown
+  decreases id
 }

@@ -99,6 +99,7 @@ pub spec fn are_in_order(graph: Graph, branches: [Branch]) -> Bool {
 
 pub spec fn uses_earlier(graph: Graph, branches: [Branch], at: Int) -> Bool {
   branches.get(at) is some(branch)
+    and branch.gates.size > 0
     and every leaf in branch.leaves { is_known(graph, branches, at, leaf) }
 }
 

@@ -87,7 +87,12 @@ fn leaf_slopes(diagram: Diagram, leaves: [Chance], outcomes: [Chance]) -> List<F
 
 // The best case and the worst. No failure makes a gate less likely to fail, so the truth is between
 // them. They're the same if all the diagrams are exact.
-pub type Estimates { best: Estimate, worst: Estimate }
+pub type Estimates {
+  best: Estimate,
+  worst: Estimate,
+  // What has been taken in so far.
+  pub readonly sources: ProofOnly<List<(Branch, Diagram)>> = proof_only([]),
+}
 
 pub fn Estimates.new(graph: Graph) -> Estimates {
   Estimates {
@@ -98,8 +103,11 @@ pub fn Estimates.new(graph: Graph) -> Estimates {
 
 // Takes in a branch, after the branches that it uses.
 pub fn Estimates.add(edit self, branch: Branch, diagram: Diagram) {
+  claim @sources == old @sources + [(branch, diagram)]
+
   @best.add(branch, diagram)
   @worst.add(branch, diagram)
+  @sources = proof_only(@sources + [(branch, diagram)])
 }
 
 pub fn Estimates.of_leaves(self, branch: Branch) -> List<Bounds> {

@@ -5,7 +5,7 @@ import ./budget { Budget, OutOfSteps }
 import ./diagram { Diagram, no, unknown }
 import ./graph { Graph }
 import ./independence { are_in_order, are_independent }
-import ./logic { Cutoff }
+import ./logic { Cutoff, is_diagram_of }
 import ./minimal { Family }
 import ./probability { Estimates }
 import ./report { Bounds }
@@ -22,12 +22,21 @@ pub data Solution {
 pub fn solve(graph: Graph, branches: [Branch], max_steps: Size) -> Solution {
   proved require are_independent(graph, branches) and are_in_order(graph, branches)
 
+  // The probabilities come from diagrams that agree with the gates, and the solution isn't called
+  // complete if any of those gave up on a path.
+  claim are_from_diagrams(graph, branches, result.estimates, result.is_complete)
+
   var attempts = solve_exactly(graph, branches, max_steps)
 
   // Each unfinished branch gets an equal share, and passes on what it doesn't use.
   var estimates = Estimates(graph), steps_left = max_steps
   var unfinished = attempts.count(attempt => not attempt.is_complete)
   for at, branch in branches {
+    invariant are_right(graph, branches, attempts) and estimates.sources.size == at
+    invariant every i, source in estimates.sources {
+      source.0 == branches[i] and source.1 == attempts[i].diagram
+    }
+
     if not attempts[at].is_complete {
       share = steps_left / unfinished
       var budget = Budget(share)
@@ -45,9 +54,14 @@ pub fn solve(graph: Graph, branches: [Branch], max_steps: Size) -> Solution {
 
 // Small branches go first, so that a large one can't use up the steps that they need.
 fn solve_exactly(graph: Graph, branches: [Branch], max_steps: Size) -> List<Attempt> {
+  proved require every branch in branches { branch.gates.size > 0 }
+  claim are_right(graph, branches, result)
+
   var attempts = List.filled(branches.size, Attempt()), budget = Budget(max_steps)
   sizes = branches.map(branch => logic.fewest_steps(graph, branch))
   for at in List<Size>.filled_by(branches.size, i => i).sorted_by(i => sizes[i]) {
+    invariant are_right(graph, branches, attempts)
+
     cutoff = Cutoff.exact(branches[at])
     attempts[at].improve(graph, branches[at], cutoff, edit budget) catch OutOfSteps(_) { break }
   }
@@ -67,6 +81,9 @@ fn Attempt.new() -> Attempt {
 }
 
 fn Attempt.improve(edit self, graph: Graph, branch: Branch, cutoff: Cutoff, edit budget: Budget) {
+  proved require @is_right(graph, branch)
+  claim @is_right(graph, branch)
+
   diagram = logic.diagram_of(graph, branch, cutoff, edit budget)
 
   // An exact diagram is kept for its probabilities, even if it was too large to expand into sets.
@@ -83,9 +100,37 @@ fn Attempt.approximate(
   leaves: [Bounds],
   edit budget: Budget,
 ) {
+  proved require @is_right(graph, branch)
+  claim @is_right(graph, branch)
+
   var cutoff = Cutoff(0, leaves)
   while not @is_complete {
     @improve(graph, branch, cutoff, edit budget) catch OutOfSteps(_) { return }
     cutoff.loosen()
   }
+}
+
+// The claims above are written in terms of these definitions.
+
+spec fn are_from_diagrams(
+  graph: Graph,
+  branches: [Branch],
+  estimates: Estimates,
+  are_exact: Bool,
+) -> Bool {
+  estimates.sources.size == branches.size and every at, source in estimates.sources {
+    (branch, diagram) = source
+    branch == branches[at]
+      and is_diagram_of(graph, branch, diagram)
+      and if are_exact { diagram.always_knows() }
+  }
+}
+
+spec fn Attempt.is_right(self, graph: Graph, branch: Branch) -> Bool {
+  is_diagram_of(graph, branch, @diagram) and if @is_complete { @diagram.always_knows() }
+}
+
+spec fn are_right(graph: Graph, branches: [Branch], attempts: [Attempt]) -> Bool {
+  attempts.size == branches.size
+    and every at, attempt in attempts { attempt.is_right(graph, branches[at]) }
 }
