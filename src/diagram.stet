@@ -52,7 +52,7 @@ pub fn Store.new() -> Store {
 }
 
 pub fn Store.add(edit self, split: Split) -> Id {
-  require split.if_working < @splits.size and split.if_failed < @splits.size
+  proved require split.if_working < @splits.size and split.if_failed < @splits.size
   claim answer_count <= result < @splits.size and @splits[result] == split
   claim @splits == old @splits or @splits == old @splits + [split]
   claim extends(@splits, old @splits)
@@ -66,9 +66,7 @@ pub fn Store.add(edit self, split: Split) -> Id {
 // Copies out one diagram, leaving behind the splits that were only needed on the way to it.
 pub fn Store.extract(self, root: Id) -> Diagram {
   claim result.is_well_formed() and if levels_rise(@splits) { levels_rise(result.splits) }
-  claim every state: State {
-    answer(result.splits, result.root, state) == answer(@splits, root, state)
-  }
+  claim every state: State { agree(result.splits, result.root, @splits, root, state) }
 
   is_used = @under(root)
   var splits = answers(), new_ids = List<Id>.filled_by(@splits.size, id => id)
@@ -83,9 +81,7 @@ pub fn Store.extract(self, root: Id) -> Diagram {
     splits.push(Split { level, if_working: new_ids[if_working], if_failed: new_ids[if_failed] })
   }
 
-  prove every state: State {
-    answer(splits, new_ids[root], state) == answer(@splits, root, state)
-  } by {
+  prove every state: State { agree(splits, new_ids[root], @splits, root, state) } by {
     a_copy_is_the_same(@splits, is_used, splits, new_ids, root, state)
   }
 
@@ -130,6 +126,23 @@ pub spec fn answer(splits: [Split], id: Id, state: State) -> Id {
   if next < id { answer(splits, next, state) } else { unknown }
 }
 
+// Whether some path from a split to yes only takes `if_failed` at leaves that have failed. In a
+// family of sets, that's a set whose members have all failed.
+pub spec fn covers(splits: [Split], id: Id, state: State) -> Bool {
+  decreases id
+
+  if id < answer_count { return id == yes }
+  Split { level, if_working, if_failed } = splits.get(id) else return false
+  (if_working < id and covers(splits, if_working, state))
+    or (if_failed < id and state.has_failed(level) and covers(splits, if_failed, state))
+}
+
+// The two mean the same, whether they're read as diagrams or as families.
+pub spec fn agree(splits: [Split], id: Id, others: [Split], other: Id, state: State) -> Bool {
+  answer(splits, id, state) == answer(others, other, state)
+    and covers(splits, id, state) == covers(others, other, state)
+}
+
 pub spec fn are_well_formed(splits: [Split]) -> Bool {
   splits.size >= answer_count and every id, split in splits {
     if id < answer_count {
@@ -163,7 +176,7 @@ pub spec fn extends(splits: [Split], earlier: [Split]) -> Bool {
     and (every id, split in earlier { splits[id] == split })
     and every id: Id {
       every state: State {
-        if id < earlier.size { answer(splits, id, state) == answer(earlier, id, state) }
+        if id < earlier.size { agree(splits, id, earlier, id, state) }
       }
     }
 }
@@ -176,8 +189,8 @@ pub spec fn avoid_unknown(splits: [Split]) -> Bool {
   }
 }
 
-pub proof fn an_exact_diagram_has_an_answer(splits: [Split], id: Id, state: State) {
+pub proof fn an_exact_diagram_covers(splits: [Split], id: Id, state: State) {
   require are_well_formed(splits) and avoid_unknown(splits) and id < splits.size and id != unknown
-  claim answer(splits, id, state) != unknown
+  claim answer(splits, id, state) == no or covers(splits, id, state)
   decreases id
 }

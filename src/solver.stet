@@ -6,7 +6,7 @@ import ./diagram { Diagram, no, unknown }
 import ./graph { Graph }
 import ./independence { are_in_order, are_independent }
 import ./logic { Cutoff, is_diagram_of }
-import ./minimal { Family }
+import ./minimal { Family, has_every_set }
 import ./probability { Estimates }
 import ./report { Bounds }
 
@@ -25,6 +25,12 @@ pub fn solve(graph: Graph, branches: [Branch], max_steps: Size) -> Solution {
   // The probabilities come from diagrams that agree with the gates, and the solution isn't called
   // complete if any of those gave up on a path.
   claim are_from_diagrams(graph, branches, result.estimates, result.is_complete)
+
+  claim result.families.size == branches.size
+  claim every family in result.families { family.diagram.is_well_formed() }
+  claim if result.is_complete {
+    every at, branch in branches { has_every_set(graph, branch, result.families[at]) }
+  }
 
   var attempts = solve_exactly(graph, branches, max_steps)
 
@@ -89,6 +95,7 @@ fn Attempt.improve(edit self, graph: Graph, branch: Branch, cutoff: Cutoff, edit
   // An exact diagram is kept for its probabilities, even if it was too large to expand into sets.
   if not @diagram.is_exact() { @diagram = diagram }
   @family = minimal.sets_of(diagram, edit budget)
+  proof minimal.no_outage_is_lost(graph, branch, diagram, @family)
   @is_complete = diagram.is_exact()
 }
 
@@ -127,7 +134,11 @@ spec fn are_from_diagrams(
 }
 
 spec fn Attempt.is_right(self, graph: Graph, branch: Branch) -> Bool {
-  is_diagram_of(graph, branch, @diagram) and if @is_complete { @diagram.always_knows() }
+  is_diagram_of(graph, branch, @diagram)
+    and @family.diagram.is_well_formed()
+    and if @is_complete {
+      @diagram.always_knows() and has_every_set(graph, branch, @family)
+    }
 }
 
 spec fn are_right(graph: Graph, branches: [Branch], attempts: [Attempt]) -> Bool {

@@ -6,9 +6,7 @@ proof fn adding_extends(splits: [Split], split: Split) {
 
   prove every id: Id {
     every state: State {
-      if id < splits.size {
-        answer(splits + [split], id, state) == answer(splits, id, state)
-      }
+      if id < splits.size { agree(splits + [split], id, splits, id, state) }
     }
   } by {
     adding_changes_nothing(splits, split, id, state)
@@ -16,9 +14,7 @@ proof fn adding_extends(splits: [Split], split: Split) {
 }
 
 proof fn adding_changes_nothing(splits: [Split], split: Split, id: Id, state: State) {
-  claim if id < splits.size {
-    answer(splits + [split], id, state) == answer(splits, id, state)
-  }
+  claim if id < splits.size { agree(splits + [split], id, splits, id, state) }
 
   decreases id
 
@@ -76,7 +72,7 @@ proof fn a_copy_is_the_same(
   require are_copied(splits, splits.size, is_used, copies, new_ids)
     and id < splits.size
     and is_used[id]
-  claim answer(copies, new_ids[id], state) == answer(splits, id, state)
+  claim agree(copies, new_ids[id], splits, id, state)
   decreases id
 
   if id >= answer_count {
