@@ -5,6 +5,7 @@ pub module
 
 import ./src/branches { separate }
 import ./src/budget { Budget, OutOfSteps }
+import ./src/catalog
 import ./src/checker { Checker }
 import ./src/graph { Graph }
 import ./src/independence { are_self_contained }
@@ -24,7 +25,7 @@ pub type GateKind = trees.GateKind
 pub type InvalidTree = trees.InvalidTree
 pub type Reason = trees.Reason
 
-pub type Order = listing.Order
+pub type Order = catalog.Order
 
 pub type Analysis = report.Analysis
 pub type Limit = report.Limit

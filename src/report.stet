@@ -1,6 +1,6 @@
 // What an analysis returns, and the order that it's put in.
+import ./catalog { Order }
 import ./graph { Graph }
-import ./listing { Order }
 import ./meaning { is_minimal_cut }
 import ./translation { are_names_of }
 
