@@ -104,7 +104,7 @@ fn list_sets(
   take lister: Lister,
   options: Options,
 ) -> (List<CutSet>, Limit?) {
-  proved require graph.describes(tree)
+  proved require graph.describes(tree) and lister.is_right()
   claim every set in result.0 {
     written.is_minimal_cut(tree, set.events) and set.events.is_sorted()
   }
@@ -133,8 +133,10 @@ fn next_set(
   edit checker: Checker,
   edit budget: Budget,
 ) -> List<Size> {
-  proved require checker.shows(graph, [])
-  claim if succeeds { checker.shows(graph, []) and is_minimal_cut(graph, result) }
+  proved require checker.shows(graph, []) and lister.is_right()
+  claim if succeeds {
+    lister.is_right() and checker.shows(graph, []) and is_minimal_cut(graph, result)
+  }
 
   members = lister.next(edit budget)
   if not checker.accepts(graph, members, edit budget) {
