@@ -7,6 +7,10 @@ import ./src/branches { separate }
 import ./src/budget { Budget, OutOfSteps }
 import ./src/catalog
 import ./src/checker { Checker }
+import ./src/completeness {
+  explains_every_outage, has_every_minimal_cut, nothing_is_left, one_more_set, sorting_loses_no_set,
+  will_explain_all, will_explain_the_rest,
+}
 import ./src/graph { Graph }
 import ./src/independence { are_self_contained }
 import ./src/listing { Lister }
@@ -64,6 +68,11 @@ pub fn analyze(tree: Tree, options: Options = Options {}) -> Analysis fails Inva
       and every set in sets_in(result) { set.events.is_sorted() }
   }
 
+  // Only a result that names a limit may leave a set out. No outage goes unexplained in any other.
+  claim if succeeds and result is :complete(found) {
+    has_every_minimal_cut(tree, found.cut_sets) and explains_every_outage(tree, found.cut_sets)
+  }
+
   // Each event is ranked once.
   claim if succeeds {
     is_permutation(causes_in(result), tree.events.map(event => event.name))
@@ -94,7 +103,11 @@ pub fn analyze(tree: Tree, options: Options = Options {}) -> Analysis fails Inva
   })
 
   probability = solution.estimates.probability(graph.root())
-  report.conclude(Report<Bounds> { probability, cut_sets, ranking }, options.order, reached)
+  spec listed = cut_sets
+  analysis =
+    report.conclude(Report<Bounds> { probability, cut_sets, ranking }, options.order, reached)
+  proof sorting_loses_no_set(tree, listed, sets_in(analysis))
+  analysis
 }
 
 // Returns the sets, and the limit that stopped the list early, if one did.
@@ -110,20 +123,33 @@ fn list_sets(
   }
 
   claim result.0.size <= options.max_sets
+  claim if result.1 is none and will_explain_all(graph, lister) {
+    explains_every_outage(tree, result.0)
+  }
+
   claim if result.1 == Limit.max_sets { result.0.size == options.max_sets }
 
   var sets = List<CutSet>(), checker = Checker(graph), budget = Budget(options.max_steps)
+  spec is_whole = will_explain_all(graph, lister)
   while lister.has_next() {
+    invariant if is_whole { will_explain_the_rest(graph, lister, sets) }
+
     if sets.size == options.max_sets { return (sets, :max_sets) }
+    spec before = lister
     members = next_set(graph, edit lister, edit checker, edit budget) catch OutOfSteps(_) {
       return (sets, :max_steps)
     }
 
     set = report.cut_set_of(graph, members)
     proof translation.minimal_by_name(graph, tree, members, set.events)
+    proof if is_whole {
+      one_more_set(tree, graph, before, lister, sets, members, set)
+    }
+
     sets.push(set)
   }
 
+  proof if is_whole { nothing_is_left(tree, graph, lister, sets) }
   (sets, none)
 }
 
@@ -137,6 +163,8 @@ fn next_set(
   claim if succeeds {
     lister.is_right() and checker.shows(graph, []) and is_minimal_cut(graph, result)
   }
+
+  claim if succeeds { lister.only_gave_up(old lister, result) }
 
   members = lister.next(edit budget)
   if not checker.accepts(graph, members, edit budget) {

@@ -57,16 +57,7 @@ pub fn Lister.has_next(self) -> Bool {
 // Returns the events of the next set. If the steps run out, the listing can't be resumed.
 pub fn Lister.next(edit self, edit budget: Budget) -> List<Size> {
   proved require @is_right()
-  claim if succeeds { @is_right() and identical(@catalog, old @catalog) }
-
-  // An outage that a set was still to explain is explained by this one, or still will be.
-  claim if succeeds and @catalog.is_whole() {
-    every failed: List<Size> {
-      if (old self).will_explain(failed) {
-        all_happen(@catalog.graph, result, failed) or @will_explain(failed)
-      }
-    }
-  }
+  claim if succeeds { @is_right() and @only_gave_up(old self, result) }
 
   candidate = @candidates.pop(is_cheaper) else panic("the caller asks has_next first")
   var picks: List<Size> = [0]
@@ -172,4 +163,16 @@ pub spec fn Lister.will_explain(self, failed: [Size]) -> Bool {
 pub spec fn Lister.is_right(self) -> Bool {
   @has_right_options()
     and every candidate in @candidates.items() { departs_from(candidate, @listed_picks.size) }
+}
+
+// An outage that the earlier lister would explain is explained by these events, or still will be.
+pub spec fn Lister.only_gave_up(self, earlier: Lister, events: [Size]) -> Bool {
+  identical(@catalog, earlier.catalog)
+    and if @catalog.is_whole() {
+      every failed: List<Size> {
+        if earlier.will_explain(failed) {
+          all_happen(@catalog.graph, events, failed) or @will_explain(failed)
+        }
+      }
+    }
 }
