@@ -1,6 +1,6 @@
 // What SPEC.md asks for, worked out by trying every combination of failures. It calls none of the
 // package's code.
-import /src/tree { Tree }
+import /src/tree { Gate, Tree }
 
 pub fn happens(tree: Tree, name: Str, failed: [Text]) -> Bool {
   gate = tree.gates.first_where(each => each.name == name) else return failed.has(name)
@@ -51,4 +51,66 @@ pub fn probability_of_all(tree: Tree, failed: [Text]) -> F64 {
   }
 
   product
+}
+
+// The top event's probability in a tree that's too large for that, but shares few events. Once it's
+// settled which of those have failed, every gate's inputs are independent.
+pub fn probability_by_conditioning(tree: Tree, fixed: Str? = none) -> F64 {
+  gates = Map.of(tree.gates, gate => (gate.name, gate))
+  var chances = Map.of(tree.events, event => {
+    (event.name, if fixed == event.name { 0.0 } else { event.probability })
+  })
+
+  reached = events_under(gates, tree.top)
+  shared =
+    tree.events.map(event => event.name).filter(name => reached.count(each => each == name) > 1)
+  conditioned(gates, tree.top, shared, edit chances)
+}
+
+// Lists an event once for each path to it.
+fn events_under(gates: Map<Text, Gate>, name: Text) -> List<Text> {
+  gate = gates.get(name) else return [name]
+  gate.inputs.flat_map(input => events_under(gates, input))
+}
+
+fn conditioned(
+  gates: Map<Text, Gate>,
+  top: Str,
+  shared: [Text],
+  edit chances: Map<Text, F64>,
+) -> F64 {
+  name = shared.first() else return if_independent(gates, top, chances)
+  chance = chances.get(name) else panic("only events are shared")
+  var total = 0.0
+  for (outcome, weight) in [(0.0, 1.0 - chance), (1.0, chance)] {
+    chances[name] = outcome
+    if weight > 0.0 {
+      total += weight * conditioned(gates, top, shared[1..], edit chances)
+    }
+  }
+
+  chances[name] = chance
+  total
+}
+
+fn if_independent(gates: Map<Text, Gate>, name: Str, chances: Map<Text, F64>) -> F64 {
+  gate = gates.get(name) else return chances.get(name) else panic("every name is defined")
+
+  // The probability of each number of failed inputs.
+  var counts: List<F64> = [1.0]
+  for input in gate.inputs {
+    chance = if_independent(gates, input, chances)
+    counts.push(0.0)
+    for n in reverse 1..counts.size {
+      counts[n] = counts[n] * (1.0 - chance) + counts[n - 1] * chance
+    }
+
+    counts[0] *= 1.0 - chance
+  }
+
+  match gate.kind {
+    :all_of => counts[gate.inputs.size]
+    :any_of => counts[1..].sum()
+    :at_least(votes) => counts[votes..].sum()
+  }
 }

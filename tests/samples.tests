@@ -6,7 +6,26 @@ import /src/tree { Event, Gate, Tree }
 // in a gate or left unused. Its probabilities include 0, 1 and ties.
 pub fn small_tree(seed: Int) -> Tree {
   var rng = random.new(seed)
-  events = List.filled_by(Size(3 + rng.below(7)), i => {
+  random_tree(Size(3 + rng.below(7)), edit rng, _ => true)
+}
+
+// The same, with 15 to 30 events.
+pub fn tangled_tree(seed: Int) -> Tree {
+  var rng = random.new(seed)
+  random_tree(Size(15 + rng.below(16)), edit rng, _ => true)
+}
+
+// A tree of 20 to 60 events, which only shares three of them and its first gate. That gate has at
+// most three more.
+pub fn large_tree(seed: Int) -> Tree {
+  var rng = random.new(seed)
+  size = Size(20 + rng.below(41))
+  random_tree(size, edit rng, at => at < 3 or at == size)
+}
+
+// `can_share` is given a position among the events and then the gates.
+fn random_tree(size: Size, edit rng: random.Rng, can_share: fn(Size) -> Bool) -> Tree {
+  events = List.filled_by(size, i => {
     odd_probabilities = [0.0, 1.0, 0.5, 0.01, 0.01, 0.001, 0.999]
     Event("e{i}", odd_probabilities.get(rng.below(14)) else rng.float())
   })
@@ -17,8 +36,9 @@ pub fn small_tree(seed: Int) -> Tree {
   while unused.size > 1 {
     rng.shuffle(edit unused)
     var inputs = unused.split_off(unused.size - min(unused.size, 1 + rng.below(3)))
+    shareable = List<Size>.filled_by(names.size, at => at).filter(can_share)
     for _ in 0..2 {
-      if rng.chance(sharing) { inputs.push(names[rng.below(names.size)]) }
+      if rng.chance(sharing) { inputs.push(names[shareable[rng.below(shareable.size)]]) }
     }
 
     name = "g{gates.size}"

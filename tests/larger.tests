@@ -1,0 +1,80 @@
+// The probability, the reductions and their bounds, in trees with too many events to try every
+// combination of failures.
+import faulttree { Bounds, Options, Report, Tree, analyze }
+import ./model
+import ./samples
+
+// The sets aren't listed, since there can be very many.
+fn report_on(tree: Tree, max_steps: Size = 5_000_000) -> Report<Bounds> {
+  analysis = analyze(tree, Options { max_sets: 0, max_steps })
+  :cut_short(report, _) = analysis else panic("every tree has a set")
+  report
+}
+
+fn probability_of(tree: Tree) -> F64 {
+  Bounds { low, high } = report_on(tree).probability
+  expect low == high
+  low
+}
+
+fn with_probability(take tree: Tree, event: Size, probability: F64) -> Tree {
+  tree.events[event].probability = probability
+  tree
+}
+
+// With enough steps the result is exact, and with any fewer its bounds hold.
+fn expect_answers(tree: Tree, truth: F64, savings: Map<Text, F64>) {
+  rounding = 1e-12 * truth
+  expect probability_of(tree).is_near(truth, rounding)
+  for cause in report_on(tree).ranking { expect cause.reduction.low == cause.reduction.high }
+
+  for max_steps in [Size(0), 30, 60, 100, 150, 250, 400, 700, 1200, 5_000_000] {
+    report = report_on(tree, max_steps)
+    expect report.probability.low - rounding <= truth <= report.probability.high + rounding
+    for cause in report.ranking {
+      expect savings.get(cause.event) is some(saving)
+        and cause.reduction.low - rounding <= saving <= cause.reduction.high + rounding
+    }
+  }
+}
+
+test "the two models agree" (seed: Int) {
+  tree = samples.small_tree(seed)
+  expected = model.probability(tree, model.outages(tree))
+  expect model.probability_by_conditioning(tree).is_near(expected, 1e-12 * expected)
+}
+
+test "a tree of up to 60 events agrees with the model" (seed: Int) {
+  tree = samples.large_tree(seed)
+  truth = model.probability_by_conditioning(tree)
+  expect_answers(tree, truth, Map.of(tree.events, event => {
+    (event.name, truth - model.probability_by_conditioning(tree, fixed: event.name))
+  }))
+}
+
+// A cause that was counted as two events would make the probability curve as its own rises.
+test "however much is shared, each cause is one event, and fixing it saves what's said" (
+  seed: Int,
+) {
+  tree = samples.tangled_tree(seed)
+  truth = probability_of(tree)
+  var savings = Map<Text, F64>()
+  for at, event in tree.events {
+    if_working = probability_of(with_probability(tree, at, 0.0))
+    if_failed = probability_of(with_probability(tree, at, 1.0))
+    expected = event.probability * if_failed + (1.0 - event.probability) * if_working
+    expect truth.is_near(expected, 1e-12 * truth)
+    savings[event.name] = truth - if_working
+  }
+
+  expect_answers(tree, truth, savings)
+}
+
+test "the order that a tree is written in doesn't change its probability" (seed: Int) {
+  tree = samples.tangled_tree(seed)
+  var reversed = Tree { ..tree, gates: tree.gates.reversed(), events: tree.events.reversed() }
+  for edit gate in reversed.gates { gate.inputs.reverse() }
+
+  expected = probability_of(tree)
+  expect probability_of(reversed).is_near(expected, 1e-12 * expected)
+}
