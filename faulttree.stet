@@ -15,7 +15,7 @@ import ./src/graph { Graph }
 import ./src/independence { are_self_contained }
 import ./src/listing { Lister }
 import ./src/meaning { is_minimal_cut }
-import ./src/report { causes_in, sets_in }
+import ./src/report { bounds_in, causes_in, is_probability, sets_in }
 import ./src/solver
 import ./src/translation
 import ./src/tree as trees
@@ -72,6 +72,10 @@ pub fn analyze(tree: Tree, options: Options = Options {}) -> Analysis fails Inva
   claim if succeeds and result is :complete(found) {
     has_every_minimal_cut(tree, found.cut_sets) and explains_every_outage(tree, found.cut_sets)
   }
+
+  // However the arithmetic rounds, the probability is a number from 0 to 1, and its bounds don't
+  // cross.
+  claim if succeeds { is_probability(bounds_in(result)) }
 
   // Each event is ranked once.
   claim if succeeds {

@@ -22,6 +22,7 @@ pub type Graph {
   where events.size < nodes.size and every id, node in nodes {
     every input in node.inputs { input < id }
   }
+  claim every event in @events { 0.0 <= event.probability <= 1.0 }
 
 pub fn Graph.root(self) -> Size { @nodes.size - 1 }
 

@@ -14,9 +14,13 @@ pub fn rarity(probability: F64) -> F64 {
 
 // A probability and its complement. Both are kept so that two probabilities can be told apart as
 // well near 1 as near 0.
-pub data Chance { failed: F64, working: F64 }
+type Chance { failed: F64, working: F64 }
+  claim 0.0 <= @failed <= 1.0 and 0.0 <= @working <= 1.0
+  claim (@failed + @working - 1.0).abs() <= 1e-12
 
 fn Chance.of_failing(probability: F64) -> Chance {
+  proved require 0.0 <= probability <= 1.0
+
   Chance { failed: probability, working: 1.0 - probability }
 }
 
@@ -115,6 +119,8 @@ pub fn Estimates.of_leaves(self, branch: Branch) -> List<Bounds> {
 }
 
 pub fn Estimates.probability(self, node: Size) -> Bounds {
+  claim 0.0 <= result.low <= result.high <= 1.0
+
   between(@best.chances[node].failed, @worst.chances[node].failed)
 }
 

@@ -49,6 +49,15 @@ pub spec fn causes_in(analysis: Analysis) -> [Text] {
   }
 }
 
+pub spec fn bounds_in(analysis: Analysis) -> Bounds {
+  match analysis {
+    :complete(report) => Bounds { low: report.probability, high: report.probability }
+    :cut_short(report, _) => report.probability
+  }
+}
+
+pub spec fn is_probability(bounds: Bounds) -> Bool { 0.0 <= bounds.low <= bounds.high <= 1.0 }
+
 pub fn cut_set_of(graph: Graph, members: [Size]) -> CutSet {
   proved require is_minimal_cut(graph, members)
   claim are_names_of(graph, members, result.events) and result.events.is_sorted()
@@ -66,6 +75,7 @@ pub fn conclude(take found: Report<Bounds>, order: Order, take reached: List<Lim
   claim sets_in(result).all_distinct(set => set.events)
   claim is_permutation(causes_in(result), found.ranking.map(cause => cause.event))
   claim if result is :cut_short(_, limits) { limits == reached }
+  claim if is_probability(found.probability) { is_probability(bounds_in(result)) }
   claim (result is :complete(_)) == reached.is_empty()
 
   sort_sets(edit found.cut_sets, order)
