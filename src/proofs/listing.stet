@@ -121,7 +121,7 @@ proof fn every_part_can_be_walked(catalog: Catalog, picks: [Size], end: Int) {
 // If a pick suits the outage then so does what's left after it. If not, the next option leads on.
 proof fn one_pick(catalog: Catalog, picks: [Size], at: Int, failed: [Size]) {
   require catalog.is_whole() and 0 <= at < picks.size and walk(catalog, picks[..at + 1]) is not none
-  require leads_on(catalog, picks[..at + 1], failed)
+  require failed.size <= 1 << 48 and leads_on(catalog, picks[..at + 1], failed)
   claim (walk(catalog, picks[..at + 1]) is some(next) and is_open(catalog, next, failed))
     or (not is_last_option(catalog, picks[..at], picks[at])
       and leads_on(catalog, departing(picks, at), failed))
@@ -152,7 +152,8 @@ proof fn the_set_or_a_departure(
   failed: [Size],
 ) {
   require catalog.is_whole() and ends_with(catalog, picks, events) and 0 <= from < picks.size
-  require leads_on(catalog, picks[..from + 1], failed)
+  require failed.size <= 1 << 48
+    and leads_on(catalog, picks[..from + 1], failed)
     and every at in from + 1..picks.size { picks[at] == 0 }
   claim all_happen(catalog.graph, events, failed) or any at in from..picks.size {
     not is_last_option(catalog, picks[..at], picks[at])
