@@ -4,6 +4,10 @@ import ./model
 import ./order { expect_in_order, with_exact_bounds }
 import ./samples
 
+test "the defaults are those in README.md" {
+  expect Options {} == Options { order: :smallest_first, max_sets: 10_000, max_steps: 5_000_000 }
+}
+
 test "max_sets keeps the first sets, and is reported only if it left one out" (
   seed: Int,
   order: Order,

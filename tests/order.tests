@@ -69,6 +69,36 @@ test "a fix that's sure to help is ranked above one that only might help more" {
   expect report.ranking[0].reduction.high < report.ranking[1].reduction.high
 }
 
+test "sets with the same factors tie, whatever order those are in" {
+  tree = Tree {
+    top: "top",
+    gates: [
+      Gate.any_of("top", ["abc", "def"]),
+      Gate.all_of("abc", ["a", "b", "c"]),
+      Gate.all_of("def", ["d", "e", "f"]),
+    ],
+    events: [
+      Event("a", 0.3),
+      Event("b", 0.2),
+      Event("c", 0.1),
+      Event("d", 0.1),
+      Event("e", 0.2),
+      Event("f", 0.3),
+    ],
+  }
+
+  :complete(report) = analyze(tree) else panic("a limit was reached")
+  expect report.cut_sets[0].probability == report.cut_sets[1].probability
+  expect report.cut_sets[0].events == ["a", "b", "c"]
+}
+
+test "the rarest of possible sets is kept before an impossible one" {
+  events: List<Event> = [Event("impossible", 0.0), Event("rare", 1e-320)]
+  tree = Tree { top: "top", gates: [Gate.any_of("top", ["impossible", "rare"])], events }
+  expect analyze(tree, Options { order: each(Order.all), max_sets: 1 }) is :cut_short(report, _)
+    and report.cut_sets[0].events == ["rare"]
+}
+
 test "a probability of -0 ties with one of 0" {
   events: List<Event> = [Event("c", 0.0), Event("b", -0.0), Event("a", 0.0)]
   tree = Tree { top: "top", gates: [Gate.any_of("top", ["a", "b", "c"])], events }

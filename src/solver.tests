@@ -1,0 +1,57 @@
+import /tests/samples
+import ./branches { separate }
+import ./listing { Lister }
+import ./tree { Event, Gate, Tree }
+
+test "expanding takes steps too, and if they run out there the probability stays exact" {
+  graph = Graph(samples.disk_grid(5, 0.01))
+  branches = separate(graph)
+  var budget = Budget(1_000_000)
+  for branch in branches {
+    _ = logic.diagram_of(graph, branch, Cutoff.exact(branch), edit budget)
+  }
+
+  solution = solve(graph, branches, 1_000_000 - budget.steps_left + 10)
+  Bounds { low, high } = solution.estimates.probability(graph.root())
+  expect not solution.is_complete
+  expect low == high and low.is_near(samples.disk_grid_probability(5, 0.01), 1e-13)
+}
+
+// How far apart the bounds are for each of some equally hard branches.
+fn widths(grids: Size, max_steps: Size) -> List<F64> {
+  grid = samples.disk_grid(10, 0.001)
+  var gates = List<Gate>(), events = List<Event>()
+  for i in 0..grids {
+    events.append(grid.events.map(event => Event("{i} {event.name}", event.probability)))
+    for gate in grid.gates {
+      gates.push(Gate {
+        ..gate,
+        name: "{i} {gate.name}",
+        inputs: gate.inputs.map(input => "{i} {input}"),
+      })
+    }
+  }
+
+  gates.push(Gate.any_of("top", List.filled_by(grids, i => "{i} {grid.top}")))
+  graph = Graph(Tree { top: "top", gates, events })
+  branches = separate(graph)
+  estimates = solve(graph, branches, max_steps).estimates
+  branches[..grids].map(branch => {
+    bounds = estimates.probability(branch.head())
+    bounds.high - bounds.low
+  })
+}
+
+test "hard branches share the steps, and none gets them all" {
+  with_all = widths(1, 100_000)[0]
+  with_under_a_share = widths(1, 19_000)[0]
+  expect widths(3, 100_000).all(width => with_all < width <= with_under_a_share)
+}
+
+test "going through a choice's options counts against the limit" {
+  graph = Graph(samples.redundant_groups(1, 1000))
+  branches = separate(graph)
+  families = solve(graph, branches, 1_000_000).families
+  var lister = Lister(graph, branches, families, :smallest_first), budget = Budget(500)
+  expect lister.next(edit budget) fails OutOfSteps {}
+}
