@@ -70,13 +70,14 @@ pub fn cut_set_of(graph: Graph, members: [Size]) -> CutSet {
 
 // Puts what was found in order, and says whether it's the whole answer.
 pub fn conclude(take found: Report<Bounds>, order: Order, take reached: List<Limit>) -> Analysis {
-  require are_all_different(found.cut_sets)
   claim is_permutation(sets_in(result), found.cut_sets)
   claim sets_in(result).all_distinct(set => set.events)
   claim is_permutation(causes_in(result), found.ranking.map(cause => cause.event))
   claim if result is :cut_short(_, limits) { limits == reached }
   claim if is_probability(found.probability) { is_probability(bounds_in(result)) }
   claim (result is :complete(_)) == reached.is_empty()
+
+  if not are_all_different(found.cut_sets) { panic("the lister finds each set once") }
 
   sort_sets(edit found.cut_sets, order)
   found.ranking.sort_by(cause => (-cause.reduction.low, -cause.reduction.high, cause.event[..]))
