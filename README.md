@@ -51,7 +51,9 @@ Some small trees have billions of sets, and heavy sharing can make the exact ans
 | `max_steps` | 5,000,000 | The most work in each of three stages: solving exactly, closing in on what's left, and listing. Using up the default takes about 3 seconds and 700 MB. |
 | `order` | `:smallest_first` | Which sets come first, and so are kept. The other choice is `:likeliest_first`. |
 
-If a limit is reached, the result is `:cut_short`, and names it. The probability and each cause's reduction are then `Bounds { low, high }`. Every set that's listed is still a minimal cut set, but others may be missing, and after `max_steps` those may include small ones. The rarest combinations are given up first, so the bounds are close when failures are rare, and can be as wide as 0 to 1 when many are likely at once.
+If a limit is reached, the result is `:cut_short`, and names it. The probability and each cause's reduction are then `Bounds { low, high }`. Every set that's listed is still a minimal cut set, but others may be missing, and after `max_steps` those may include small ones.
+
+**The bounds hold, but nothing promises that they're close,** even when every failure is rare, so look at both. They can be as wide as 0 to 1, and more steps may not narrow them. test/racks.stet has 300 services on 100 shared racks, and no failure likelier than 0.002. The loss of any service has a probability of about 0.0124, and is bounded by 0.011 and 0.047, both at the default `max_steps` and at eight times that. Causes whose bounds overlap may be ranked in the wrong order.
 
 Probabilities and bounds are F64s, and hold up to rounding. A reduction below about 10^-15 of the top event's probability may be lost in that rounding.
 
