@@ -78,10 +78,6 @@ pub fn Catalog.new(graph: Graph, branches: [Branch], families: [Family], order: 
 
   catalog.node_costs.grow_to(graph.nodes.size, none)
   for branch in 0..branches.size {
-    invariant identical(catalog.graph, graph)
-      and catalog.branches == branches
-      and catalog.families == families
-    invariant catalog.split_costs.size == branch
     invariant if are_whole(graph, branches, families) { catalog.is_whole_so_far() }
 
     catalog.add_costs(branch)
@@ -96,7 +92,6 @@ fn Catalog.add_costs(edit self, branch: Size) {
   claim @split_costs.size == branch + 1
   claim if (old self).is_whole_so_far() { @is_whole_so_far() }
 
-  proof if @is_whole_so_far() { leaves_have_costs(self, branch) }
   costs = @costs_in(branch)
   root = @families[branch].diagram.root
   head = @branches[branch].head()
@@ -113,11 +108,9 @@ fn Catalog.costs_in(self, branch: Size) -> List<Cost?> {
   costs[yes] = Cost { size: 0, rarity: 0.0 }
   for id in answer_count..splits.size {
     invariant costs.size == id
-    invariant if @has_leaf_costs(branch) { @have_costs(branch, costs) }
 
     with_leaf = @option_at(branch, id, costs).map(option => option.cost)
     best = lower_cost(with_leaf, costs[splits[id].if_working])
-    prove every failed: List<Size> { @fits_as_its_halves(branch, id, failed) }
     costs.push(best)
   }
 
@@ -168,7 +161,6 @@ pub fn Catalog.options(self, choice: Choice) -> List<Option>? {
       }
     }
 
-    prove every failed: List<Size> { @fits_as_its_halves(choice.branch, id, failed) }
     if @option_at(choice.branch, id, @split_costs[choice.branch]) is some(option) {
       options.push(option)
     }

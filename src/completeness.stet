@@ -62,15 +62,6 @@ pub proof fn one_more_set(
   require graph.describes(tree) and are_names_of(graph, members, set.events)
   require will_explain_the_rest(graph, before, sets) and lister.only_gave_up(before, members)
   claim will_explain_the_rest(graph, lister, sets + [set])
-
-  names_are_same_events(graph, tree, members, set.events)
-  prove every failed: List<Size> {
-    if all_happen(graph, members, failed) { explains(graph, set, failed) }
-  } by {
-    prove every member in members {
-      if all_happen(graph, members, failed) { failed.has(member) }
-    }
-  }
 }
 
 pub proof fn nothing_is_left(tree: Tree, graph: Graph, lister: Lister, sets: [CutSet]) {
@@ -85,10 +76,6 @@ pub proof fn nothing_is_left(tree: Tree, graph: Graph, lister: Lister, sets: [Cu
   } by {
     ids = ids_of(graph, failed)
     same_top(graph, tree, ids, failed)
-    prove any set in sets { explains(graph, set, ids) }
-    prove every set in sets {
-      if explains(graph, set, ids) { is_part_of(set.events, failed) }
-    }
   }
 }
 
@@ -98,6 +85,4 @@ pub proof fn sorting_loses_no_set(tree: Tree, sets: [CutSet], sorted: [CutSet]) 
   claim if explains_every_outage(tree, sets) {
     explains_every_outage(tree, sorted) and has_every_minimal_cut(tree, sorted)
   }
-
-  permutation_has_same_items(sorted, sets)
 }

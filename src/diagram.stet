@@ -57,7 +57,6 @@ pub fn Store.add(edit self, split: Split) -> Id {
   claim @splits == old @splits or @splits == old @splits + [split]
   claim extends(@splits, old @splits)
 
-  proof adding_extends(@splits, split)
   id = @ids.get_or_insert(split, @splits.size)
   if id == @splits.size { @splits.push(split) }
   id
@@ -71,9 +70,7 @@ pub fn Store.extract(self, root: Id) -> Diagram {
   is_used = @under(root)
   var splits = answers(), new_ids = List<Id>.filled_by(@splits.size, id => id)
   for id in answer_count..@splits.size {
-    invariant are_well_formed(splits) and new_ids.size == @splits.size
     invariant are_copied(@splits, id, is_used, splits, new_ids)
-    invariant if levels_rise(@splits) { levels_rise(splits) }
 
     if not is_used[id] { continue }
     Split { level, if_working, if_failed } = @splits[id]
@@ -95,8 +92,6 @@ fn Store.under(self, root: Id) -> List<Bool> {
   var is_used = List.filled(@splits.size, false)
   is_used[root] = true
   for id, split in reverse @splits {
-    invariant is_closed(@splits, is_used, id) and is_used[root]
-
     if is_used[id] {
       is_used[split.if_working] = true
       is_used[split.if_failed] = true

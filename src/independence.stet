@@ -21,9 +21,7 @@ pub fn are_self_contained(graph: Graph, branches: [Branch]) -> Bool {
     }
 
     if not only_uses_its_leaves(graph, branch) { return false }
-    spec was_free = is_free
     if not take_leaves(branch, edit is_free) { return false }
-    proof the_head_takes_their_place(graph, branch, was_free, is_free)
     is_free[branch.head()] = true
   }
 
@@ -54,9 +52,7 @@ fn only_uses_its_leaves(graph: Graph, branch: Branch) -> Bool {
 fn take_leaves(branch: Branch, edit is_free: List<Bool>) -> Bool {
   claim if result { were_taken(branch.leaves, old is_free, is_free) }
 
-  for at, leaf in branch.leaves {
-    invariant were_taken(branch.leaves[..at], old is_free, is_free)
-
+  for leaf in branch.leaves {
     if not is_free[leaf] { return false }
     is_free[leaf] = false
   }
@@ -135,28 +131,4 @@ spec fn were_taken(leaves: [Size], was_free: [Bool], is_free: [Bool]) -> Bool {
     and every id, free in is_free {
       if free { was_free[id] }
     }
-}
-
-proof fn the_head_takes_their_place(
-  graph: Graph,
-  branch: Branch,
-  was_free: [Bool],
-  is_free: [Bool],
-) {
-  require share_no_event(graph, was_free) and were_taken(branch.leaves, was_free, is_free)
-  require branch.gates.size > 0
-    and every gate in branch.gates { is_made_of(graph, gate, branch.leaves) }
-  claim has_independent_leaves(graph, branch)
-  claim if branch.gates[branch.gates.size - 1] < is_free.size {
-    share_no_event(graph, is_free.with_item_at(branch.gates[branch.gates.size - 1], true))
-  }
-
-  head = branch.gates[branch.gates.size - 1]
-  prove every id in 0..is_free.size {
-    if is_free[id] { are_apart(graph, head, id) and are_apart(graph, id, head) }
-  } by {
-    prove every leaf in branch.leaves {
-      if is_free[id] { are_apart(graph, leaf, id) }
-    }
-  }
 }

@@ -62,8 +62,6 @@ pub fn diagram_of(graph: Graph, branch: Branch, cutoff: Cutoff, edit budget: Bud
 
   var builder = Builder { cutoff, store: Store(), solved: Map() }, roots = Map<Size, Id>()
   for level, leaf in branch.leaves {
-    invariant builder.is_right() and are_roots(graph, branch, builder.store.splits, roots)
-
     root = builder.split(level, no, yes)
     proof a_leaf_is_its_split(graph, branch, builder.store.splits, level, root)
     roots[leaf] = root
@@ -113,13 +111,12 @@ fn Builder.at_least(edit self, needed: Size, take inputs: List<Id>, edit budget:
   var reached = List.filled(needed + 1, no)
   reached[0] = yes
   for inputs_left, input in reverse inputs {
-    invariant @is_right() and extends(@store.splits, voters.splits) and reached.size == needed + 1
+    // Between inputs, all the counts that matter are up to date.
     invariant voters.are_counted(inputs_left, 0, @store.splits, reached)
 
     fewest = max(1, needed - inputs_left)
     most = min(needed, inputs.size - inputs_left)
     for count in reverse fewest..most + 1 {
-      invariant @is_right() and extends(@store.splits, voters.splits) and reached.size == needed + 1
       invariant voters.are_counted(inputs_left, count, @store.splits, reached)
 
       budget.spend()

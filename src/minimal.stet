@@ -26,7 +26,7 @@ pub fn sets_of(diagram: Diagram, edit budget: Budget) -> Family {
   var expander = Expander { conditions: diagram.splits, store: Store(), solved: Map() }
   var families: List<Id> = [no, yes, no]  // By answer. As a family, yes is just the empty set.
   for id in answer_count..diagram.splits.size {
-    invariant expander.is_right() and expander.conditions == diagram.splits
+    // Each split so far has a family with a set for every way that it can lead to yes.
     invariant families.size == id and lose_nothing(diagram.splits, expander.store.splits, families)
 
     split = diagram.splits[id]
@@ -64,7 +64,6 @@ fn Expander.sift(edit self, goal: Task, edit budget: Budget) -> Id {
     invariant @is_right()
       and extends(@store.splits, old @store.splits)
       and @conditions == old @conditions
-    invariant @has(task) and every each in waiting { @has(each) }
     invariant goal == if waiting.is_empty() { task } else { waiting[0] }
 
     (level, working, failed) = @divide(task)

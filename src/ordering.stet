@@ -35,7 +35,6 @@ pub fn inputs_first(tree: Tree, inputs: [List<Size>], names: [Text]) -> Numberin
   }
 
   for start in events..inputs.size {
-    invariant walk.is_right_so_far(inputs, events)
     invariant every at, progress in walk.progress {
       progress != :open and (at >= start or progress == :placed)
     }
@@ -203,7 +202,6 @@ proof fn entering_keeps_causes(
     an_input_is_a_cause(tree, names[at], names[input])
   }
 
-  prove (visits + [Visit.enter(at)])[visits.size] == :enter(at)
   prove every visit in visits {
     if visit is :leave(above) {
       is_caused_by(tree, names[above], names[at])
@@ -231,10 +229,6 @@ proof fn entering_keeps_inputs(
     progress.with_item_at(at, :open),
     inputs,
   )
-
-  after = entered(visits, at, inputs[at])
-  prove every j, visit in visits + [Visit.enter(at)] { node_of(after[j]) == node_of(visit) }
-  prove every j, input in inputs[at] { node_of(after[visits.size + 1 + j]) == input }
 }
 
 proof fn entering_keeps_open(

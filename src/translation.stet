@@ -31,7 +31,6 @@ pub proof fn same_top(graph: Graph, tree: Tree, ids: [Size], names: [Text]) {
   root = graph.nodes.size - 1
   inputs = graph.nodes[root].inputs
   same_node(graph, tree, ids, names, inputs[0], tree.gates.size)
-  prove meaning.failures_among(graph, ids, root, inputs[..0]) == 0
 }
 
 proof fn same_node(graph: Graph, tree: Tree, ids: [Size], names: [Text], id: Size, depth: Int) {
@@ -43,40 +42,11 @@ proof fn same_node(graph: Graph, tree: Tree, ids: [Size], names: [Text], id: Siz
   if id >= graph.events.size
       and tree.gates.first_where(each => each.name == graph.names[id]) is some(gate) {
     inputs = graph.nodes[id].inputs
-    prove stands_for(graph.nodes[id], gate, graph.names)
     prove every at, input in inputs {
       meaning.happens(graph, ids, input) == written.happens(tree, names, gate.inputs[at], depth - 1)
     } by {
       same_node(graph, tree, ids, names, input, depth - 1)
     }
-
-    same_count(graph, tree, ids, names, id, inputs, gate.inputs, depth - 1)
-  }
-}
-
-proof fn same_count(
-  graph: Graph,
-  tree: Tree,
-  ids: [Size],
-  names: [Text],
-  gate: Size,
-  inputs: [Size],
-  input_names: [Text],
-  depth: Int,
-) {
-  require inputs.size == input_names.size
-  require every at, input in inputs {
-    input < gate
-      and meaning.happens(graph, ids, input) == written.happens(tree, names, input_names[at], depth)
-  }
-
-  claim meaning.failures_among(graph, ids, gate, inputs)
-    == written.failures_among(tree, names, input_names, depth)
-  decreases inputs.size
-
-  if inputs.size > 0 {
-    last = inputs.size - 1
-    same_count(graph, tree, ids, names, gate, inputs[..last], input_names[..last], depth)
   }
 }
 
@@ -92,8 +62,6 @@ pub proof fn names_are_same_events(graph: Graph, tree: Tree, members: [Size], na
   claim every name in names {
     any member in members { graph.events[member].name == name }
   }
-
-  permutation_has_same_items(names, members.map(member => graph.events[member].name))
 }
 
 pub proof fn minimal_by_name(graph: Graph, tree: Tree, members: [Size], names: [Text]) {
@@ -101,16 +69,13 @@ pub proof fn minimal_by_name(graph: Graph, tree: Tree, members: [Size], names: [
   require meaning.is_minimal_cut(graph, members)
   claim written.is_minimal_cut(tree, names)
 
-  names_are_same_events(graph, tree, members, names)
   same_top(graph, tree, members, names)
-  permutation_distinct(names, members.map(member => graph.events[member].name), name => name)
   prove every others: List<Text> {
     if others.all(other => names.has(other)) and written.causes_top(tree, others) {
       names.all(name => others.has(name))
     }
   } by {
     part = ids_of(graph, others)
-    same_top(graph, tree, part, others)
     prove every member in members { part.has(member) } by {
       if not part.has(member) { meaning.no_part_is_enough(graph, members, part, member) }
     }

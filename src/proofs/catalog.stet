@@ -44,19 +44,7 @@ spec fn Catalog.are_costs_in(self, branch: Size, costs: [Cost?]) -> Bool {
     and @have_costs(branch, costs)
 }
 
-spec fn Catalog.fits_as_its_halves(self, branch: Size, id: Id, failed: [Size]) -> Bool {
-  if id >= answer_count and @fits(Choice { branch, id }, failed) {
-    @families[branch].diagram.splits.get(id) is some(split)
-      and (@fits(Choice { branch, id: split.if_working }, failed)
-        or (@branches[branch].leaves.get(split.level) is some(leaf)
-          and happens(@graph, failed, leaf)
-          and @fits(Choice { branch, id: split.if_failed }, failed)))
-  }
-}
-
 proof fn leaves_have_costs(catalog: Catalog, branch: Size) {
   require catalog.is_whole_so_far() and branch <= catalog.split_costs.size
   claim if branch < catalog.branches.size { catalog.has_leaf_costs(branch) }
-
-  if branch < catalog.branches.size { prove uses_earlier(catalog.graph, catalog.branches, branch) }
 }

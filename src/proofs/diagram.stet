@@ -1,34 +1,6 @@
 // The lemmas behind the claims of `Store`.
 part of diagram
 
-proof fn adding_extends(splits: [Split], split: Split) {
-  claim extends(splits + [split], splits)
-
-  prove every id: Id {
-    every state: State {
-      if id < splits.size { agree(splits + [split], id, splits, id, state) }
-    }
-  } by {
-    adding_changes_nothing(splits, split, id, state)
-  }
-}
-
-proof fn adding_changes_nothing(splits: [Split], split: Split, id: Id, state: State) {
-  claim if id < splits.size { agree(splits + [split], id, splits, id, state) }
-
-  decreases id
-
-  if answer_count <= id < splits.size {
-    if splits[id].if_working < id {
-      adding_changes_nothing(splits, split, splits[id].if_working, state)
-    }
-
-    if splits[id].if_failed < id {
-      adding_changes_nothing(splits, split, splits[id].if_failed, state)
-    }
-  }
-}
-
 // Each used split, from `first` on, only leads to used ones.
 spec fn is_closed(splits: [Split], is_used: [Bool], first: Int) -> Bool {
   is_used.size == splits.size and every id, split in splits {

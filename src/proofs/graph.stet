@@ -16,9 +16,6 @@ proof fn nothing_else_can_be_wrong(
   names = names_in(tree)
   prove names.all_distinct(name => name)
   prove every name: Text { not has_fault(tree, name, :defined_twice) }
-  prove every gate in tree.gates {
-    every input in gate.inputs { names.has(input) }
-  }
 
   prove every name: Text { not has_fault(tree, name, :undefined) }
 
@@ -67,16 +64,5 @@ proof fn renumbering_keeps_the_gates(
   } by {
     at = numbering.positions[id] - tree.events.size
     prove at >= 0
-    prove names[id] == tree.gates[at].name
-    a_name_finds_its_gate(tree, at)
-    prove stands_for(written[numbering.positions[id]], tree.gates[at], names_in(tree))
-    prove stands_for(nodes[id], tree.gates[at], names)
   }
-}
-
-proof fn a_name_finds_its_gate(tree: Tree, at: Int) {
-  require names_in(tree).all_distinct(name => name) and 0 <= at < tree.gates.size
-  claim tree.gates.first_where(each => each.name == tree.gates[at].name) == tree.gates[at]
-
-  prove every i, gate in tree.gates { names_in(tree)[tree.events.size + i] == gate.name }
 }

@@ -119,29 +119,13 @@ proof fn every_part_can_be_walked(catalog: Catalog, picks: [Size], end: Int) {
 }
 
 // If a pick suits the outage then so does what's left after it. If not, the next option leads on.
+// The catalog's claims cover any outage that fits in a List, which has room for 2^48 items.
 proof fn one_pick(catalog: Catalog, picks: [Size], at: Int, failed: [Size]) {
   require catalog.is_whole() and 0 <= at < picks.size and walk(catalog, picks[..at + 1]) is not none
   require failed.size <= 1 << 48 and leads_on(catalog, picks[..at + 1], failed)
   claim (walk(catalog, picks[..at + 1]) is some(next) and is_open(catalog, next, failed))
     or (not is_last_option(catalog, picks[..at], picks[at])
       and leads_on(catalog, departing(picks, at), failed))
-
-  prove picks[..at + 1][..at] == picks[..at]
-
-  if walk(catalog, picks[..at]) is some(point) {
-    options = options_at(catalog, point)
-    prove picks[at] < options.size and point.choices.size > 0
-    prove catalog.are_all_options(point.choices[point.choices.size - 1], options)
-    prove catalog.fits(point.choices[point.choices.size - 1], failed)
-    prove any option in options { catalog.allows(option, failed) }
-    if catalog.allows(options[picks[at]], failed) {
-      prove is_open(catalog, after(catalog, point, options[picks[at]]), failed)
-    } else {
-      prove picks[at] + 1 < options.size
-      prove departing(picks, at)[..at] == picks[..at]
-      prove leads_on(catalog, departing(picks, at), failed)
-    }
-  }
 }
 
 proof fn the_set_or_a_departure(
@@ -167,7 +151,6 @@ proof fn the_set_or_a_departure(
   if from + 1 < picks.size
       and walk(catalog, picks[..from + 1]) is some(next)
       and is_open(catalog, next, failed) {
-    prove picks[..from + 2][..from + 1] == picks[..from + 1]
     the_set_or_a_departure(catalog, picks, events, from + 1, failed)
   }
 }

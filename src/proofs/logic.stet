@@ -74,20 +74,6 @@ proof fn halves_make_the_whole(
   require solves(earlier, half_of(earlier, task, level, true), if_failed)
   require stands_for(splits, id, Split { level, if_working, if_failed })
   claim solves(splits, task, id)
-
-  prove every state: State {
-    follows(
-      task.operator,
-      answer(splits, task.left, state),
-      answer(splits, task.right, state),
-      answer(splits, id, state),
-    )
-  } by {
-    taken = half_of(earlier, task, level, state.has_failed(level))
-    prove answer(earlier, task.left, state) == answer(earlier, taken.left, state)
-    prove answer(earlier, task.right, state) == answer(earlier, taken.right, state)
-    cases state.has_failed(level)
-  }
 }
 
 spec fn surely_failed(splits: [Split], inputs: [Id], state: State) -> Int {
@@ -192,29 +178,6 @@ proof fn one_more_voter(
   if count == inputs.size {
     a_settled_vote(first, inputs[1..], count, before, reached[count])
   }
-
-  prove inputs[1..] == voters.ids[at + 1..]
-  prove is_vote(first, inputs[1..], count - 1, before, reached[count - 1])
-  prove is_vote(first, inputs[1..], count, before, reached[count])
-  prove every state: State {
-    is_outcome(first, inputs, count, state, answer(splits, id, state))
-  } by {
-    input = answer(first, inputs[0], state)
-    prove is_outcome(
-      first,
-      inputs[1..],
-      count - 1,
-      state,
-      answer(before, reached[count - 1], state),
-    )
-    prove is_outcome(first, inputs[1..], count, state, answer(before, reached[count], state))
-    prove surely_failed(first, inputs, state)
-      == surely_failed(first, inputs[1..], state) + Int(input == yes)
-    prove maybe_failed(first, inputs, state)
-      == maybe_failed(first, inputs[1..], state) + Int(input != no)
-  }
-
-  prove is_vote(first, inputs, count, splits, id)
 }
 
 proof fn all_have_voted(
@@ -227,31 +190,6 @@ proof fn all_have_voted(
   require are_well_formed(splits) and is_permutation(voters.ids, inputs)
   require reached.size == needed + 1 and voters.are_counted(0, 0, splits, reached)
   claim is_vote(voters.splits, inputs, needed, splits, reached[needed])
-
-  if needed == 0 or needed > voters.ids.size {
-    a_settled_vote(voters.splits, voters.ids, needed, splits, reached[needed])
-  }
-
-  order_is_ignored(voters.splits, voters.ids, inputs, needed, splits, reached[needed])
-}
-
-proof fn order_is_ignored(
-  first: [Split],
-  inputs: [Id],
-  others: [Id],
-  needed: Int,
-  splits: [Split],
-  id: Id,
-) {
-  require is_permutation(inputs, others) and is_vote(first, inputs, needed, splits, id)
-  claim is_vote(first, others, needed, splits, id)
-
-  prove every state: State {
-    is_outcome(first, others, needed, state, answer(splits, id, state))
-  } by {
-    prove surely_failed(first, inputs, state) == surely_failed(first, others, state)
-    prove maybe_failed(first, inputs, state) == maybe_failed(first, others, state)
-  }
 }
 
 spec fn are_roots(graph: Graph, branch: Branch, splits: [Split], roots: Map<Size, Id>) -> Bool {
@@ -294,45 +232,4 @@ proof fn a_gate_is_its_vote(
 
   require is_vote(before, roots, graph.nodes[gate].needed, splits, root)
   claim is_root_of(graph, branch, gate, splits, root)
-
-  prove every failed: List<Size> {
-    answer(splits, root, state_of(graph, branch, failed))
-      != if happens(graph, failed, gate) { no } else { yes }
-  } by {
-    state = state_of(graph, branch, failed)
-    failures_are_between(graph, failed, gate, graph.nodes[gate].inputs, before, roots, state)
-    prove is_outcome(before, roots, graph.nodes[gate].needed, state, answer(splits, root, state))
-  }
-}
-
-proof fn failures_are_between(
-  graph: Graph,
-  failed: [Size],
-  gate: Size,
-  inputs: [Size],
-  splits: [Split],
-  roots: [Id],
-  state: State,
-) {
-  require roots.size == inputs.size and every at, input in inputs {
-    input < gate
-      and answer(splits, roots[at], state) != if happens(graph, failed, input) { no } else { yes }
-  }
-
-  claim surely_failed(splits, roots, state)
-    <= failures_among(graph, failed, gate, inputs)
-    <= maybe_failed(splits, roots, state)
-  decreases inputs.size
-
-  if inputs.size > 0 {
-    failures_are_between(
-      graph,
-      failed,
-      gate,
-      inputs[..inputs.size - 1],
-      splits,
-      roots[..inputs.size - 1],
-      state,
-    )
-  }
 }

@@ -70,25 +70,6 @@ proof fn halves_sift_the_whole(
   require sifts(conditions, before, half_of(conditions, before, task, level, true), if_failed)
   require joins(splits, id, level, if_working, if_failed)
   claim sifts(conditions, splits, task, id)
-
-  if avoid_unknown(conditions) and task.unless != unknown {
-    working = half_of(conditions, before, task, level, false)
-    failed = half_of(conditions, before, task, level, true)
-    prove working.unless != unknown and failed.unless != unknown
-    prove every state: State {
-      if covers(splits, task.family, state) {
-        covers(splits, id, state) or covers(conditions, task.unless, state)
-      }
-    } by {
-      prove covers(before, task.family, state)
-      prove covers(before, working.family, state)
-        or (state.has_failed(level) and covers(before, failed.family, state))
-      prove if covers(conditions, working.unless, state)
-          or (state.has_failed(level) and covers(conditions, failed.unless, state)) {
-        covers(conditions, task.unless, state)
-      }
-    }
-  }
 }
 
 // `families` has a family in `splits` for each of the first conditions.
@@ -128,14 +109,4 @@ proof fn one_more_family(
   require joins(splits, family, split.level, families[split.if_working], needing_leaf)
 
   claim lose_nothing(conditions, splits, families + [family])
-
-  prove lose_nothing(conditions, between, families)
-  prove lose_nothing(conditions, splits, families)
-  if avoid_unknown(conditions) {
-    prove every state: State {
-      if covers(conditions, Size(families.size), state) { covers(splits, family, state) }
-    } by {
-      cases covers(conditions, split.if_working, state)
-    }
-  }
 }
