@@ -5,7 +5,7 @@ part proofs/catalog
 import ./branches { Branch }
 import ./diagram { Id, answer_count, covers, no, yes }
 import ./graph { Graph }
-import ./independence { are_in_order, is_head, is_known, uses_earlier }
+import ./independence { are_in_order, is_head }
 import ./logic { state_of }
 import ./meaning { causes_top, happens }
 import ./minimal { Family, has_every_set }

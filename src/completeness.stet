@@ -1,10 +1,10 @@
 // What it means for a list to have every set, and why one that the lister finishes does. None of
 // this is compiled.
 import ./graph { Graph }
-import ./listing { Lister, all_happen }
+import ./listing { Lister }
 import ./meaning
 import ./report { CutSet }
-import ./translation { are_names_of, are_same_events, ids_of, names_are_same_events, same_top }
+import ./translation { are_names_of, ids_of, same_top }
 import ./tree { Tree }
 import ./written
 

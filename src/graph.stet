@@ -4,7 +4,7 @@ part proofs/graph
 import ./ordering { Numbering, inputs_first }
 import ./tree { Event, Gate, InvalidTree, Reason, Tree }
 import ./validity {
-  Chain, links, has_fault, is_valid, gate_has_fault, names_in, has_input, is_caused_by,
+  Chain, gate_has_fault, has_fault, has_input, is_caused_by, is_valid, links, names_in,
 }
 
 // A gate fails when at least `needed` of its inputs do, which covers all three kinds. An event is a

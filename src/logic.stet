@@ -5,11 +5,11 @@ part proofs/logic
 import ./branches { Branch }
 import ./budget { Budget }
 import ./diagram {
-  Diagram, Id, Split, State, Store, answer, answer_count, answer_level, are_well_formed, extends,
-  is_above, levels_rise, no, unknown, yes,
+  Diagram, Id, Split, State, Store, answer, are_well_formed, extends, is_above, levels_rise, no,
+  unknown, yes,
 }
 import ./graph { Graph }
-import ./meaning { failures_among, happens }
+import ./meaning { happens }
 import ./probability { rarity }
 import ./report { Bounds }
 

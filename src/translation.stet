@@ -1,5 +1,5 @@
 // Why the numbered tree means the same as the one that was written. None of this is compiled.
-import ./graph { Graph, stands_for }
+import ./graph { Graph }
 import ./meaning
 import ./tree { Tree }
 import ./written

@@ -1,6 +1,6 @@
 // What it takes for a tree to make no sense, in the terms that the claims use. None of this is
 // compiled.
-import ./tree { Gate, InvalidTree, Reason, Tree }
+import ./tree { Gate, Reason, Tree }
 
 // There's nothing that the tree could truly be refused for.
 pub spec fn is_valid(tree: Tree) -> Bool {
