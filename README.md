@@ -60,21 +60,37 @@ Probabilities and bounds are F64s, and hold up to rounding. A reduction below ab
 ## How it works
 | File in src/ | Its job |
 |-|-|
-| graph.stet | Checks the tree, and numbers its gates and events. |
-| branches.stet | Separates out the self-contained branches. |
+| graph.stet, ordering.stet | Check the tree, and number its gates and events. |
+| branches.stet, independence.stet | Separate out the self-contained branches, and check that they are. |
 | logic.stet | Splits each branch on its causes, into a binary decision diagram. |
-| minimal.stet, listing.stet | Expand the diagrams into minimal sets, and list the first of them. |
+| minimal.stet, catalog.stet, listing.stet | Expand the diagrams into minimal sets, and list the first of them. |
 | probability.stet | Finds the probability and the reductions, or their bounds. |
 | solver.stet | Shares the steps among the branches. |
 | checker.stet | Tries each set on the gates themselves. |
+| validity.stet, written.stet, completeness.stet | Define a valid tree, a minimal cut set and a whole list, for the claims of `analyze`. |
+| meaning.stet, translation.stet, proofs/ | Hold the rest of the proofs. |
 
 ## What's proved, and what's tested
-**Checked on every call:** each listed set causes the top event, and no member can be left out. A set that failed the check would cause a panic, and not be listed.
+**Proved** of `analyze`, for a tree of any size, by its own names and gates:
+- A tree is refused only if it has one of the faults above, and one that has any never gets an answer. The refusal names a fault that's really there. Checking a tree always ends, and never panics.
+- A `:complete` result has every minimal cut set. So the top event never happens unless all of some listed set has failed, and a result that lacks a set always says that it was cut short.
+- A result that was cut short names a limit. The list is never longer than `max_sets`, and that limit is only named if the list is full.
+- Each event is ranked exactly once, and each set's members are in order of name.
+- The top event's probability, or each of its bounds, is a number from 0 to 1, and the bounds don't cross.
 
-**Proved:**
-- When that check finishes within its steps, it accepts a set exactly if it's a minimal cut set.
-- No part of such a set causes the top event, however many members it leaves out, and no further failure stops the whole set from causing it.
+**Checked on every call,** by checks that are proved to let nothing wrong through. A failure would be a panic, and not a wrong answer.
+- Each listed set is made of different events that together cause the top event, and no part of it does. This is carried through to the names that you get back.
+- No set is listed twice.
+- No event is under two of the parts that a branch treats as independent.
 
-The check and the proofs are about the tree once its names have been turned into numbers, and each gate into a count of inputs that must fail. That translation, and the one back to names, is only tested.
+**Where the proofs stop:**
+- They stop short of the arithmetic. It's proved that the probabilities are worked out from diagrams that agree with the gates for every combination of failures, except on the paths that they give up, and that no path asks about the same part twice. With the last check above, that's what makes a shared cause one event. It's also proved that the solver only calls its work complete if no path was given up. The sums and products over those diagrams are only tested.
+- They're about calls that return. That a valid tree's analysis ends, and doesn't panic, is only tested.
 
-**Only tested:** that a complete result has every set once, the order of the sets, the probability, the ranking, that reaching a limit is reported, that the bounds hold, and that invalid trees are refused. The tests compare generated trees of up to nine events with a model that tries every combination of failures, at limits from 0 up. Larger trees, up to 100,000 events wide or gates deep, are compared with formulas.
+**Only tested:**
+- the value of the probability, of each set's probability and of each reduction, and that the true values are within their bounds
+- the order of the sets and of the ranking, and which sets `max_sets` keeps
+- that `max_sets` leaves the probability and the ranking exact
+- that `max_steps` limits the work, and that a result isn't called cut short when it needn't be
+
+Generated trees of up to nine events are compared with a model that tries every combination of failures, at limits from 0 up. Those of up to 60 events, with a few of them shared, are compared with a second model. Those of up to 30 with any amount of sharing have to obey the law of total probability for each event. Larger trees, up to 100,000 events wide or gates deep, are compared with formulas.
