@@ -73,7 +73,7 @@ Probabilities and bounds are F64s, and hold up to rounding. A reduction below ab
 ## What's proved, and what's tested
 **Proved** of `analyze`, for a tree of any size, by its own names and gates:
 - A tree is refused only if it has one of the faults above, and one that has any never gets an answer. The refusal names a fault that's really there. Checking a tree always ends, and never panics.
-- A `:complete` result has every minimal cut set. So the top event never happens unless all of some listed set has failed, and a result that lacks a set always says that it was cut short.
+- A `:complete` result has every minimal cut set. So the top event never happens unless all of some listed set has failed, and a result that lacks a set always says that it was cut short. No check could see that a set is missing, so this is proved of the search itself, though the proof draws on the checks below.
 - A result that was cut short names a limit. The list is never longer than `max_sets`, and that limit is only named if the list is full.
 - Each event is ranked exactly once, and each set's members are in order of name.
 - The top event's probability, or each of its bounds, is a number from 0 to 1, and the bounds don't cross.
