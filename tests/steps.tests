@@ -1,0 +1,14 @@
+// What counts against `max_steps`, and how much of it an easy tree needs.
+import faulttree { Event, Gate, Tree, analyze }
+
+test "4,000 units that take turns on four power feeds are solved at the default limits" {
+  var events = List.filled_by(4, i => Event("feed {i}", 0.001))
+  events.append(List.filled_by(4000, i => Event("battery {i}", 0.0001)))
+  var gates = List.filled_by(4000, i => Gate.all_of("unit {i}", ["feed {i % 4}", "battery {i}"]))
+  gates.push(Gate.any_of("top", gates.map(gate => gate.name)))
+
+  on_one_feed = 0.001 * (1.0 - 0.9999.powi(1000))
+  expect analyze(Tree { top: "top", gates, events }) is :complete(report)
+    and report.cut_sets.size == 4000
+    and report.probability.is_near(1.0 - (1.0 - on_one_feed).powi(4), 1e-14)
+}
