@@ -63,6 +63,30 @@ fn random_gate(name: Str, take inputs: List<Text>, edit rng: random.Rng) -> Gate
   }
 }
 
+// Many units of uneven size, in any order, each of which is on one of up to three supplies. Another
+// gate may use their parts too, which changes the order that they're split on.
+pub fn wide_tree(seed: Int, units: Size) -> Tree {
+  var rng = random.new(seed)
+  supplies = List.filled_by(Size(1 + rng.below(3)), i => Event("supply {i}", 0.001))
+  var events = copy supplies, gates = List<Gate>()
+  for unit in 0..units {
+    parts = List.filled_by(Size(1 + rng.below(3)), i => Event("part {unit}.{i}", 0.01))
+    gates.push(random_gate("parts {unit}", parts.map(part => part.name), edit rng))
+    events.append(parts)
+
+    var inputs: List<Text> = ["parts {unit}", supplies[rng.below(supplies.size)].name]
+    rng.shuffle(edit inputs)
+    gates.push(random_gate("unit {unit}", inputs, edit rng))
+  }
+
+  var names = List.filled_by(units, unit => "unit {unit}")
+  rng.shuffle(edit names)
+  gates.push(Gate.at_least("units", [1, 2, units - 1, units][rng.below(4)], names))
+  gates.push(Gate.any_of("any parts", List.filled_by(units, unit => "parts {unit}")))
+  gates.push(Gate.all_of("both", ["any parts", "units"]))
+  Tree { top: if rng.chance(0.5) { "both" } else { "units" }, gates, events }
+}
+
 // An outage needs a failure in each of the groups, so there are size^groups minimal sets.
 pub fn redundant_groups(groups: Size, size: Size) -> Tree {
   var gates = List<Gate>(), events = List<Event>()

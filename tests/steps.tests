@@ -1,5 +1,6 @@
 // What counts against `max_steps`, and how much of it an easy tree needs.
-import faulttree { Event, Gate, Tree, analyze }
+import faulttree { Event, Gate, Options, Tree, analyze }
+import ./samples
 
 test "4,000 units that take turns on four power feeds are solved at the default limits" {
   var events = List.filled_by(4, i => Event("feed {i}", 0.001))
@@ -11,4 +12,14 @@ test "4,000 units that take turns on four power feeds are solved at the default 
   expect analyze(Tree { top: "top", gates, events }) is :complete(report)
     and report.cut_sets.size == 4000
     and report.probability.is_near(1.0 - (1.0 - on_one_feed).powi(4), 1e-14)
+}
+
+// The sets aren't listed, so only the solver can run out of steps.
+test "with few shared causes, the steps grow with the tree's size, however it's written" (
+  seed: Int,
+) {
+  tree = samples.wide_tree(seed, 1000)
+  analysis = analyze(tree, Options { max_sets: 0, max_steps: 40 * tree.gates.size })
+  :cut_short(_, reached) = analysis else panic("every tree has a set")
+  expect reached == [:max_sets]
 }
