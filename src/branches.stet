@@ -13,6 +13,53 @@ pub data Branch {
 
 pub fn Branch.head(self) -> Size { @gates[@gates.size - 1] }
 
+// Says where each of the branch's leaves and gates belongs among a gate's inputs, as a level.
+//
+// That's its first leaf's level, which keeps the users of a cause together, and so keeps diagrams
+// small along the way. But n inputs that all begin with one cause can take n² steps to combine. So
+// an input that begins with a widely shared cause goes by its least shared leaf instead.
+pub fn Branch.places(self, graph: Graph) -> Map<Size, Size> {
+  paths = @paths_to_leaves(graph)
+  many = F64(@leaves.size).sqrt()
+
+  var under = Map<Size, Landmarks>()
+  for level, leaf in @leaves {
+    under[leaf] = Landmarks { first: level, least_shared: level }
+  }
+
+  for gate in @gates {
+    inputs = graph.nodes[gate].inputs
+    var found = under[inputs[0]]
+    for input in inputs[1..] {
+      Landmarks { first, least_shared } = under[input]
+      found.first = min(found.first, first)
+      if (paths[least_shared], least_shared) < (paths[found.least_shared], found.least_shared) {
+        found.least_shared = least_shared
+      }
+    }
+
+    under[gate] = found
+  }
+
+  Map.of_pairs(under.map((node, found) => {
+    (node, if paths[found.first] > many { found.least_shared } else { found.first })
+  }))
+}
+
+// The levels of two of the leaves under a node.
+data Landmarks { first: Size, least_shared: Size }
+
+// Counts the paths from the head to each leaf. Sharing can make that too many for an Int.
+fn Branch.paths_to_leaves(self, graph: Graph) -> List<F64> {
+  var counts = Map.of_pairs([(@head(), 1.0)])
+  for gate in reverse @gates {
+    count = counts[gate]
+    for input in graph.nodes[gate].inputs { counts.get_or_insert(input, 0.0) += count }
+  }
+
+  @leaves.map(leaf => counts[leaf])
+}
+
 // Returns the branches under the root, each after those that it uses. The last is the root's own.
 pub fn separate(graph: Graph) -> List<Branch> {
   is_head = find_heads(graph)

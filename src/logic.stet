@@ -9,7 +9,7 @@ import ./diagram {
   unknown, yes,
 }
 import ./graph { Graph }
-import ./meaning { happens }
+import ./meaning { failures_among, happens }
 import ./probability { rarity }
 import ./report { Bounds }
 
@@ -67,15 +67,19 @@ pub fn diagram_of(graph: Graph, branch: Branch, cutoff: Cutoff, edit budget: Bud
     roots[leaf] = root
   }
 
+  places = branch.places(graph)
   for gate in branch.gates {
     invariant builder.is_right() and are_roots(graph, branch, builder.store.splits, roots)
 
+    // The last inputs are taken first, so in this order each goes on top of what's built.
     node = graph.nodes[gate]
-    inputs = node.inputs.map(input => root_of(roots, input))
+    in_order = node.inputs.sorted_by(input => places[input])
+    inputs = in_order.map(input => root_of(roots, input))
     spec before = builder.store.splits
-    spec voters = inputs
     root = builder.at_least(node.needed, inputs, edit budget)
-    proof a_gate_is_its_vote(graph, branch, before, builder.store.splits, gate, voters, root)
+    proof a_gate_is_its_vote(
+      graph, branch, before, builder.store.splits, gate, in_order, inputs, root,
+    )
     roots[gate] = root
   }
 
@@ -95,15 +99,13 @@ data Solved { id: Id, allowance: Int }
 
 type Builder { cutoff: read Cutoff, store: Store, solved: Map<Task, Solved> }
 
-fn Builder.at_least(edit self, needed: Size, take inputs: List<Id>, edit budget: Budget) -> Id {
+fn Builder.at_least(edit self, needed: Size, inputs: [Id], edit budget: Budget) -> Id {
   proved require @is_right() and every input in inputs { input < @store.splits.size }
   claim if succeeds { @is_right() and extends(@store.splits, old @store.splits) }
   claim if succeeds {
     is_vote(old @store.splits, inputs, needed, @store.splits, result)
   }
 
-  // The deepest inputs are taken first, so that each of the others goes on top of what's built.
-  inputs.sort_by_int(input => @store.splits[input].level)
   spec voters = Voters { splits: @store.splits, ids: inputs }
 
   // reached[n] is whether n or more of the inputs so far have failed. Only the counts that can
@@ -127,7 +129,7 @@ fn Builder.at_least(edit self, needed: Size, take inputs: List<Id>, edit budget:
     }
   }
 
-  proof all_have_voted(voters, old inputs, needed, @store.splits, reached)
+  proof all_have_voted(voters, needed, @store.splits, reached)
   reached[needed]
 }
 

@@ -23,3 +23,15 @@ test "with few shared causes, the steps grow with the tree's size, however it's 
   :cut_short(_, reached) = analysis else panic("every tree has a set")
   expect reached == [:max_sets]
 }
+
+test "the users of a cause that has only a few are combined together" {
+  var events = List.filled_by(40, i => Event("rack {i}", 0.001))
+  events.append(List.filled_by(120, i => Event("host {i}", 0.01)))
+  var gates = List.filled_by(120, i => Gate.any_of("down {i}", ["rack {i % 40}", "host {i}"]))
+  gates.push(Gate.at_least("top", 4, gates.map(gate => gate.name)))
+
+  // Taking them in the order of their hosts needs about twice this many steps.
+  analysis =
+    analyze(Tree { top: "top", gates, events }, Options { max_sets: 0, max_steps: 200_000 })
+  expect analysis is :cut_short(_, reached) and reached == [:max_sets]
+}

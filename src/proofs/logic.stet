@@ -180,16 +180,10 @@ proof fn one_more_voter(
   }
 }
 
-proof fn all_have_voted(
-  voters: Voters,
-  inputs: [Id],
-  needed: Size,
-  splits: [Split],
-  reached: [Id],
-) {
-  require are_well_formed(splits) and is_permutation(voters.ids, inputs)
+proof fn all_have_voted(voters: Voters, needed: Size, splits: [Split], reached: [Id]) {
+  require are_well_formed(splits)
   require reached.size == needed + 1 and voters.are_counted(0, 0, splits, reached)
-  claim is_vote(voters.splits, inputs, needed, splits, reached[needed])
+  claim is_vote(voters.splits, voters.ids, needed, splits, reached[needed])
 }
 
 spec fn are_roots(graph: Graph, branch: Branch, splits: [Split], roots: Map<Size, Id>) -> Bool {
@@ -221,15 +215,22 @@ proof fn a_gate_is_its_vote(
   before: [Split],
   splits: [Split],
   gate: Size,
+  inputs: [Size],
   roots: [Id],
   root: Id,
 ) {
   require graph.events.size <= gate < graph.nodes.size
-    and roots.size == graph.nodes[gate].inputs.size
-  require every at, input in graph.nodes[gate].inputs {
-    is_root_of(graph, branch, input, before, roots[at])
-  }
+  require is_permutation(inputs, graph.nodes[gate].inputs) and roots.size == inputs.size
+  require every at, input in inputs { is_root_of(graph, branch, input, before, roots[at]) }
 
   require is_vote(before, roots, graph.nodes[gate].needed, splits, root)
   claim is_root_of(graph, branch, gate, splits, root)
+
+  prove every failed: List<Size> {
+    failures_among(graph, failed, gate, graph.nodes[gate].inputs)
+      == inputs.count(input => happens(graph, failed, input))
+  } by {
+    prove failures_among(graph, failed, gate, graph.nodes[gate].inputs)
+      == graph.nodes[gate].inputs.count(input => happens(graph, failed, input))
+  }
 }
