@@ -35,3 +35,12 @@ test "the users of a cause that has only a few are combined together" {
     analyze(Tree { top: "top", gates, events }, Options { max_sets: 0, max_steps: 200_000 })
   expect analysis is :cut_short(_, reached) and reached == [:max_sets]
 }
+
+test "a small part of a large model is solved, though the rest uses the same power" {
+  var tree = samples.redundant_groups(1, 9000)
+  tree.events.push(Event("power", 0.01))
+  tree.gates.push(Gate.all_of("outage", ["top", "power"]))
+  tree.gates.append(List.filled_by(50_000, i => Gate.any_of("elsewhere {i}", ["power"])))
+  tree.top = "outage"
+  expect analyze(tree) is :complete(report) and report.cut_sets.size == 9000
+}
