@@ -1,5 +1,6 @@
 // What counts against `max_steps`, and how much of it an easy tree needs.
 import faulttree { Event, Gate, Options, Tree, analyze }
+import random
 import ./samples
 
 test "4,000 units that take turns on four power feeds are solved at the default limits" {
@@ -43,4 +44,19 @@ test "a small part of a large model is solved, though the rest uses the same pow
   tree.gates.append(List.filled_by(50_000, i => Gate.any_of("elsewhere {i}", ["power"])))
   tree.top = "outage"
   expect analyze(tree) is :complete(report) and report.cut_sets.size == 9000
+}
+
+test "gates that aren't under the top change nothing, at any limit" (seed: Int) {
+  tree = samples.small_tree(seed)
+  var rng = random.new(seed), larger = copy tree
+  var names = tree.events.map(event => event.name) + tree.gates.map(gate => gate.name)
+  for i in 0..1000 {
+    inputs = List.filled_by(3, _ => names[rng.below(names.size)])
+    larger.gates.push(Gate.any_of("unused {i}", inputs))
+    names.push("unused {i}")
+  }
+
+  for max_steps in [Size(0), 10, 20, 40, 80, 160, 320, 5_000_000] {
+    expect analyze(larger, Options { max_steps }) == analyze(tree, Options { max_steps })
+  }
 }
