@@ -16,7 +16,7 @@
 ## Other rules that a user would notice
 - Events and gates share one set of names, which are compared exactly, and may be listed in any order.
 - The top may be a basic event.
-- Gates and events that aren't under the top still have to be valid. Such an event is ranked, with a reduction of 0.
+- Gates and events that aren't under the top still have to be valid. Such an event is ranked, with a reduction of 0. Such a gate uses none of `max_steps`.
 - Probabilities don't decide what's a minimal cut set, so an event with a probability of 0 or 1 appears in sets like any other.
 - A set's members are in order of name. Sets of equal size go by probability, or the reverse under `:likeliest_first`, and then by their members' names. If `max_sets` falls among sets that tie, any of them may be the ones kept.
 - Causes with equal reductions go by name, though rounding may separate two that are equal in theory. In a result that was cut short, they go by the low bound and then the high one.

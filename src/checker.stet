@@ -7,9 +7,11 @@ import ./meaning { causes_top, failures_among, happens, is_minimal_cut, leaving_
 // Passing a change to a gate is about this many times quicker than a step of building a diagram.
 const updates_per_step = 256
 
-// The state of every node. Changing one event only visits the gates that it affects.
+// The state of the events, and of the gates that are in use, which are the root and those under it.
+// Changing one event only visits the gates that it affects.
 pub type Checker {
-  // The gates that each node is an input of, once for each time that they list it.
+  is_used: ProofOnly<List<Bool>>,
+  // The gates in use that each node is an input of, once for each time that they list it.
   users: List<List<Size>>,
   is_failed: List<Bool>,
   failed_inputs: List<Int>,
@@ -19,18 +21,36 @@ pub fn Checker.new(graph: Graph) -> Checker {
   claim result.shows(graph, [])
 
   size = graph.nodes.size
+  is_used = under_root(graph)
   Checker {
-    users: users_of(graph),
+    users: users_of(graph, is_used),
+    is_used: proof_only(is_used),
     is_failed: List.filled(size, false),
     failed_inputs: List.filled(size, 0),
   }
 }
 
-fn users_of(graph: Graph) -> List<List<Size>> {
-  claim are_users(graph, result)
+// Marks the root and the nodes under it.
+fn under_root(graph: Graph) -> List<Bool> {
+  claim is_closed(graph, result)
+
+  var is_used = List.filled(graph.nodes.size, false)
+  is_used[graph.root()] = true
+  for id, node in reverse graph.nodes {
+    if not is_used[id] { continue }
+    for input in node.inputs { is_used[input] = true }
+  }
+
+  is_used
+}
+
+fn users_of(graph: Graph, is_used: [Bool]) -> List<List<Size>> {
+  proved require is_used.size == graph.nodes.size
+  claim are_users(graph, is_used, result)
 
   var users = List.filled(graph.nodes.size, List<Size>())
   for gate in graph.events.size..graph.nodes.size {
+    if not is_used[gate] { continue }
     inputs = graph.nodes[gate].inputs
     for at, input in inputs {
       invariant every id in 0..users.size {
@@ -42,7 +62,11 @@ fn users_of(graph: Graph) -> List<List<Size>> {
         every other in graph.events.size..graph.nodes.size {
           other == gate
             or times(users[id], other)
-              == if other < gate { times(graph.nodes[other].inputs, id) } else { 0 }
+              == if other < gate and is_used[other] {
+                times(graph.nodes[other].inputs, id)
+              } else {
+                0
+              }
         }
       }
 
@@ -139,13 +163,13 @@ fn Checker.set(edit self, graph: Graph, id: Size, is_failed: Bool, edit pending:
 
 // The claims above are written in terms of these definitions.
 
-// Exactly these events have failed, and every gate is up to date.
+// Exactly these events have failed, and every gate in use is up to date.
 pub spec fn Checker.shows(self, graph: Graph, failed: [Size]) -> Bool {
   @is_settled(graph, [])
     and every id in 0..graph.events.size { @is_failed[id] == failed.any(event => event == id) }
 }
 
-// Every gate agrees with its inputs, unless it's pending.
+// Every gate agrees with its count of failed inputs, unless it's pending.
 spec fn Checker.is_settled(self, graph: Graph, pending: [Size]) -> Bool {
   @counts_are_right(graph)
     and (every gate in pending { graph.events.size <= gate < graph.nodes.size })
@@ -156,22 +180,35 @@ spec fn Checker.is_settled(self, graph: Graph, pending: [Size]) -> Bool {
 }
 
 spec fn Checker.counts_are_right(self, graph: Graph) -> Bool {
-  are_users(graph, @users)
+  is_closed(graph, @is_used)
+    and are_users(graph, @is_used, @users)
     and @is_failed.size == graph.nodes.size
     and @failed_inputs.size == graph.nodes.size
     and every gate in graph.events.size..graph.nodes.size {
-      @failed_inputs[gate] == failures(@is_failed, graph.nodes[gate].inputs)
+      @failed_inputs[gate]
+        == if @is_used[gate] { failures(@is_failed, graph.nodes[gate].inputs) } else { 0 }
     }
 }
 
-spec fn are_users(graph: Graph, users: [List<Size>]) -> Bool {
+// The root is in use, and so are the inputs of each node that is.
+spec fn is_closed(graph: Graph, is_used: [Bool]) -> Bool {
+  is_used.size == graph.nodes.size and is_used[is_used.size - 1] and every id, node in graph.nodes {
+    if is_used[id] {
+      every input in node.inputs { is_used[input] }
+    }
+  }
+}
+
+spec fn are_users(graph: Graph, is_used: [Bool], users: [List<Size>]) -> Bool {
   users.size == graph.nodes.size
+    and is_used.size == graph.nodes.size
     and (every id in 0..users.size {
       every user in users[id] { graph.events.size <= user < graph.nodes.size }
     })
     and every id in 0..users.size {
       every gate in graph.events.size..graph.nodes.size {
-        times(users[id], gate) == times(graph.nodes[gate].inputs, id)
+        times(users[id], gate)
+          == if is_used[gate] { times(graph.nodes[gate].inputs, id) } else { 0 }
       }
     }
 }
@@ -182,9 +219,10 @@ spec fn failures(is_failed: [Bool], ids: [Size]) -> Int {
   ids.count(id => id < is_failed.size and is_failed[id])
 }
 
-// If each gate agrees with its inputs, then each has the state that the tree's meaning gives it.
+// If each gate agrees with its inputs, then each in use has the state that the tree's meaning gives
+// it.
 proof fn settled_state_is_right(checker: Checker, graph: Graph, failed: [Size], id: Size) {
-  require checker.shows(graph, failed) and id < graph.nodes.size
+  require checker.shows(graph, failed) and id < graph.nodes.size and checker.is_used[id]
   claim checker.is_failed[id] == happens(graph, failed, id)
   decreases id
 

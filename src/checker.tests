@@ -30,8 +30,9 @@ test "a set that repeats a member is rejected, and leaves the check ready for th
 }
 
 test "a failure that reaches many gates counts against the limit" {
-  gates = List.filled_by(1000, i => Gate.any_of("g{i}", ["power"]))
-  graph = Graph(Tree { top: "g0", gates, events: [Event("power", 0.1)] })
+  var gates = List.filled_by(1000, i => Gate.any_of("g{i}", ["power"]))
+  gates.push(Gate.any_of("top", gates.map(gate => gate.name)))
+  graph = Graph(Tree { top: "top", gates, events: [Event("power", 0.1)] })
   var checker = Checker(graph), budget = Budget(10)
   expect checker.accepts(graph, [0], edit budget) fails OutOfSteps {}
 }
