@@ -60,3 +60,19 @@ test "gates that aren't under the top change nothing, at any limit" (seed: Int) 
     expect analyze(larger, Options { max_steps }) == analyze(tree, Options { max_steps })
   }
 }
+
+test "checking sets counts against the limit when each member is under 120 gates" {
+  var tree = samples.redundant_groups(1, 1000)
+  shared = List.filled_by(40, i => Event("shared {i}", 0.5))
+  names = shared.map(event => event.name)
+  tree.events.append(shared)
+  units = List.filled_by(120, i => Gate.all_of("unit {i}", names))
+  tree.gates.append(units)
+  tree.gates.push(Gate.all_of("outage", units.map(gate => gate.name) + ["top"]))
+  tree.top = "outage"
+
+  // To find and check all 1,000 sets, of 41 members each, is about 150,000 steps of work.
+  :cut_short(report, reached) =
+    analyze(tree, Options { max_steps: 100_000 }) else panic("the check's work wasn't counted")
+  expect reached == [:max_steps] and report.probability.low == report.probability.high
+}
