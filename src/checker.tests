@@ -36,3 +36,29 @@ test "a failure that reaches many gates counts against the limit" {
   var checker = Checker(graph), budget = Budget(10)
   expect checker.accepts(graph, [0], edit budget) fails OutOfSteps {}
 }
+
+type Few = Int where 1 <= it <= 40
+type Many = Int where 1 <= it <= 600
+
+test "the steps pay for all the gates that are updated, however few at a time" (
+  sets: Few,
+  members: Few,
+  gates_each: Many,
+) {
+  events = List.filled_by(members, i => Event("e{i}", 0.1))
+  var gates = List.filled_by(gates_each, i => Gate.all_of("g{i}", events.map(event => event.name)))
+  gates.push(Gate.all_of("top", gates.map(gate => gate.name)))
+  graph = Graph(Tree { top: "top", gates, events })
+
+  var checker = Checker(graph), budget = Budget(1_000_000)
+  for _ in 0..sets {
+    expect checker.accepts(graph, List<Size>.filled_by(members, id => id), edit budget)
+  }
+
+  // Each member is failed twice and mended twice. Each time, that reaches all of its own gates, and
+  // at most the top once for each of those, and the root.
+  changes = 4 * members * sets
+  spent = 1_000_000 - budget.steps_left
+  expect changes * gates_each / updates_per_step <= spent
+  expect spent <= changes * (2 * gates_each + 1) / updates_per_step
+}
