@@ -15,6 +15,8 @@ pub type Checker {
   users: List<List<Size>>,
   is_failed: List<Bool>,
   failed_inputs: List<Int>,
+  // The updates that don't yet add up to a step.
+  unpaid_updates: Size = 0,
 }
 
 pub fn Checker.new(graph: Graph) -> Checker {
@@ -125,7 +127,7 @@ fn Checker.set_event(edit self, graph: Graph, event: Size, is_failed: Bool, edit
     @is_failed[id] == if id == event { is_failed } else { (old @is_failed)[id] }
   }
 
-  var pending = List<Size>(), updates: Size = 0
+  var pending = List<Size>(), updates = @unpaid_updates
   @set(graph, event, is_failed, edit pending)
   while pending.pop() is some(gate) {
     invariant @is_settled(graph, pending)
@@ -134,6 +136,7 @@ fn Checker.set_event(edit self, graph: Graph, event: Size, is_failed: Bool, edit
     updates += 1
   }
 
+  @unpaid_updates = updates % updates_per_step
   budget.spend(updates / updates_per_step)
 }
 
