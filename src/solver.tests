@@ -48,6 +48,21 @@ test "hard branches share the steps, and none gets them all" {
   expect widths(3, 100_000).all(width => with_all < width <= with_under_a_share)
 }
 
+test "a hard branch gets the steps that easier ones before it didn't use" {
+  // Each group is larger than the grid, so the exact pass never gets to it.
+  var tree = samples.redundant_groups(10, 400)
+  grid = samples.disk_grid(10, 0.001)
+  tree.events.append(grid.events)
+  tree.gates.append(grid.gates + [Gate.all_of("both", [tree.top, grid.top])])
+  tree.top = "both"
+
+  graph = Graph(tree)
+  branches = separate(graph)
+  hard = branches.first_where(branch => branch.leaves.size == 100) else panic("the grid is one")
+  Bounds { low, high } = solve(graph, branches, 100_000).estimates.probability(hard.head())
+  expect 0.0 < high - low <= widths(1, 50_000)[0]
+}
+
 test "going through a choice's options counts against the limit" {
   graph = Graph(samples.redundant_groups(1, 1000))
   branches = separate(graph)
