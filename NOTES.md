@@ -4,6 +4,9 @@
 - SPEC.md speaks of "a limit" and names none. There are two, which the caller can change: one on the work, and one on the number of sets that are listed.
 - "How much fixing it would help" is taken to be how far the top event's probability falls if that cause never fails.
 - If a voting gate lists an input twice, is that one vote or two? Such a gate is refused. An and gate or an or gate may repeat an input, since that has only one meaning.
+- How close do the bounds have to be? SPEC.md only asks for bounds, and these can be far apart (README.md, under Limits). Bounding each gate from its inputs as well, or sharing the steps by each branch's size, would narrow some of them.
+- After `max_steps`, should the list have every set up to some size? It doesn't: the work goes to the likeliest combinations, so a rare pair can be missing among thousands of others. A search by size would need a limit of its own.
+- Should a tree's written order matter? It can decide whether the tree is solved within `max_steps`. Reordering a gate's inputs by what they share would lessen that, and would change the cost of most trees.
 
 ## Rules that must always hold
 1. Every listed set causes the top event, and no member can be left out, so none is in it twice.
@@ -18,6 +21,6 @@
 - The top may be a basic event.
 - Gates and events that aren't under the top still have to be valid. Such an event is ranked, with a reduction of 0. Such a gate uses none of `max_steps`.
 - Probabilities don't decide what's a minimal cut set, so an event with a probability of 0 or 1 appears in sets like any other.
-- A set's members are in order of name. Sets of equal size go by probability, or the reverse under `:likeliest_first`, and then by their members' names. If `max_sets` falls among sets that tie, any of them may be the ones kept.
+- A set's members are in order of name. Sets go by size and then probability, or under `:likeliest_first` by probability and then size, and last by their members' names. If `max_sets` falls among sets that are equally likely, any of them may be the ones kept, though `:smallest_first` always keeps the smaller.
 - Causes with equal reductions go by name, though rounding may separate two that are equal in theory. In a result that was cut short, they go by the low bound and then the high one.
 - The same tree and options always give the same result, since work is counted in steps and not in time.

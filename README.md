@@ -48,12 +48,16 @@ Some small trees have billions of sets, and heavy sharing can make the exact ans
 | Option | Default | What it sets |
 |-|-|-|
 | `max_sets` | 10,000 | The most sets to list. Reaching it leaves the probability and the ranking exact. |
-| `max_steps` | 5,000,000 | The most work in each of three stages: solving exactly, closing in on what's left, and listing. Using up the default takes about 3 seconds and 700 MB. |
+| `max_steps` | 5,000,000 | The most work in each of three stages: solving exactly, closing in on what's left, and listing. Using up the default takes about 2 to 6 seconds and 700 MB. |
 | `order` | `:smallest_first` | Which sets come first, and so are kept. The other choice is `:likeliest_first`. |
 
 If a limit is reached, the result is `:cut_short`, and names it. The probability and each cause's reduction are then `Bounds { low, high }`. Every set that's listed is still a minimal cut set, but others may be missing, and after `max_steps` those may include small ones.
 
 **The bounds hold, but nothing promises that they're close,** even when every failure is rare, so look at both. They can be as wide as 0 to 1, and more steps may not narrow them. test/racks.stet has 300 services on 100 shared racks, and no failure likelier than 0.002. The loss of any service has a probability of about 0.0124, and is bounded by 0.011 and 0.047, both at the default `max_steps` and at eight times that. Causes whose bounds overlap may be ranked in the wrong order.
+
+Two things can cut short a tree that looks easy:
+- **Many shared causes whose users are interleaved.** An or gate over 40 pairs of a server and its rack is cut short if the servers take turns on 20 racks, and is solved at once if they're listed rack by rack. So list a gate's inputs with those that share a cause together.
+- **One hard branch.** It can use up the exact stage, and leave a large but easy branch with too small a share of the next one, even if the hard branch hardly matters.
 
 Probabilities and bounds are F64s, and hold up to rounding. A reduction below about 10^-15 of the top event's probability may be lost in that rounding.
 
@@ -84,13 +88,13 @@ Probabilities and bounds are F64s, and hold up to rounding. A reduction below ab
 - No event is under two of the parts that a branch treats as independent.
 
 **Where the proofs stop:**
-- They stop short of the arithmetic. It's proved that the probabilities are worked out from diagrams that agree with the gates for every combination of failures, except on the paths that they give up, and that no path asks about the same part twice. With the last check above, that's what makes a shared cause one event. It's also proved that the solver only calls its work complete if no path was given up. The sums and products over those diagrams are only tested.
+- They stop short of the arithmetic. It's proved that the diagrams which the solver hands to it agree with the gates for every combination of failures, except on the paths that they give up, and that no path asks about the same part twice. With the last check above, that's what makes a shared cause one event. It's also proved that the solver only calls its work complete if no path was given up. Everything from those diagrams to the numbers in the result is only tested.
 - They're about calls that return. That a valid tree's analysis ends, and doesn't panic, is only tested.
 
 **Only tested:**
 - the value of the probability, of each set's probability and of each reduction, and that the true values are within their bounds
 - the order of the sets and of the ranking, and which sets `max_sets` keeps
 - that `max_sets` leaves the probability and the ranking exact
-- that `max_steps` limits the work, and that a result isn't called cut short when it needn't be
+- that `max_steps` limits the work, and that an easy tree is solved within it. The proofs would allow every result to be cut short, with no sets and bounds of 0 and 1.
 
-Generated trees of up to nine events are compared with a model that tries every combination of failures, at limits from 0 up. Those of up to 60 events, with a few of them shared, are compared with a second model. Those of up to 30 with any amount of sharing have to obey the law of total probability for each event. Larger trees, up to 100,000 events wide or gates deep, are compared with formulas.
+Generated trees of up to nine events are compared with a model that tries every combination of failures, at limits from 0 up. Those of up to 60 events, with a few of them shared, are compared with a second model. Those of up to 30 with any amount of sharing have to obey the law of total probability for each event. Larger trees, up to 100,000 events wide or gates deep, are compared with formulas. Generated trees of 1,000 units on a few shared supplies have to be solved in 40 steps a gate.

@@ -22,7 +22,7 @@ pub data Solution {
 pub fn solve(graph: Graph, branches: [Branch], max_steps: Size) -> Solution {
   proved require are_independent(graph, branches) and are_in_order(graph, branches)
 
-  // The probabilities come from diagrams that agree with the gates, and the solution isn't called
+  // The estimates are given diagrams that agree with the gates, and the solution isn't called
   // complete if any of those gave up on a path.
   claim are_from_diagrams(graph, branches, result.estimates, result.is_complete)
 
