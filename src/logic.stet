@@ -119,6 +119,7 @@ fn Builder.at_least(edit self, needed: Size, inputs: [Id], edit budget: Budget) 
     fewest = max(1, needed - inputs_left)
     most = min(needed, inputs.size - inputs_left)
     for count in reverse fewest..most + 1 {
+      // The higher counts have taken in this input, and the lower ones have yet to.
       invariant voters.are_counted(inputs_left, count, @store.splits, reached)
 
       budget.spend()
@@ -129,7 +130,6 @@ fn Builder.at_least(edit self, needed: Size, inputs: [Id], edit budget: Budget) 
     }
   }
 
-  proof all_have_voted(voters, needed, @store.splits, reached)
   reached[needed]
 }
 

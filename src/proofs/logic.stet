@@ -180,12 +180,6 @@ proof fn one_more_voter(
   }
 }
 
-proof fn all_have_voted(voters: Voters, needed: Size, splits: [Split], reached: [Id]) {
-  require are_well_formed(splits)
-  require reached.size == needed + 1 and voters.are_counted(0, 0, splits, reached)
-  claim is_vote(voters.splits, voters.ids, needed, splits, reached[needed])
-}
-
 spec fn are_roots(graph: Graph, branch: Branch, splits: [Split], roots: Map<Size, Id>) -> Bool {
   every node, root in roots { is_root_of(graph, branch, node, splits, root) }
 }
