@@ -87,6 +87,25 @@ pub fn wide_tree(seed: Int, units: Size) -> Tree {
   Tree { top: if rng.chance(0.5) { "both" } else { "units" }, gates, events }
 }
 
+// An outage needs a server and its rack to fail. The servers take turns on the racks, as they do in
+// an inventory. If `power` is given, every rack also fails with one shared supply.
+pub fn site(servers: Size, racks: Size, power: F64? = none) -> Tree {
+  var events = List.filled_by(servers, i => Event("server {i}", 0.01)), gates = List<Gate>()
+  events.append(List.filled_by(racks, i => Event("rack {i}", 0.001)))
+  if power is some(probability) {
+    events.push(Event("power", probability))
+    gates = List.filled_by(racks, i => Gate.any_of("rack {i} down", ["rack {i}", "power"]))
+  }
+
+  suffix = if power is none { "" } else { " down" }
+  gates.append(List.filled_by(servers, i => {
+    Gate.all_of("unit {i}", ["server {i}", "rack {i % racks}{suffix}"])
+  }))
+
+  gates.push(Gate.any_of("top", List.filled_by(servers, i => "unit {i}")))
+  Tree { top: "top", gates, events }
+}
+
 // An outage needs a failure in each of the groups, so there are size^groups minimal sets.
 pub fn redundant_groups(groups: Size, size: Size) -> Tree {
   var gates = List<Gate>(), events = List<Event>()

@@ -1,0 +1,25 @@
+// Gates whose inputs fall into groups, and aren't written group by group.
+import faulttree { Tree, analyze }
+import random
+import ./samples
+
+fn expect_pairs(tree: Tree, pairs: Size, probability: F64) {
+  :complete(report) = analyze(tree) else panic("a limit was reached")
+  expect report.cut_sets.size == pairs and report.cut_sets.all(set => set.events.size == 2)
+  expect report.probability.is_near(probability, 1e-10)
+}
+
+test "servers that take turns on their racks are solved" {
+  expect_pairs(samples.site(40, 20), 40, 0.0003979248)
+  expect_pairs(samples.site(1000, 100), 1000, 0.0095166767)
+}
+
+test "they're solved with a power supply that every rack uses" {
+  expect_pairs(samples.site(1000, 100, power: 0.0001), 2000, 0.0096157207)
+}
+
+test "they're solved in a shuffled order" {
+  var tree = samples.site(1000, 100), rng = random.new(each(0..5))
+  rng.shuffle(edit tree.gates[tree.gates.size - 1].inputs)
+  expect_pairs(tree, 1000, 0.0095166767)
+}
