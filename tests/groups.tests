@@ -1,6 +1,11 @@
 // Gates whose inputs fall into groups, and aren't written group by group.
 import faulttree { Tree, analyze }
 import random
+import /src/branches { separate }
+import /src/budget { Budget, OutOfSteps }
+import /src/graph { Graph }
+import /src/logic { Cutoff }
+import /src/minimal
 import ./samples
 
 fn expect_pairs(tree: Tree, pairs: Size, probability: F64) {
@@ -22,4 +27,29 @@ test "they're solved in a shuffled order" {
   var tree = samples.site(1000, 100), rng = random.new(each(0..5))
   rng.shuffle(edit tree.gates[tree.gates.size - 1].inputs)
   expect_pairs(tree, 1000, 0.0095166767)
+}
+
+// The steps that the tree's diagrams and families take, if that's within the limit.
+fn steps_to_solve(tree: Tree, limit: Size) -> Size? {
+  graph = Graph(tree)
+  var budget = Budget(limit)
+  for branch in separate(graph) {
+    _ = {
+      diagram = logic.diagram_of(graph, branch, Cutoff.exact(branch), edit budget)
+      minimal.sets_of(diagram, edit budget)
+    } catch OutOfSteps(_) {
+      return none
+    }
+  }
+
+  limit - budget.steps_left
+}
+
+test "inputs that fall into groups cost about the same in any order" (seed: Int) {
+  var tree = samples.grouped_tree(seed), rng = random.new(seed)
+  group_by_group = steps_to_solve(tree, 5_000_000) else panic("the tree is easy")
+  for edit gate in tree.gates { rng.shuffle(edit gate.inputs) }
+  rng.shuffle(edit tree.gates)
+  rng.shuffle(edit tree.events)
+  expect steps_to_solve(tree, 2 * group_by_group) is not none
 }

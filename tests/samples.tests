@@ -87,6 +87,40 @@ pub fn wide_tree(seed: Int, units: Size) -> Tree {
   Tree { top: if rng.chance(0.5) { "both" } else { "units" }, gates, events }
 }
 
+// The gate "units" has uneven inputs of every kind, written group by group. A group's units share
+// its one or two causes. The groups share nothing, or one supply, which they reach through their
+// causes, through every unit, or through only one unit each. Other gates may use these too.
+pub fn grouped_tree(seed: Int) -> Tree {
+  var rng = random.new(seed), gates = List<Gate>(), units = List<Text>()
+  var events: List<Event> = [Event("mains", 0.01), Event("diesel", 0.1), Event("other", 0.1)]
+  gates.push(random_gate("supply", ["mains", "diesel"], edit rng))
+  supplied = ["nothing", "causes", "units", "one unit"][rng.below(4)]
+  most_units = 2 + rng.below(30)
+  for group in 0..15 + rng.below(10) {
+    var causes = List.filled_by(Size(1 + rng.below(2)), i => "cause {group}.{i}")
+    events.append(causes.map(name => Event(name, 0.001)))
+    if supplied == "causes" {
+      gates.push(random_gate("supplied {group}", [causes[0], "supply"], edit rng))
+      causes[0] = "supplied {group}"
+    }
+
+    for unit in 0..1 + rng.below(most_units) {
+      var inputs = List.filled_by(Size(1 + rng.below(2)), i => "part {group}.{unit}.{i}")
+      events.append(inputs.map(name => Event(name, 0.01)))
+      inputs.extend(causes[..1 + rng.below(causes.size)])
+      if supplied == "units" or (supplied == "one unit" and unit == 0) { inputs.push("supply") }
+      gates.push(random_gate("unit {group}.{unit}", inputs, edit rng))
+      units.push("unit {group}.{unit}")
+    }
+  }
+
+  gates.push(Gate.at_least("units", [1, 2, units.size - 1, units.size][rng.below(4)], units))
+  gates.push(Gate.at_least("three units", 3, units))
+  gates.push(Gate.all_of("elsewhere", ["other", "mains", "cause 7.0"]))
+  gates.push(random_gate("both", ["units", ["elsewhere", "three units"][rng.below(2)]], edit rng))
+  Tree { top: if rng.chance(0.5) { "both" } else { "units" }, gates, events }
+}
+
 // An outage needs a server and its rack to fail. The servers take turns on the racks, as they do in
 // an inventory. If `power` is given, every rack also fails with one shared supply.
 pub fn site(servers: Size, racks: Size, power: F64? = none) -> Tree {
