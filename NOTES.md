@@ -6,7 +6,6 @@
 - If a voting gate lists an input twice, is that one vote or two? Such a gate is refused. An and gate or an or gate may repeat an input, since that has only one meaning.
 - How close do the bounds have to be? SPEC.md only asks for bounds, and these can be far apart (README.md, under Limits). Bounding each gate from its inputs as well, or sharing the steps by each branch's size, would narrow some of them.
 - After `max_steps`, should the list have every set up to some size? It doesn't: the work goes to the likeliest combinations, so a rare pair can be missing among thousands of others. A search by size would need a limit of its own.
-- Should a tree's written order matter? It can decide whether the tree is solved within `max_steps`. Reordering a gate's inputs by what they share would lessen that, and would change the cost of most trees.
 
 ## Rules that must always hold
 1. Every listed set causes the top event, and no member can be left out, so none is in it twice.

@@ -2,6 +2,7 @@
 // such a branch is used outside it, so it can be solved alone, and then stands in the branch above
 // as if it were one independent event.
 import ./graph { Graph }
+import ./grouping { Link, in_groups }
 import ./ordering { Visit }
 
 pub data Branch {
@@ -60,44 +61,149 @@ fn Branch.paths_to_leaves(self, graph: Graph) -> List<F64> {
   @leaves.map(leaf => counts[leaf])
 }
 
+// Roughly the most that a diagram has to remember at once. Between a gate and an input, that's the
+// input if it has more users than the gate has inputs, and otherwise the gate's count so far.
+fn Branch.width(self, graph: Graph) -> Int {
+  var users = Map<Size, Int>(), decided_at = Map<Size, Size>()
+  for level, leaf in @leaves { decided_at[leaf] = level }
+  for gate in @gates {
+    inputs = graph.nodes[gate].inputs
+    for input in inputs { users.increment(input) }
+    decided_at[gate] =
+      inputs.map(input => decided_at[input]).max() else panic("a gate has an input")
+  }
+
+  // The levels over which each node is remembered.
+  var spans = Map<Size, (Size, Size)>()
+  for gate in @gates {
+    inputs = graph.nodes[gate].inputs
+    for input in inputs {
+      (from, to) = (decided_at[input], decided_at[gate])
+      edit span =
+        spans.get_or_insert(if users[input] >= inputs.size { input } else { gate }, (from, to))
+      span = (min(span.0, from), max(span.1, to))
+    }
+  }
+
+  var changes = List.filled(@leaves.size, 0)
+  for _, (from, to) in spans {
+    changes[from] += 1
+    changes[to] -= 1
+  }
+
+  var width = 0, widest = 0
+  for change in changes {
+    width += change
+    widest = max(widest, width)
+  }
+
+  widest
+}
+
 // Returns the branches under the root, each after those that it uses. The last is the root's own.
 pub fn separate(graph: Graph) -> List<Branch> {
-  is_head = find_heads(graph)
-  weights = leaf_counts(graph)
+  var walker = Walker {
+    graph,
+    is_head: find_heads(graph),
+    weights: leaf_counts(graph),
+    visited_at: List.filled(graph.nodes.size, 0),
+  }
 
-  var branches = List<Branch>(), is_placed = List.filled(graph.nodes.size, false)
+  var branches = List<Branch>()
   for head in 0..graph.nodes.size {
-    if not is_head[head] { continue }
-
-    var gates = List<Size>(), leaves = List<Size>(), visits = List<Visit>()
-    plan_visits(graph, head, weights, edit visits)
-    while visits.pop() is some(visit) {
-      match visit {
-        :enter(id) if is_placed[id] => {}
-        :enter(id) => {
-          is_placed[id] = true
-          if graph.is_event(id) or is_head[id] {
-            leaves.push(id)
-          } else {
-            plan_visits(graph, id, weights, edit visits)
-          }
-        }
-        :leave(id) => gates.push(id)
-      }
-    }
-
-    branches.push(Branch { gates, leaves })
+    if walker.is_head[head] { branches.push(walker.branch_at(head)) }
   }
 
   branches
 }
 
-// A depth-first order keeps related leaves together, which keeps decision diagrams small. A gate's
-// lighter inputs go first, since it's cheap to add to a diagram's top and costly to add to its end.
-fn plan_visits(graph: Graph, gate: Size, weights: [F64], edit visits: List<Visit>) {
-  visits.push(:leave(gate))
-  lightest_first = graph.nodes[gate].inputs.sorted_by(input => weights[input])
-  for input in reverse lightest_first { visits.push(:enter(input)) }
+// Finds a branch's gates and leaves. A depth-first order keeps related leaves together, which keeps
+// decision diagrams small.
+type Walker {
+  graph: read Graph,
+  is_head: List<Bool>,
+  weights: List<F64>,
+  // When each node was last visited, by a clock that runs on from one walk to the next.
+  visited_at: List<Int>,
+  now: Int = 0,
+}
+
+// A gate that a walk has entered, with its inputs in the order that they're taken.
+data Entered {
+  gate: Size,
+  inputs: List<Size>,
+  entered_at: Int,
+  // When the walk came to each input so far.
+  starts: List<Int> = [],
+  links: List<Link> = [],
+}
+
+// The first walk shows what each gate's inputs share, and a second takes them group by group.
+fn Walker.branch_at(edit self, head: Size) -> Branch {
+  (as_written, linked) = @walk(head, Map())
+  var orders = Map<Size, List<Size>>()
+  for entered in linked {
+    positions = in_groups(entered.inputs.size, entered.links)
+    if not positions.is_sorted() {
+      orders[entered.gate] = positions.map(at => entered.inputs[at])
+    }
+  }
+
+  if orders.is_empty() { return as_written }
+  (grouped, _) = @walk(head, orders)
+
+  // Grouping one gate's inputs can part leaves that other gates need together. A difference of one
+  // is too small to tell by.
+  if grouped.width(@graph) > as_written.width(@graph) + 1 { as_written } else { grouped }
+}
+
+// `orders` has the inputs of the gates that are to be taken in an order of their own. This also
+// returns the gates whose inputs share something, if they have enough to be out of their groups.
+fn Walker.walk(edit self, head: Size, orders: Map<Size, List<Size>>) -> (Branch, List<Entered>) {
+  since = @now
+  var branch = Branch { gates: [], leaves: [] }, linked = List<Entered>()
+  var path: List<Entered> = [@enter(head, orders)]
+  while not path.is_empty() {
+    edit current = path[path.size - 1]
+    input = current.inputs.get(current.starts.size) else {
+      done = path.remove(path.size - 1)
+      branch.gates.push(done.gate)
+      if done.inputs.size > 2 and not done.links.is_empty() { linked.push(done) }
+      continue
+    }
+
+    @now += 1
+    current.starts.push(@now)
+    before = replace(edit @visited_at[input], @now)
+    if before > since {
+      link_users(edit path, input, before)
+    } else if @graph.is_event(input) or @is_head[input] {
+      branch.leaves.push(input)
+    } else {
+      path.push(@enter(input, orders))
+    }
+  }
+
+  (branch, linked)
+}
+
+// A gate's lighter inputs go first, since it's cheap to add to a diagram's top and costly to add to
+// its end.
+fn Walker.enter(self, gate: Size, orders: Map<Size, List<Size>>) -> Entered {
+  inputs = orders.get(gate) else @graph.nodes[gate].inputs.sorted_by(input => @weights[input])
+  Entered { gate, inputs, entered_at: @now }
+}
+
+// The walk has come to `cause` again. The last gate that's above both visits had them under two of
+// its inputs, so those share it.
+fn link_users(edit path: List<Entered>, cause: Size, before: Int) {
+  edit above = path[path.partition_point(entered => entered.entered_at < before) - 1]
+  above.links.push(Link {
+    input: above.starts.partition_point(start => start <= before) - 1,
+    cause,
+  })
+
+  above.links.push(Link { input: above.starts.size - 1, cause })
 }
 
 // Counts the events under each node, once for each path. Sharing can make that too many for an Int.

@@ -1,5 +1,5 @@
 // Gates whose inputs fall into groups, and aren't written group by group.
-import faulttree { Tree, analyze }
+import faulttree { Event, Gate, Tree, analyze }
 import random
 import /src/branches { separate }
 import /src/budget { Budget, OutOfSteps }
@@ -48,8 +48,33 @@ fn steps_to_solve(tree: Tree, limit: Size) -> Size? {
 test "inputs that fall into groups cost about the same in any order" (seed: Int) {
   var tree = samples.grouped_tree(seed), rng = random.new(seed)
   group_by_group = steps_to_solve(tree, 5_000_000) else panic("the tree is easy")
-  for edit gate in tree.gates { rng.shuffle(edit gate.inputs) }
+
+  // The order of "elsewhere" decides which shared cause is split on first, which no grouping can.
+  for edit gate in tree.gates {
+    if gate.name != "elsewhere" { rng.shuffle(edit gate.inputs) }
+  }
+
   rng.shuffle(edit tree.gates)
   rng.shuffle(edit tree.events)
   expect steps_to_solve(tree, 2 * group_by_group) is not none
+}
+
+test "racks are found within rows, when each row has a supply of its own as well" {
+  var tree = samples.site(1000, 100, power: 0.0001), rng = random.new(1)
+  tree.events.append(List.filled_by(4, row => Event("row {row}", 0.001)))
+  for rack in 0..100 { tree.gates[rack].inputs.push("row {rack % 4}") }
+  rng.shuffle(edit tree.gates[tree.gates.size - 1].inputs)
+  expect steps_to_solve(tree, 100_000) is not none
+}
+
+test "the written order is kept when grouping would part what other gates need together" {
+  var tree = samples.site(300, 3)
+  for i in 1..300 {
+    tree.gates.push(Gate.all_of("neighbors {i}", ["unit {i - 1}", "unit {i}"]))
+  }
+
+  tree.gates.push(Gate.any_of("any neighbors", List.filled_by(299, i => "neighbors {i + 1}")))
+  tree.gates.push(Gate.all_of("both", ["top", "any neighbors"]))
+  tree.top = "both"
+  expect steps_to_solve(tree, 1_000_000) is not none
 }

@@ -96,7 +96,8 @@ pub fn grouped_tree(seed: Int) -> Tree {
   gates.push(random_gate("supply", ["mains", "diesel"], edit rng))
   supplied = ["nothing", "causes", "units", "one unit"][rng.below(4)]
   most_units = 2 + rng.below(30)
-  for group in 0..15 + rng.below(10) {
+  groups = 15 + rng.below(10)
+  for group in 0..groups {
     var causes = List.filled_by(Size(1 + rng.below(2)), i => "cause {group}.{i}")
     events.append(causes.map(name => Event(name, 0.001)))
     if supplied == "causes" {
@@ -116,7 +117,9 @@ pub fn grouped_tree(seed: Int) -> Tree {
 
   gates.push(Gate.at_least("units", [1, 2, units.size - 1, units.size][rng.below(4)], units))
   gates.push(Gate.at_least("three units", 3, units))
-  gates.push(Gate.all_of("elsewhere", ["other", "mains", "cause 7.0"]))
+
+  // This cause is split on early, and remembered until its group. That costs most if it's the last.
+  gates.push(Gate.all_of("elsewhere", ["other", "mains", "cause {groups - 1}.0"]))
   gates.push(random_gate("both", ["units", ["elsewhere", "three units"][rng.below(2)]], edit rng))
   Tree { top: if rng.chance(0.5) { "both" } else { "units" }, gates, events }
 }
