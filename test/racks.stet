@@ -15,18 +15,36 @@ data WrongAnswer { found: Bounds, known: Bounds }
 fn main() {
   var rng = random.new(1)
   placements = List.filled_by(services, _ => List.filled_by(3, _ => rng.below(racks)))
-  :cut_short(report, _) = analyze(site(placements)) else panic("README.md's example is now solved")
+  :cut_short(report, _) =
+    analyze(site(placements, power)) else panic("README.md's example is now solved")
   found = report.probability
   known = known_bounds(placements)
   Console.print("found {found}, known {known}")
 
   is_right = 0.0 < found.low <= known.high and known.low <= found.high < 0.1
   if not is_right { fail WrongAnswer { found, known } }
+
+  expect_no_more_than_the_sum(site(placements, 0.0))
+}
+
+// Each service is analyzed as a top event of its own.
+fn expect_no_more_than_the_sum(tree: Tree) {
+  own = List.filled_by(services, service => {
+    analysis = analyze(Tree { ..tree, top: "service {service}" })
+    :complete(report) = analysis else panic("one service is easy")
+    report.probability
+  })
+
+  :cut_short(report, _) = analyze(tree) else panic("README.md's example is now solved")
+  found = report.probability
+  known = Bounds { low: own.max() else panic("there are services"), high: own.sum() }
+  Console.print("with no power failures, found {found}, known {known}")
+  if not known.low <= found.low <= found.high <= known.high { fail WrongAnswer { found, known } }
 }
 
 // Each service has three hosts, in the given racks, and is lost with two of them.
-fn site(placements: [List<Int>]) -> Tree {
-  var gates = List<Gate>(), events: List<Event> = [Event("power", power)]
+fn site(placements: [List<Int>], power_failure: F64) -> Tree {
+  var gates = List<Gate>(), events: List<Event> = [Event("power", power_failure)]
   for rack in 0..racks {
     events.append([Event("switch {rack}", switch), Event("strip {rack}", strip)])
     gates.push(Gate.any_of("rack {rack}", ["switch {rack}", "strip {rack}", "power"]))
