@@ -5,13 +5,13 @@ import ./model
 import ./samples
 
 // The sets aren't listed, since there can be very many.
-fn report_on(tree: Tree, max_steps: Size = 5_000_000) -> Report<Bounds> {
+pub fn report_on(tree: Tree, max_steps: Size = 5_000_000) -> Report<Bounds> {
   analysis = analyze(tree, Options { max_sets: 0, max_steps })
   :cut_short(report, _) = analysis else panic("every tree has a set")
   report
 }
 
-fn probability_of(tree: Tree) -> F64 {
+pub fn probability_of(tree: Tree) -> F64 {
   Bounds { low, high } = report_on(tree).probability
   expect low == high
   low

@@ -1,6 +1,6 @@
 // Trees for tests to analyze.
 import random
-import /src/tree { Event, Gate, Tree }
+import /src/tree { Event, Gate, GateKind, Tree }
 
 // A tree of up to nine events, in which events and gates are often shared, and sometimes repeated
 // in a gate or left unused. Its probabilities include 0, 1 and ties.
@@ -21,6 +21,45 @@ pub fn large_tree(seed: Int) -> Tree {
   var rng = random.new(seed)
   size = Size(20 + rng.below(41))
   random_tree(size, edit rng, at => at < 3 or at == size)
+}
+
+// The or gate "any" is over some trees that each use the same 24 events, and share none within
+// themselves. So each is easy, and together they're much harder.
+pub fn overlapping_trees(seed: Int) -> Tree {
+  var rng = random.new(seed), gates = List<Gate>(), tops = List<Text>()
+  scale = [1.0, 0.1, 0.001][rng.below(3)]
+  events = List.filled_by(24, i => Event("e{i}", scale * rng.float()))
+  for i in 0..2 + rng.below(8) {
+    var unused = events.map(event => event.name)
+    while unused.size > 1 {
+      rng.shuffle(edit unused)
+      inputs = unused.split_off(unused.size - min(unused.size, 2 + rng.below(3)))
+      unused.push("g{gates.size}")
+      gates.push(random_gate("g{gates.size}", inputs, edit rng))
+    }
+
+    tops.push(unused[0])
+  }
+
+  if rng.chance(0.3) { tops.push("e0") }
+  gates.push(Gate.any_of("any", tops))
+  Tree { top: "any", gates, events }
+}
+
+// A gate over some trees, which are renamed so that they share nothing. The names in each begin
+// with its position.
+pub fn side_by_side(kind: GateKind, trees: [Tree]) -> Tree {
+  var gates = List<Gate>(), events = List<Event>(), inputs = List<Text>()
+  for i, tree in trees {
+    inputs.push("{i} {tree.top}")
+    events.append(tree.events.map(event => Event("{i} {event.name}", event.probability)))
+    gates.append(tree.gates.map(gate => {
+      Gate { ..gate, name: "{i} {gate.name}", inputs: gate.inputs.map(input => "{i} {input}") }
+    }))
+  }
+
+  gates.push(Gate { name: "top", kind, inputs })
+  Tree { top: "top", gates, events }
 }
 
 // `can_share` is given a position among the events and then the gates.
