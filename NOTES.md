@@ -4,14 +4,13 @@
 - SPEC.md speaks of "a limit" and names none. There are two, which the caller can change: one on the work, and one on the number of sets that are listed.
 - "How much fixing it would help" is taken to be how far the top event's probability falls if that cause never fails.
 - If a voting gate lists an input twice, is that one vote or two? Such a gate is refused. An and gate or an or gate may repeat an input, since that has only one meaning.
-- How close do the bounds have to be? SPEC.md only asks for bounds, and these can be far apart (README.md, under Limits). Bounding each gate from its inputs as well, or sharing the steps by each branch's size, would narrow some of them.
 - After `max_steps`, should the list have every set up to some size? It doesn't: the work goes to the likeliest combinations, so a rare pair can be missing among thousands of others. A search by size would need a limit of its own.
 
 ## Rules that must always hold
 1. Every listed set causes the top event, and no member can be left out, so none is in it twice.
 2. A result that says it's complete has every such set, once.
 3. A cause that appears in several branches is one event: the probability is that of the tree as I described it.
-4. When a limit cuts the work short, the result says so, and the true probability is within its bounds.
+4. When a limit cuts the work short, the result says so. However the bounds are narrowed, the true probability and each true reduction are within them.
 5. A cause is ranked by how much fixing it really lowers the top event's probability.
 6. A tree that makes no sense is refused with the name of what's wrong, and is never given an answer.
 

@@ -53,7 +53,9 @@ Some small trees have billions of sets, and heavy sharing can make the exact ans
 
 If a limit is reached, the result is `:cut_short`, and names it. The probability and each cause's reduction are then `Bounds { low, high }`. Every set that's listed is still a minimal cut set, but others may be missing, and after `max_steps` those may include small ones.
 
-**The bounds hold, but nothing promises that they're close,** even when every failure is rare, so look at both. They can be as wide as 0 to 1, and more steps may not narrow them. test/racks.stet has 300 services on 100 shared racks, and no failure likelier than 0.002. The loss of any service has a probability of about 0.0124, and is bounded by 0.011 and 0.047, both at the default `max_steps` and at eight times that. Causes whose bounds overlap may be ranked in the wrong order.
+**The bounds hold, but nothing promises that they're close,** even when every failure is rare, so look at both. They can be as wide as 0 to 1, and more steps may not narrow them. test/racks.stet has 300 services on 100 shared racks, and no failure likelier than 0.002. The loss of any service has a probability of about 0.0124, and is bounded by 0.011 and 0.042. Causes whose bounds overlap may be ranked in the wrong order.
+
+**An or gate that's too hard** is bounded no lower than its likeliest input, and no higher than the sum of its inputs, if it's the top or the head of any self-contained branch. Each input is solved as a tree of its own, and together they have to fit in half of `max_steps`. Several such gates share that half.
 
 **The written order** hardly matters where a gate's inputs fall into groups that share nothing, or only one supply, as servers do with their racks. The groups are found for you, and so are such groups within them. That's the limit, and the best order of every tree isn't sought:
 - Inputs that no one cause divides keep their written order, with the simpler ones first. That includes a grid, and racks that all share two separate supplies. List those that share a cause together.
@@ -74,6 +76,7 @@ Probabilities and bounds are F64s, and hold up to rounding. A reduction below ab
 | logic.stet | Splits each branch on its causes, into a binary decision diagram. |
 | minimal.stet, catalog.stet, listing.stet | Expand the diagrams into minimal sets, and list the first of them. |
 | probability.stet | Finds the probability and the reductions, or their bounds. |
+| inputs.stet | Solves the inputs of an or gate that's too hard, to bound it. |
 | solver.stet | Shares the steps among the branches. |
 | checker.stet | Tries each set on the gates themselves. |
 | validity.stet, written.stet, completeness.stet | Define a valid tree, a minimal cut set and a whole list, for the claims of `analyze`. |
@@ -102,4 +105,4 @@ Probabilities and bounds are F64s, and hold up to rounding. A reduction below ab
 - that `max_sets` leaves the probability and the ranking exact
 - that `max_steps` limits the work, and that an easy tree is solved within it. The proofs would allow every result to be cut short, with no sets and bounds of 0 and 1.
 
-Generated trees of up to nine events are compared with a model that tries every combination of failures, at limits from 0 up. Those of up to 60 events, with a few of them shared, are compared with a second model. Those of up to 30 with any amount of sharing have to obey the law of total probability for each event. Larger trees, up to 100,000 events wide or gates deep, are compared with formulas. Generated trees of 1,000 units on a few shared supplies have to be solved in 40 steps a gate. Those whose inputs fall into groups may take at most twice the steps when they're shuffled.
+Generated trees of up to nine events are compared with a model that tries every combination of failures, at limits from 0 up. Those of up to 60 events, with a few of them shared, are compared with a second model. Those of up to 30 with any amount of sharing have to obey the law of total probability for each event. Larger trees, up to 100,000 events wide or gates deep, are compared with formulas. Generated trees of 1,000 units on a few shared supplies have to be solved in 40 steps a gate. Those whose inputs fall into groups may take at most twice the steps when they're shuffled. Generated or gates that are too hard have to be bounded by their inputs.

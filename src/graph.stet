@@ -60,6 +60,31 @@ pub fn Graph.new(tree: Tree) -> Graph fails InvalidTree {
   Graph { events: tree.events, nodes, names: proof_only(new_names) }
 }
 
+// Copies out a gate and what's under it, down to the nodes in `stops`. Those become its events, and
+// are returned too. Nothing is known here of their names or probabilities.
+pub fn Graph.part(self, gate: Size, stops: Set<Size>) -> (Graph, List<Size>) {
+  var under = Set.of([gate]), pending: List<Size> = [gate]
+  while pending.pop() is some(id) {
+    if stops.has(id) { continue }
+    for input in @nodes[id].inputs {
+      if not under.has(input) { pending.push(input) }
+      under.add(input)
+    }
+  }
+
+  leaves = under.keys().filter(id => stops.has(id))
+  gates = under.keys().filter(id => not stops.has(id)).sorted()
+  var new_ids = Map<Size, Size>()
+  for new_id, id in leaves + gates { new_ids[id] = new_id }
+
+  nodes = List.filled(leaves.size, Node { needed: 1, inputs: [] }) + gates.map(id => {
+    Node { ..@nodes[id], inputs: @nodes[id].inputs.map(input => new_ids[input]) }
+  })
+
+  events = List.filled(leaves.size, Event("", 0.0))
+  (Graph { events, nodes, names: proof_only([]) }, leaves)
+}
+
 // Returns a node for each of the tree's names, whose inputs are positions among those names.
 fn nodes_as_written(tree: Tree, positions: Map<Text, Size>) -> List<Node> fails InvalidTree {
   proved require are_positions_of(names_in(tree), positions)

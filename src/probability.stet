@@ -44,22 +44,34 @@ fn Chance.minus(self, other: Chance) -> F64 {
 // What follows from giving every path that wasn't worked out the same outcome.
 type Estimate {
   if_unknown: Chance,
-  // Both lists are by node, and are filled in for the events and the branches' heads.
+  // The lists are by node, and are filled in for the events and the branches' heads.
   chances: List<Chance>,
+  // What a head's own diagram gives, before any narrowing. The slopes are about this.
+  by_diagram: List<Chance>,
   // How much likelier a leaf's branch is to fail if the leaf has failed than if it works.
   slopes: List<F64>,
 }
 
-fn Estimate.new(graph: Graph, if_unknown: Chance) -> Estimate {
-  var chances = graph.events.map(event => Chance.of_failing(event.probability))
-  chances.grow_to(graph.nodes.size, if_unknown)
-  Estimate { if_unknown, chances, slopes: List.filled(graph.nodes.size, 0.0) }
+fn Estimate.new(graph: Graph, take events: List<Chance>, if_unknown: Chance) -> Estimate {
+  size = graph.nodes.size
+  events.grow_to(size, if_unknown)
+  Estimate {
+    if_unknown,
+    chances: events,
+    by_diagram: List.filled(size, if_unknown),
+    slopes: List.filled(size, 0.0),
+  }
+}
+
+fn Estimate.for_part(self, part: Graph, leaves: [Size]) -> Estimate {
+  Estimate(part, leaves.map(leaf => @chances[leaf]), @if_unknown)
 }
 
 fn Estimate.add(edit self, branch: Branch, diagram: Diagram) {
   leaves = branch.leaves.map(leaf => @chances[leaf])
   outcomes = split_chances(diagram, leaves, @if_unknown)
   @chances[branch.head()] = outcomes[diagram.root]
+  @by_diagram[branch.head()] = outcomes[diagram.root]
   for level, slope in leaf_slopes(diagram, leaves, outcomes) {
     @slopes[branch.leaves[level]] = slope
   }
@@ -99,10 +111,16 @@ pub type Estimates {
 }
 
 pub fn Estimates.new(graph: Graph) -> Estimates {
+  events = graph.events.map(event => Chance.of_failing(event.probability))
   Estimates {
-    best: Estimate(graph, Chance.of_failing(0.0)),
-    worst: Estimate(graph, Chance.of_failing(1.0)),
+    best: Estimate(graph, events, Chance.of_failing(0.0)),
+    worst: Estimate(graph, events, Chance.of_failing(1.0)),
   }
+}
+
+// Begins the estimates for a part of the tree, whose events stand for these nodes.
+pub fn Estimates.for_part(self, part: Graph, leaves: [Size]) -> Estimates {
+  Estimates { best: @best.for_part(part, leaves), worst: @worst.for_part(part, leaves) }
 }
 
 // Takes in a branch, after the branches that it uses.
@@ -112,6 +130,22 @@ pub fn Estimates.add(edit self, branch: Branch, diagram: Diagram) {
   @best.add(branch, diagram)
   @worst.add(branch, diagram)
   @sources = proof_only(@sources + [(branch, diagram)])
+}
+
+// An or gate is at least as likely as its likeliest input. Shared causes only make inputs likelier
+// to fail together, so it's at most as likely as if they shared none, which is no more than their
+// sum.
+pub fn Estimates.narrow_to_any_of(edit self, head: Size, inputs: [Bounds]) {
+  require inputs.all(input => 0.0 <= input.low <= input.high <= 1.0)
+  claim @sources == old @sources
+
+  var if_independent = Chance.of_failing(0.0)
+  for input in inputs {
+    if input.low > @best.chances[head].failed { @best.chances[head] = Chance.of_failing(input.low) }
+    if_independent = Chance.of_failing(input.high).choose(Chance.of_failing(1.0), if_independent)
+  }
+
+  if if_independent.failed < @worst.chances[head].failed { @worst.chances[head] = if_independent }
 }
 
 pub fn Estimates.of_leaves(self, branch: Branch) -> List<Bounds> {
@@ -149,7 +183,7 @@ fn Estimates.decides(self, leaf: Size, head: Size) -> Bounds {
 
   // A wide gap can cancel the slopes and leave only their rounding, which would pass for a lower
   // bound on a far smaller value. Widening it a little rules that out.
-  gap = @worst.chances[head].minus(@best.chances[head]) * (1.0 + 1e-9)
+  gap = @worst.by_diagram[head].minus(@best.by_diagram[head]) * (1.0 + 1e-9)
   low = best.working * best_slope + worst.failed * worst_slope - gap
   high = worst.working * worst_slope + best.failed * best_slope + gap
 

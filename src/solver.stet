@@ -5,6 +5,7 @@ import ./budget { Budget, OutOfSteps }
 import ./diagram { Diagram, no, unknown }
 import ./graph { Graph }
 import ./independence { are_in_order, are_independent }
+import ./inputs { SolvedInputs }
 import ./logic { Cutoff, is_diagram_of }
 import ./minimal { Family, has_every_set }
 import ./probability { Estimates }
@@ -34,8 +35,11 @@ pub fn solve(graph: Graph, branches: [Branch], max_steps: Size) -> Solution {
 
   var attempts = solve_exactly(graph, branches, max_steps)
 
+  var budget = Budget(max_steps)
+  inputs = solve_inputs(graph, branches, attempts, edit budget)
+
   // Each unfinished branch gets an equal share, and passes on what it doesn't use.
-  var estimates = Estimates(graph), steps_left = max_steps
+  var estimates = Estimates(graph)
   var unfinished = attempts.count(attempt => not attempt.is_complete)
   for at, branch in branches {
     invariant are_right(graph, branches, attempts) and estimates.sources.size == at
@@ -44,14 +48,14 @@ pub fn solve(graph: Graph, branches: [Branch], max_steps: Size) -> Solution {
     }
 
     if not attempts[at].is_complete {
-      share = steps_left / unfinished
-      var budget = Budget(share)
-      attempts[at].approximate(graph, branch, estimates.of_leaves(branch), edit budget)
-      steps_left -= share - budget.steps_left
+      var share = budget.lend(budget.steps_left / unfinished)
+      attempts[at].approximate(graph, branch, estimates.of_leaves(branch), edit share)
+      budget.take_back(share)
       unfinished -= 1
     }
 
     estimates.add(branch, attempts[at].diagram)
+    if attempts[at].needs_inputs(graph, branch) { inputs.narrow(graph, branch, edit estimates) }
   }
 
   is_complete = attempts.all(attempt => attempt.is_complete)
@@ -65,7 +69,7 @@ fn solve_exactly(graph: Graph, branches: [Branch], max_steps: Size) -> List<Atte
 
   var attempts = List.filled(branches.size, Attempt()), budget = Budget(max_steps)
   sizes = branches.map(branch => logic.fewest_steps(graph, branch))
-  for at in List<Size>.filled_by(branches.size, i => i).sorted_by(i => sizes[i]) {
+  for at in positions(branches).sorted_by(i => sizes[i]) {
     invariant are_right(graph, branches, attempts)
 
     cutoff = Cutoff.exact(branches[at])
@@ -74,6 +78,22 @@ fn solve_exactly(graph: Graph, branches: [Branch], max_steps: Size) -> List<Atte
 
   attempts
 }
+
+// An input can be hard too, so this leaves half of the steps.
+fn solve_inputs(
+  graph: Graph,
+  branches: [Branch],
+  attempts: [Attempt],
+  edit budget: Budget,
+) -> SolvedInputs {
+  var inputs = SolvedInputs(), half = budget.lend(budget.steps_left / 2)
+  hard = positions(branches).filter(at => attempts[at].needs_inputs(graph, branches[at]))
+  _ = half.share_among(hard, (at, edit share) => inputs.solve(graph, branches[at], edit share))
+  budget.take_back(half)
+  inputs
+}
+
+fn positions(branches: [Branch]) -> List<Size> { List<Size>.filled_by(branches.size, at => at) }
 
 // The most that's known so far about one branch.
 data Attempt { diagram: Diagram, family: Family, is_complete: Bool }
@@ -84,6 +104,11 @@ fn Attempt.new() -> Attempt {
     family: Family { diagram: Diagram.always(no) },
     is_complete: false,
   }
+}
+
+// Whether the branch is headed by an or gate, and has no exact diagram.
+fn Attempt.needs_inputs(self, graph: Graph, branch: Branch) -> Bool {
+  graph.nodes[branch.head()].needed == 1 and not @diagram.is_exact()
 }
 
 fn Attempt.improve(edit self, graph: Graph, branch: Branch, cutoff: Cutoff, edit budget: Budget) {

@@ -29,9 +29,10 @@ fn main() {
 
 // Each service is analyzed as a top event of its own.
 fn expect_no_more_than_the_sum(tree: Tree) {
+  var one = copy tree
   own = List.filled_by(services, service => {
-    analysis = analyze(Tree { ..tree, top: "service {service}" })
-    :complete(report) = analysis else panic("one service is easy")
+    one.top = "service {service}"
+    :complete(report) = analyze(one) else panic("one service is easy")
     report.probability
   })
 

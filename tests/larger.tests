@@ -70,6 +70,24 @@ test "however much is shared, each cause is one event, and fixing it saves what'
   expect_answers(tree, truth, savings)
 }
 
+test "the bounds hold when an or gate is narrowed by its inputs, and so is one above it" (
+  seed: Int,
+) {
+  var tree = samples.overlapping_trees(seed)
+  if each(false, true) {
+    // The first tree takes the place of one of the second's events.
+    tree = samples.side_by_side(:any_of, [tree, samples.overlapping_trees(seed ^ 1)])
+    tree.top = "1 any"
+    for edit gate in tree.gates {
+      gate.inputs = gate.inputs.map(input => if input == "1 e0" { "0 any" } else { input })
+    }
+  }
+
+  exact = report_on(tree)
+  savings = Map.of(exact.ranking, cause => (cause.event, cause.reduction.low))
+  expect_answers(tree, exact.probability.low, savings)
+}
+
 test "the order that a tree is written in doesn't change its probability" (seed: Int) {
   tree = samples.tangled_tree(seed)
   var reversed = Tree { ..tree, gates: tree.gates.reversed(), events: tree.events.reversed() }

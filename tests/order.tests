@@ -59,7 +59,7 @@ test "of two sets that are equally likely, the smaller is first" {
 
 test "a fix that's sure to help is ranked above one that only might help more" {
   var tree = samples.disk_grid(20, 0.01)
-  tree.events.append([Event("power", 0.001), Event("backup", 0.1)])
+  tree.events.append([Event("power", 0.001), Event("backup", 0.01)])
   tree.gates.push(Gate.all_of("data gone", ["data loss", "backup"]))
   tree.gates.push(Gate.any_of("outage", ["data gone", "power"]))
   tree.top = "outage"
