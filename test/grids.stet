@@ -4,10 +4,34 @@ import faulttree { Event, Gate, Tree, analyze }
 data WrongAnswer { tree: Text }
 
 fn main() {
+  expect_close_bounds()
+  expect_the_fleet_to_be_kept(["fleet", "grid"])
+  expect_the_fleet_to_be_kept(["grid", "fleet"])
+}
+
+fn expect_close_bounds() {
   :cut_short(report, _) = analyze(grid(40, 0.001)) else panic("the grid is now solved")
   Console.print("grid: {report.probability}")
   if not 0.003 < report.probability.low <= report.probability.high <= 0.00312 {
     fail WrongAnswer { tree: "grid" }
+  }
+}
+
+// The fleet is large but easy, and the grid adds less than 1e-10 to it.
+fn expect_the_fleet_to_be_kept(inputs: [Text]) {
+  var tree = grid(30, 1e-7)
+  fleet = List.filled_by(2000, i => Event("vehicle {i}", 0.09))
+  tree.events.extend(fleet)
+  tree.gates.push(Gate.at_least("fleet", 200, fleet.map(event => event.name)))
+  tree.gates.push(Gate.any_of("top", inputs))
+  tree.top = "top"
+
+  :cut_short(report, _) = analyze(tree) else panic("the grid is now solved")
+  Console.print("{inputs}: {report.probability}")
+  if not [report.probability.low, report.probability.high].all(
+    bound => bound.is_near(0.0654728503, 1e-9)
+  ) {
+    fail WrongAnswer { tree: inputs.join(" or ") }
   }
 }
 
