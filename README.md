@@ -55,15 +55,14 @@ If a limit is reached, the result is `:cut_short`, and names it. The probability
 
 **The bounds hold, but nothing promises that they're close,** even when every failure is rare, so look at both. They can be as wide as 0 to 1, and more steps may not narrow them. test/racks.stet has 300 services on 100 shared racks, and no failure likelier than 0.002. The loss of any service has a probability of about 0.0124, and is bounded by 0.011 and 0.042. Causes whose bounds overlap may be ranked in the wrong order.
 
-**An or gate that's too hard** is bounded no lower than its likeliest input, and no higher than the sum of its inputs, if it's the top or the head of any self-contained branch. Each input is solved as a tree of its own, and together they have to fit in half of `max_steps`. Several such gates share that half.
+**An or gate that's too hard** is bounded no lower than its likeliest input, and no higher than the sum of its inputs, if it's the top or the head of any self-contained branch. Each input is solved as a tree of its own, and together they have half of what's left of the second stage. That's half of `max_steps` if nothing else was left unsolved, and never less than an eighth. Several such gates share it.
 
 **The written order** hardly matters where a gate's inputs fall into groups that share nothing, or only one supply, as servers do with their racks. The groups are found for you, and so are such groups within them. That's the limit, and the best order of every tree isn't sought:
 - Inputs that no one cause divides keep their written order, with the simpler ones first. That includes a grid, and racks that all share two separate supplies. List those that share a cause together.
 - Groups that are only formed by several gates together, such as a chain of two-input gates, aren't found.
 - Where other gates use the groups' causes too, their order still counts, and the written order is kept if grouping looks worse for them.
 
-One thing can cut short a tree that looks easy:
-- **One hard branch.** It can use up the exact stage, and leave a large but easy branch with too small a share of the next one, even if the hard branch hardly matters.
+**An easy branch keeps its probability beside one hard branch,** whichever is larger or is written first. That's a self-contained branch whose probability is exact within a third of `max_steps`. With several hard branches it may not: the search for easy ones stops at the second hard one that it meets, or after three quarters of the second stage. The branches that are left then get equal shares of the remaining steps, and a large easy one among them may only be bounded, as widely as 0 to 1. Analyze it as a top event of its own to get its probability.
 
 Probabilities and bounds are F64s, and hold up to rounding. A reduction below about 10^-15 of the top event's probability may be lost in that rounding.
 
@@ -105,4 +104,4 @@ Probabilities and bounds are F64s, and hold up to rounding. A reduction below ab
 - that `max_sets` leaves the probability and the ranking exact
 - that `max_steps` limits the work, and that an easy tree is solved within it. The proofs would allow every result to be cut short, with no sets and bounds of 0 and 1.
 
-Generated trees of up to nine events are compared with a model that tries every combination of failures, at limits from 0 up. Those of up to 60 events, with a few of them shared, are compared with a second model. Those of up to 30 with any amount of sharing have to obey the law of total probability for each event. Larger trees, up to 100,000 events wide or gates deep, are compared with formulas. Generated trees of 1,000 units on a few shared supplies have to be solved in 40 steps a gate. Those whose inputs fall into groups may take at most twice the steps when they're shuffled. Generated or gates that are too hard have to be bounded by their inputs.
+Generated trees of up to nine events are compared with a model that tries every combination of failures, at limits from 0 up. Those of up to 60 events, with a few of them shared, are compared with a second model. Those of up to 30 with any amount of sharing have to obey the law of total probability for each event. Larger trees, up to 100,000 events wide or gates deep, are compared with formulas. Generated trees of 1,000 units on a few shared supplies have to be solved in 40 steps a gate. Those whose inputs fall into groups may take at most twice the steps when they're shuffled. Generated or gates that are too hard have to be bounded by their inputs, and generated easy branches have to stay exact beside hard ones.

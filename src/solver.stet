@@ -33,10 +33,23 @@ pub fn solve(graph: Graph, branches: [Branch], max_steps: Size) -> Solution {
     every at, branch in branches { has_every_set(graph, branch, result.families[at]) }
   }
 
-  var attempts = solve_exactly(graph, branches, max_steps)
+  sizes = branches.map(branch => logic.fewest_steps(graph, branch))
+  by_size = positions(branches).sorted_by(at => sizes[at])
 
-  var budget = Budget(max_steps)
+  // The probabilities come before the sets, so that no expansion can take the steps that they need.
+  var exact_pass = Budget(max_steps), budget = Budget(max_steps)
+  var attempts = solve_exactly(graph, branches, by_size, edit exact_pass)
+  solve_the_starved(graph, branches, by_size, edit attempts, edit budget)
   inputs = solve_inputs(graph, branches, attempts, edit budget)
+
+  // Expanding has what the exact pass left, or else half of what the approximate one has.
+  if exact_pass.steps_left >= budget.steps_left / 2 {
+    expand(graph, branches, by_size, edit attempts, edit exact_pass)
+  } else {
+    var half = budget.lend(budget.steps_left / 2)
+    expand(graph, branches, by_size, edit attempts, edit half)
+    budget.take_back(half)
+  }
 
   // Each unfinished branch gets an equal share, and passes on what it doesn't use.
   var estimates = Estimates(graph)
@@ -62,21 +75,99 @@ pub fn solve(graph: Graph, branches: [Branch], max_steps: Size) -> Solution {
   Solution { families: attempts.map(attempt => attempt.family), estimates, is_complete }
 }
 
-// Small branches go first, so that a large one can't use up the steps that they need.
-fn solve_exactly(graph: Graph, branches: [Branch], max_steps: Size) -> List<Attempt> {
+// Finds exact diagrams. Small branches go first, so that a large one can't use up the steps that
+// they need.
+fn solve_exactly(
+  graph: Graph,
+  branches: [Branch],
+  by_size: [Size],
+  edit budget: Budget,
+) -> List<Attempt> {
   proved require every branch in branches { branch.gates.size > 0 }
   claim are_right(graph, branches, result)
 
-  var attempts = List.filled(branches.size, Attempt()), budget = Budget(max_steps)
-  sizes = branches.map(branch => logic.fewest_steps(graph, branch))
-  for at in positions(branches).sorted_by(i => sizes[i]) {
+  var attempts = List.filled(branches.size, Attempt())
+  for at in by_size {
     invariant are_right(graph, branches, attempts)
 
-    cutoff = Cutoff.exact(branches[at])
-    attempts[at].improve(graph, branches[at], cutoff, edit budget) catch OutOfSteps(_) { break }
+    attempts[at].solve_exactly(graph, branches[at], edit budget) catch OutOfSteps(_) { break }
   }
 
   attempts
+}
+
+// A branch can look small and be hard, and then the exact pass never gets to easy ones that look
+// larger. This gives each of those up to a third of the steps, and leaves a quarter for the rest of
+// the stage. It gives up at a second hard branch, since each costs the bounds a third of theirs.
+fn solve_the_starved(
+  graph: Graph,
+  branches: [Branch],
+  by_size: [Size],
+  edit attempts: List<Attempt>,
+  edit budget: Budget,
+) {
+  proved require are_right(graph, branches, attempts)
+  claim are_right(graph, branches, attempts)
+
+  third = budget.steps_left / 3
+  reserve = budget.steps_left / 4
+  unsolved = by_size.filter(at => not attempts[at].diagram.is_exact())
+  starved = unsolved.filter(at => attempts[at].exact_steps < third)
+  var hard = unsolved.size - starved.size
+
+  nearness = nearness_to_the_work(graph, branches, attempts)
+  for at in starved.sorted_by(each => nearness[branches[each].head()]) {
+    invariant are_right(graph, branches, attempts)
+
+    var share = budget.lend(min(third, budget.steps_left - reserve))
+    attempts[at].solve_exactly(graph, branches[at], edit share) catch OutOfSteps(_) { hard += 1 }
+    budget.take_back(share)
+    if hard >= 2 { break }
+  }
+}
+
+// A hard branch may be made of many smaller ones, which mustn't all be tried before an easy one
+// beside it. For each head, this counts the branches, from the root's down to its own, that had
+// most of the exact pass's work under them.
+fn nearness_to_the_work(graph: Graph, branches: [Branch], attempts: [Attempt]) -> List<Int> {
+  var work = List.filled(graph.nodes.size, 0), nearness = List.filled(graph.nodes.size, 0)
+  for at, branch in branches {
+    work[branch.head()] = attempts[at].exact_steps + branch.leaves.sum(leaf => work[leaf])
+  }
+
+  for branch in reverse branches {
+    head = branch.head()
+    if 2 * work[head] > work[graph.root()] { nearness[head] += 1 }
+    for leaf in branch.leaves { nearness[leaf] = nearness[head] }
+  }
+
+  nearness
+}
+
+// Expands the exact diagrams into sets.
+fn expand(
+  graph: Graph,
+  branches: [Branch],
+  by_size: [Size],
+  edit attempts: List<Attempt>,
+  edit budget: Budget,
+) {
+  proved require are_right(graph, branches, attempts)
+  claim are_right(graph, branches, attempts)
+
+  for at in by_size {
+    invariant are_right(graph, branches, attempts)
+
+    if not attempts[at].diagram.is_exact() { continue }
+    attempts[at].expand(
+      graph,
+      branches[at],
+      attempts[at].diagram,
+      edit budget,
+    ) catch OutOfSteps(_) {
+      break
+    }
+  }
 }
 
 // An input can be hard too, so this leaves half of the steps.
@@ -96,7 +187,13 @@ fn solve_inputs(
 fn positions(branches: [Branch]) -> List<Size> { List<Size>.filled_by(branches.size, at => at) }
 
 // The most that's known so far about one branch.
-data Attempt { diagram: Diagram, family: Family, is_complete: Bool }
+data Attempt {
+  diagram: Diagram,
+  family: Family,
+  is_complete: Bool,
+  // What the last try at an exact diagram took, whether or not it finished.
+  exact_steps: Int = 0,
+}
 
 fn Attempt.new() -> Attempt {
   Attempt {
@@ -111,6 +208,17 @@ fn Attempt.needs_inputs(self, graph: Graph, branch: Branch) -> Bool {
   graph.nodes[branch.head()].needed == 1 and not @diagram.is_exact()
 }
 
+fn Attempt.solve_exactly(edit self, graph: Graph, branch: Branch, edit budget: Budget) {
+  proved require @is_right(graph, branch)
+  claim @is_right(graph, branch)
+
+  offered = budget.steps_left
+  @exact_steps = offered
+  @diagram = logic.diagram_of(graph, branch, Cutoff.exact(branch), edit budget)
+  @is_complete = false
+  @exact_steps = offered - budget.steps_left
+}
+
 fn Attempt.improve(edit self, graph: Graph, branch: Branch, cutoff: Cutoff, edit budget: Budget) {
   proved require @is_right(graph, branch)
   claim @is_right(graph, branch)
@@ -119,6 +227,14 @@ fn Attempt.improve(edit self, graph: Graph, branch: Branch, cutoff: Cutoff, edit
 
   // An exact diagram is kept for its probabilities, even if it was too large to expand into sets.
   if not @diagram.is_exact() { @diagram = diagram }
+  @expand(graph, branch, diagram, edit budget)
+}
+
+fn Attempt.expand(edit self, graph: Graph, branch: Branch, diagram: Diagram, edit budget: Budget) {
+  proved require @is_right(graph, branch) and is_diagram_of(graph, branch, diagram)
+  proved require @diagram.always_knows() or not diagram.always_knows()
+  claim @is_right(graph, branch)
+
   @family = minimal.sets_of(diagram, edit budget)
   proof minimal.no_outage_is_lost(graph, branch, diagram, @family)
   @is_complete = diagram.is_exact()
