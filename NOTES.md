@@ -13,6 +13,7 @@
 4. When a limit cuts the work short, the result says so. However the bounds are narrowed, the true probability and each true reduction are within them.
 5. A cause is ranked by how much fixing it really lowers the top event's probability.
 6. A tree that makes no sense is refused with the name of what's wrong, and is never given an answer.
+7. When a result says that it has every set up to some size, none of that size or smaller is missing.
 
 ## Other rules that a user would notice
 - Events and gates share one set of names, which are compared exactly, and may be listed in any order.

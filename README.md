@@ -51,7 +51,9 @@ Some small trees have billions of sets, and heavy sharing can make the exact ans
 | `max_steps` | 5,000,000 | The most work in each of three stages: solving exactly, closing in on what's left, and listing. Using up the default takes about 2 to 6 seconds and 700 MB. |
 | `order` | `:smallest_first` | Which sets come first, and so are kept. The other choice is `:likeliest_first`. |
 
-If a limit is reached, the result is `:cut_short`, and names it. The probability and each cause's reduction are then `Bounds { low, high }`. Every set that's listed is still a minimal cut set, but others may be missing, and after `max_steps` those may include small ones.
+If a limit is reached, the result is `:cut_short`, and names it. The probability and each cause's reduction are then `Bounds { low, high }`. Every set that's listed is still a minimal cut set, but others may be missing.
+
+**`report.complete_up_to` says which sizes to trust.** Every minimal cut set of that many events or fewer is listed, so 2 means that every single and double failure was found. It's 0 if nothing can be said, and the number of events if no set is missing. If only `max_sets` was reached, it's one less than the size of the smallest set that was left out. After `max_steps` it may understate.
 
 **The bounds hold, but nothing promises that they're close,** even when every failure is rare, so look at both. They can be as wide as 0 to 1, and more steps may not narrow them. test/racks.stet has 300 services on 100 shared racks, and no failure likelier than 0.002. The loss of any service has a probability of about 0.0124, and is bounded by 0.011 and 0.042. Causes whose bounds overlap may be ranked in the wrong order.
 
@@ -74,6 +76,7 @@ Probabilities and bounds are F64s, and hold up to rounding. A reduction below ab
 | grouping.stet | Puts a gate's inputs in groups, by the causes that they share. |
 | logic.stet | Splits each branch on its causes, into a binary decision diagram. |
 | minimal.stet, catalog.stet, listing.stet | Expand the diagrams into minimal sets, and list the first of them. |
+| coverage.stet | Works out the size up to which the list has every set. |
 | probability.stet | Finds the probability and the reductions, or their bounds. |
 | inputs.stet | Solves the inputs of an or gate that's too hard, to bound it. |
 | solver.stet | Shares the steps among the branches. |
@@ -100,6 +103,7 @@ Probabilities and bounds are F64s, and hold up to rounding. A reduction below ab
 
 **Only tested:**
 - the value of the probability, of each set's probability and of each reduction, and that the true values are within their bounds
+- that no set up to the size of `complete_up_to` is missing from a result that was cut short
 - the order of the sets and of the ranking, and which sets `max_sets` keeps
 - that `max_sets` leaves the probability and the ranking exact
 - that `max_steps` limits the work, and that an easy tree is solved within it. The proofs would allow every result to be cut short, with no sets and bounds of 0 and 1.

@@ -11,6 +11,7 @@ import ./src/completeness {
   explains_every_outage, has_every_minimal_cut, nothing_is_left, one_more_set, sorting_loses_no_set,
   will_explain_all, will_explain_the_rest,
 }
+import ./src/coverage
 import ./src/graph { Graph }
 import ./src/independence { are_self_contained }
 import ./src/listing { Lister }
@@ -94,12 +95,21 @@ pub fn analyze(tree: Tree, options: Options = Options {}) -> Analysis fails Inva
   if not are_self_contained(graph, branches) { panic("only self-contained branches are separated") }
 
   solution = solver.solve(graph, branches, options.max_steps)
-  (cut_sets, listing_limit) =
+  (cut_sets, listing_limit, next_size) =
     list_sets(tree, graph, Lister(graph, branches, solution.families, options.order), options)
 
   var reached = List<Limit>()
   if not solution.is_complete { reached.push(:max_steps) }
   if listing_limit is some(limit) { reached.push_unique(limit) }
+
+  not_found = coverage.smallest_not_found(graph, branches, solution.families)
+  not_listed = if listing_limit is none or options.order == :smallest_first {
+    next_size
+  } else {
+    coverage.smallest_not_listed(graph, branches, solution.families, cut_sets, options.max_steps)
+  }
+
+  complete_up_to: Size = min(not_found, not_listed else not_found) - 1
 
   reductions = solution.estimates.reductions(graph, branches)
   ranking = List.filled_by(graph.events.size, id => {
@@ -108,19 +118,23 @@ pub fn analyze(tree: Tree, options: Options = Options {}) -> Analysis fails Inva
 
   probability = solution.estimates.probability(graph.root())
   spec listed = cut_sets
-  analysis =
-    report.conclude(Report<Bounds> { probability, cut_sets, ranking }, options.order, reached)
+  analysis = report.conclude(
+    Report<Bounds> { probability, cut_sets, ranking, complete_up_to },
+    options.order,
+    reached,
+  )
   proof sorting_loses_no_set(tree, listed, sets_in(analysis))
   analysis
 }
 
-// Returns the sets, and the limit that stopped the list early, if one did.
+// Returns the sets. If the list stopped early, this also returns the limit that stopped it, and the
+// lister's `next_size` there.
 fn list_sets(
   tree: Tree,
   graph: Graph,
   take lister: Lister,
   options: Options,
-) -> (List<CutSet>, Limit?) {
+) -> (List<CutSet>, Limit?, Int?) {
   proved require graph.describes(tree) and lister.is_right()
   claim every set in result.0 {
     written.is_minimal_cut(tree, set.events) and set.events.is_sorted()
@@ -138,10 +152,11 @@ fn list_sets(
   while lister.has_next() {
     invariant if is_whole { will_explain_the_rest(graph, lister, sets) }
 
-    if sets.size == options.max_sets { return (sets, :max_sets) }
+    size = lister.next_size()
+    if sets.size == options.max_sets { return (sets, :max_sets, size) }
     spec before = lister
     members = next_set(graph, edit lister, edit checker, edit budget) catch OutOfSteps(_) {
-      return (sets, :max_steps)
+      return (sets, :max_steps, size)
     }
 
     set = report.cut_set_of(graph, members)
@@ -154,7 +169,7 @@ fn list_sets(
   }
 
   proof if is_whole { nothing_is_left(tree, graph, lister, sets) }
-  (sets, none)
+  (sets, none, none)
 }
 
 fn next_set(

@@ -39,6 +39,7 @@ fn print_analysis(tree: Tree, options: Options) {
     :complete(report) => print_report(report, percent)
     :cut_short(report, reached) => {
       Console.print("Cut short by {reached}")
+      Console.print("Every combination up to a size of {report.complete_up_to} is listed")
       print_report(report, bounds => "{percent(bounds.low)} to {percent(bounds.high)}")
     }
   }

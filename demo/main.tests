@@ -10,4 +10,5 @@ test "the demo finds the power supply that takes out two replicas" {
   expect printed.contains("that cause it:\n  0.1000%  power A\n")
   expect printed.contains("would save:\n  0.0999%  power A\n")
   expect printed.contains("Cut short by [max_sets]\n")
+  expect printed.contains("Every combination up to a size of 1 is listed\n")
 }

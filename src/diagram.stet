@@ -36,6 +36,24 @@ pub fn Diagram.is_exact(self) -> Bool {
     )
 }
 
+// The fewest leaves that have to fail for the answer to be unknown, if it ever is.
+pub fn Diagram.failures_to_unknown(self) -> Int? {
+  var fewest = List<Int?>.filled(answer_count, none)
+  fewest[unknown] = 0
+  for split in @splits[answer_count..] {
+    (if_working, if_failed) = (fewest[split.if_working], fewest[split.if_failed].map(n => n + 1))
+    fewest.push(
+      if if_working is some(a) and if_failed is some(b) {
+        min(a, b)
+      } else {
+        if_working else if_failed
+      }
+    )
+  }
+
+  fewest[@root]
+}
+
 // Holds the splits of diagrams that are being built.
 pub type Store { pub readonly splits: List<Split>, ids: Map<Split, Id> }
   claim are_well_formed(@splits)

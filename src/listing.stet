@@ -54,6 +54,13 @@ pub fn Lister.has_next(self) -> Bool {
   not @candidates.is_empty()
 }
 
+// No set that's yet to be listed is smaller than this. Under `:smallest_first`, the next one is
+// this size.
+pub fn Lister.next_size(self) -> Int {
+  candidate = @candidates.peek() else panic("the caller asks has_next first")
+  candidate.cost.size
+}
+
 // Returns the events of the next set. If the steps run out, the listing can't be resumed.
 pub fn Lister.next(edit self, edit budget: Budget) -> List<Size> {
   proved require @is_right()

@@ -13,9 +13,14 @@ import ./meaning { happens }
 
 // A family of sets of leaves, as a zero-suppressed diagram. Each path to yes is one set: the leaves
 // at which it took `if_failed`. A small diagram can hold more sets than could ever be listed.
-pub data Family { diagram: Diagram }
+pub data Family {
+  diagram: Diagram,
+  // It has each of its branch's sets with fewer leaves than this, or if this is none, all of them.
+  smallest_missing: Int?,
+}
 
-// If the diagram isn't exact, this leaves out any set that it can't show to be minimal.
+// If the diagram isn't exact, this leaves out any set that it can't show to be minimal. That only
+// happens if the answer is unknown for the set or for some part of it.
 pub fn sets_of(diagram: Diagram, edit budget: Budget) -> Family {
   proved require diagram.is_well_formed()
   claim if succeeds { result.diagram.is_well_formed() }
@@ -43,7 +48,11 @@ pub fn sets_of(diagram: Diagram, edit budget: Budget) -> Family {
     families.push(family)
   }
 
-  Family { diagram: expander.store.extract(families[diagram.root]) }
+  Family {
+    diagram: expander.store.extract(families[diagram.root]),
+    // No set is empty.
+    smallest_missing: diagram.failures_to_unknown().map(failures => max(failures, 1)),
+  }
 }
 
 // Asks for the sets of `family` for which the condition `unless` answers no.

@@ -19,6 +19,9 @@ pub data Report<Number: Owned> {
   cut_sets: List<CutSet>,
   // Each of the tree's events, with the greatest reduction first.
   ranking: List<Cause<Number>>,
+  // Every minimal cut set of this many events or fewer is listed. It's 0 if nothing can be said,
+  // and the number of events in the tree if no set is missing.
+  complete_up_to: Size = 0,
 }
 
 // Events that cause the top event if they all fail, and of which none can be left out. They're in
@@ -90,6 +93,7 @@ pub fn conclude(take found: Report<Bounds>, order: Order, take reached: List<Lim
       event: cause.event,
       reduction: cause.reduction.low,
     }),
+    complete_up_to: found.complete_up_to,
     cut_sets: take found.cut_sets,
   })
 }

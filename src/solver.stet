@@ -198,7 +198,7 @@ data Attempt {
 fn Attempt.new() -> Attempt {
   Attempt {
     diagram: Diagram.always(unknown),
-    family: Family { diagram: Diagram.always(no) },
+    family: Family { diagram: Diagram.always(no), smallest_missing: 1 },
     is_complete: false,
   }
 }

@@ -2,6 +2,7 @@
 // uncertain branches are often nested.
 import /src/branches { separate }
 import /src/budget { Budget }
+import /src/coverage
 import /src/graph { Graph }
 import /src/listing { Lister }
 import /src/logic { Cutoff }
@@ -10,7 +11,11 @@ import /src/probability { Estimates }
 import ./model
 import ./samples
 
-test "at any cutoff, the sets are minimal and the bounds hold" (seed: Int) { check_cutoffs(seed) }
+test "at any cutoff, the sets are minimal, none of the small ones is missing and the bounds hold" (
+  seed: Int,
+) {
+  check_cutoffs(seed)
+}
 
 test "rounding in a wide gap doesn't make a useless fix look useful" { check_cutoffs(518) }
 
@@ -39,9 +44,13 @@ fn check_cutoffs(seed: Int) {
       expect bounds.low - rounding <= savings[event] <= bounds.high + rounding
     }
 
-    var lister = Lister(graph, branches, families, :smallest_first)
+    var lister = Lister(graph, branches, families, :smallest_first), listed = List<List<Text>>()
     while lister.has_next() {
-      expect minimal_sets.has(lister.next(edit budget).map(id => tree.events[id].name).sorted())
+      listed.push(lister.next(edit budget).map(id => tree.events[id].name).sorted())
     }
+
+    expect listed.all(set => minimal_sets.has(set))
+    not_found = coverage.smallest_not_found(graph, branches, families)
+    expect minimal_sets.all(set => set.size >= not_found or listed.has(set))
   }
 }

@@ -1,0 +1,69 @@
+// Works out how small a set that isn't listed could be. A set is either in no family, because the
+// solver ran out of steps, or is in the families and past where the list stopped.
+import ./branches { Branch }
+import ./budget { Budget, OutOfSteps }
+import ./diagram { answer_count, yes }
+import ./graph { Graph }
+import ./listing { Lister }
+import ./minimal { Family }
+import ./report { CutSet }
+
+// No set has fewer events than `of_all`, and none that the families lack has fewer than
+// `of_missing`.
+data Fewest { of_all: Int, of_missing: Int }
+
+// The families have every set of the whole tree that's smaller than this. It's one more than the
+// number of events if they lack none.
+pub fn smallest_not_found(graph: Graph, branches: [Branch], families: [Family]) -> Int {
+  too_large = graph.events.size + 1
+  var by_node = List.filled(graph.nodes.size, Fewest { of_all: 1, of_missing: too_large })
+  for at, branch in branches {
+    family = families[at]
+    var by_split = List.filled(answer_count, Fewest { of_all: too_large, of_missing: too_large })
+    by_split[yes].of_all = 0
+
+    // Each of a family's sets of leaves stands for sets of events, and one of those is missing if
+    // any leaf's part of it is.
+    for split in family.diagram.splits[answer_count..] {
+      leaf = by_node[branch.leaves[split.level]]
+      (without, rest) = (by_split[split.if_working], by_split[split.if_failed])
+      missing = min(leaf.of_missing + rest.of_all, leaf.of_all + rest.of_missing)
+      by_split.push(Fewest {
+        of_all: min(without.of_all, leaf.of_all + rest.of_all),
+        of_missing: min(without.of_missing, missing),
+      })
+    }
+
+    // A set of leaves that the family lacks has at least one event for each leaf.
+    found = by_split[family.diagram.root]
+    lacked = family.smallest_missing else too_large
+    by_node[branch.head()] = Fewest {
+      of_all: min(found.of_all, lacked),
+      of_missing: min(found.of_missing, lacked),
+    }
+  }
+
+  by_node[graph.root()].of_missing
+}
+
+// For a list that isn't in order of size. This goes through the families' sets, smallest first,
+// until it comes to one that isn't listed or runs out of steps, and returns that one's size.
+pub fn smallest_not_listed(
+  graph: Graph,
+  branches: [Branch],
+  families: [Family],
+  sets: [CutSet],
+  max_steps: Size,
+) -> Int? {
+  listed = Set.of(sets.map(set => set.events))
+  var lister = Lister(graph, branches, families, :smallest_first), budget = Budget(max_steps)
+  while lister.has_next() {
+    invariant lister.is_right()
+
+    size = lister.next_size()
+    members = lister.next(edit budget) catch OutOfSteps(_) { return size }
+    if not listed.has(members.map(id => graph.events[id].name).sorted()) { return size }
+  }
+
+  none
+}

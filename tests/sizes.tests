@@ -1,0 +1,92 @@
+// The size up to which a result has every set.
+import faulttree { Analysis, Event, Gate, Options, Order, Tree, analyze }
+import ./model
+import ./samples
+
+// The sets that are listed, and the size that's given for them.
+fn sets_and_size(analysis: Analysis) -> (List<List<Text>>, Size) {
+  match analysis {
+    :complete(report) => (report.cut_sets.map(set => set.events), report.complete_up_to)
+    :cut_short(report, _) => (report.cut_sets.map(set => set.events), report.complete_up_to)
+  }
+}
+
+test "with a single and two triples, the size is 0 until the single is listed, and then 2" {
+  tree = Tree {
+    top: "top",
+    gates: [
+      Gate.any_of("top", ["a", "bcd", "efg"]),
+      Gate.all_of("bcd", ["b", "c", "d"]),
+      Gate.all_of("efg", ["e", "f", "g"]),
+    ],
+    events: ["a", "b", "c", "d", "e", "f", "g"].map(name => Event(name, 0.1)),
+  }
+
+  for (max_sets, size) in [(Size(0), 0), (1, 2), (2, 2)] {
+    expect analyze(tree, Options { max_sets }) is :cut_short(report, _)
+      and report.complete_up_to == size
+  }
+
+  expect analyze(tree, Options { max_sets: 3 }) is :complete(report) and report.complete_up_to == 7
+}
+
+test "a likely pair that's listed says nothing of a rare single that isn't" {
+  tree = Tree {
+    top: "top",
+    gates: [Gate.any_of("top", ["a", "bc"]), Gate.all_of("bc", ["b", "c"])],
+    events: [Event("a", 0.001), Event("b", 0.5), Event("c", 0.5)],
+  }
+
+  (sets, size) = sets_and_size(analyze(tree, Options { order: :likeliest_first, max_sets: 1 }))
+  expect sets == [["b", "c"]] and size == 0
+}
+
+test "with only max_sets reached, the size is one less than that of the smallest set left out" (
+  seed: Int,
+  order: Order,
+) {
+  tree = samples.small_tree(seed)
+  minimal_sets = model.minimal_sets(model.outages(tree))
+  for max_sets in 0..=minimal_sets.size {
+    (sets, size) = sets_and_size(analyze(tree, Options { order, max_sets }))
+    left_out = minimal_sets.filter(set => not sets.has(set))
+    expect size == (left_out.map(set => set.size - 1).min() else tree.events.size)
+  }
+}
+
+fn expect_no_small_set_to_be_missing(tree: Tree, minimal_sets: [List<Text>], order: Order) {
+  var max_steps: Size = 0
+  while max_steps < 3000 {
+    for max_sets in [Size(4), 10_000] {
+      (sets, size) = sets_and_size(analyze(tree, Options { order, max_sets, max_steps }))
+      listed = Set.of(sets)
+      expect minimal_sets.all(set => set.size > size or listed.has(set))
+    }
+
+    max_steps += 1 + max_steps / 4
+  }
+}
+
+test "whichever limits are reached, no set of that size or smaller is missing" (
+  seed: Int,
+  order: Order,
+) {
+  tree = samples.small_tree(seed)
+  expect_no_small_set_to_be_missing(tree, model.minimal_sets(model.outages(tree)), order)
+}
+
+// It's proved that a complete result has every set, so that can stand in for the model.
+test "nor is one missing in a larger tree" (seed: Int, order: Order) {
+  tree = if seed % 2 == 0 { samples.tangled_tree(seed) } else { samples.overlapping_trees(seed) }
+  :complete(full) = analyze(tree, Options { max_sets: 1_000_000, max_steps: 1 << 40 })
+    else panic("a limit was reached")
+  expect_no_small_set_to_be_missing(tree, full.cut_sets.map(set => set.events), order)
+}
+
+test "under :likeliest_first, a size is given for what the search by likelihood has covered" {
+  tree = samples.disk_grid(10, 0.001)
+  for (max_steps, at_least) in [(Size(100_000), 1), (1_000_000, 2)] {
+    (sets, size) = sets_and_size(analyze(tree, Options { order: :likeliest_first, max_steps }))
+    expect size >= at_least and sets.size == 20 * 45
+  }
+}
