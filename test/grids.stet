@@ -5,6 +5,7 @@ data WrongAnswer { tree: Text }
 
 fn main() {
   expect_close_bounds()
+  expect_every_pair()
   expect_the_fleet_to_be_kept(["fleet", "grid"])
   expect_the_fleet_to_be_kept(["grid", "fleet"])
 }
@@ -14,6 +15,21 @@ fn expect_close_bounds() {
   Console.print("grid: {report.probability}")
   if not 0.003 < report.probability.low <= report.probability.high <= 0.00312 {
     fail WrongAnswer { tree: "grid" }
+  }
+}
+
+fn expect_every_pair() {
+  var tree = grid(40, 0.001)
+  for edit event in tree.events {
+    if event.name == "cell 20.20" or event.name == "cell 20.21" { event.probability = 1e-9 }
+  }
+
+  :cut_short(report, _) = analyze(tree) else panic("the grid is now solved")
+  Console.print(
+    "two rare cells: {report.cut_sets.size} sets, and all up to {report.complete_up_to}"
+  )
+  if report.cut_sets.size != 3120 or report.complete_up_to < 2 {
+    fail WrongAnswer { tree: "two rare cells" }
   }
 }
 
