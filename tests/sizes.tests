@@ -1,5 +1,6 @@
 // The size up to which a result has every set.
 import faulttree { Analysis, Event, Gate, Options, Order, Tree, analyze }
+import random
 import ./model
 import ./samples
 
@@ -89,4 +90,46 @@ test "under :likeliest_first, a size is given for what the search by likelihood 
     (sets, size) = sets_and_size(analyze(tree, Options { order: :likeliest_first, max_steps }))
     expect size >= at_least and sets.size == 20 * 45
   }
+}
+
+// Some of the disks are far rarer than the rest, or never fail at all.
+fn grid_with_rare_disks(side: Size, edit rng: random.Rng) -> Tree {
+  var tree = samples.disk_grid(side, 0.01)
+  for edit event in tree.events {
+    if rng.chance(0.2) { event.probability = [0.0, 1e-300, 1e-9][rng.below(3)] }
+  }
+
+  tree
+}
+
+test "after max_steps, small sets are found however rare, in every hard branch" (seed: Int) {
+  var rng = random.new(seed)
+  sides = List.filled_by(Size(1 + rng.below(3)), _ => Size(8 + rng.below(3)))
+  tree = samples.side_by_side(:any_of, sides.map(side => grid_with_rare_disks(side, edit rng)))
+  pairs = sides.sum(side => side * side * (side - 1))
+
+  analysis = analyze(tree, Options { max_steps: 20 * pairs })
+  (sets, size) = sets_and_size(analysis)
+  expect analysis is :cut_short(_, _) and sets.size == pairs and size >= 2
+}
+
+test "the large sets that are likely are still listed, after the small ones" {
+  // The 40 likely events are one set. Each is in a rare pair too, so all of this is one branch.
+  var rng = random.new(1), tree = grid_with_rare_disks(10, edit rng)
+  likely = List.filled_by(40, i => Event("likely {i.zero_pad(2)}", 0.999))
+  tree.events.append(likely + [Event("rare", 1e-30)])
+  for event in likely {
+    tree.gates.push(Gate.all_of("rare {event.name}", ["rare", event.name]))
+  }
+
+  // This has too many sets for the search by size to get past.
+  tree.events.append(List.filled_by(300, i => Event("spare {i}", 1e-30)))
+  tree.gates.push(Gate.at_least("spares", 20, List.filled_by(300, i => "spare {i}") + ["rare"]))
+
+  tree.gates.push(Gate.all_of("all likely", likely.map(event => event.name)))
+  tree.gates.push(Gate.any_of("top", tree.gates.map(gate => gate.name)))
+  tree.top = "top"
+  (sets, size) = sets_and_size(analyze(tree, Options { max_steps: 100_000 }))
+  expect 2 <= size < 20 and sets.count(set => set.size == 2) == 940
+  expect sets.last() == likely.map(event => event.name)
 }
