@@ -1,10 +1,7 @@
 # Notes
 
 ## Open questions
-- SPEC.md speaks of "a limit" and names none. There are two, which the caller can change: one on the work, and one on the number of sets that are listed.
-- "How much fixing it would help" is taken to be how far the top event's probability falls if that cause never fails.
-- If a voting gate lists an input twice, is that one vote or two? Such a gate is refused. An and gate or an or gate may repeat an input, since that has only one meaning.
-- After `max_steps`, should the list have every set up to some size? It doesn't: the work goes to the likeliest combinations, so a rare pair can be missing among thousands of others. A search by size would need a limit of its own.
+- The size up to which a list has every set is a new field of `Report`. A caller that takes a report apart by a pattern with no `..` has to name that field or add the `..`. Is that acceptable? Any addition to a result breaks some such pattern, and every other way of reading one still compiles.
 
 ## Rules that must always hold
 1. Every listed set causes the top event, and no member can be left out, so none is in it twice.
@@ -16,6 +13,7 @@
 7. When a result says that it has every set up to some size, none of that size or smaller is missing.
 
 ## Other rules that a user would notice
+- An and gate or an or gate may repeat an input.
 - Events and gates share one set of names, which are compared exactly, and may be listed in any order.
 - The top may be a basic event.
 - Gates and events that aren't under the top still have to be valid. Such an event is ranked, with a reduction of 0. Such a gate uses none of `max_steps`.

@@ -48,12 +48,14 @@ Some small trees have billions of sets, and heavy sharing can make the exact ans
 | Option | Default | What it sets |
 |-|-|-|
 | `max_sets` | 10,000 | The most sets to list. Reaching it leaves the probability and the ranking exact. |
-| `max_steps` | 5,000,000 | The most work in each of three stages: solving exactly, closing in on what's left, and listing. Using up the default takes about 2 to 6 seconds and 700 MB. |
+| `max_steps` | 5,000,000 | The most work in each of four stages: solving exactly, closing in on what's left, seeking small sets, and listing. Using up the default takes about 3 to 8 seconds and 800 MB. |
 | `order` | `:smallest_first` | Which sets come first, and so are kept. The other choice is `:likeliest_first`. |
 
 If a limit is reached, the result is `:cut_short`, and names it. The probability and each cause's reduction are then `Bounds { low, high }`. Every set that's listed is still a minimal cut set, but others may be missing.
 
 **`report.complete_up_to` says which sizes to trust.** Every minimal cut set of that many events or fewer is listed, so 2 means that every single and double failure was found. It's 0 if nothing can be said, and the number of events if no set is missing. If only `max_sets` was reached, it's one less than the size of the smallest set that was left out. After `max_steps` it may understate.
+
+**Small sets are sought however unlikely they are,** under `:smallest_first`. If the first two stages leave sets unfound, the third looks for every single failure, then every pair and so on, until its steps run out. They're listed before the larger sets that were found. No size is promised: the default gets every pair of a grid of 100 by 100 events, but only the single failures of one of 300 by 300. Under `:likeliest_first` there's no such search, so the size is often lower.
 
 **The bounds hold, but nothing promises that they're close,** even when every failure is rare, so look at both. They can be as wide as 0 to 1, and more steps may not narrow them. test/racks.stet has 300 services on 100 shared racks, and no failure likelier than 0.002. The loss of any service has a probability of about 0.0124, and is bounded by 0.011 and 0.042. Causes whose bounds overlap may be ranked in the wrong order.
 
@@ -77,6 +79,7 @@ Probabilities and bounds are F64s, and hold up to rounding. A reduction below ab
 | logic.stet | Splits each branch on its causes, into a binary decision diagram. |
 | minimal.stet, catalog.stet, listing.stet | Expand the diagrams into minimal sets, and list the first of them. |
 | coverage.stet | Works out the size up to which the list has every set. |
+| small.stet | Seeks small sets by their size, when the steps ran out before all were found. |
 | probability.stet | Finds the probability and the reductions, or their bounds. |
 | inputs.stet | Solves the inputs of an or gate that's too hard, to bound it. |
 | solver.stet | Shares the steps among the branches. |
@@ -108,4 +111,4 @@ Probabilities and bounds are F64s, and hold up to rounding. A reduction below ab
 - that `max_sets` leaves the probability and the ranking exact
 - that `max_steps` limits the work, and that an easy tree is solved within it. The proofs would allow every result to be cut short, with no sets and bounds of 0 and 1.
 
-Generated trees of up to nine events are compared with a model that tries every combination of failures, at limits from 0 up. Those of up to 60 events, with a few of them shared, are compared with a second model. Those of up to 30 with any amount of sharing have to obey the law of total probability for each event. Larger trees, up to 100,000 events wide or gates deep, are compared with formulas. Generated trees of 1,000 units on a few shared supplies have to be solved in 40 steps a gate. Those whose inputs fall into groups may take at most twice the steps when they're shuffled. Generated or gates that are too hard have to be bounded by their inputs, and generated easy branches have to stay exact beside hard ones.
+Generated trees of up to nine events are compared with a model that tries every combination of failures, at limits from 0 up. Those of up to 60 events, with a few of them shared, are compared with a second model. Those of up to 30 with any amount of sharing have to obey the law of total probability for each event. Larger trees, up to 100,000 events wide or gates deep, are compared with formulas. Generated trees of 1,000 units on a few shared supplies have to be solved in 40 steps a gate. Those whose inputs fall into groups may take at most twice the steps when they're shuffled. Generated or gates that are too hard have to be bounded by their inputs, and generated easy branches have to stay exact beside hard ones. Generated hard trees with very rare events have to list every pair.

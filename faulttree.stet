@@ -17,6 +17,7 @@ import ./src/independence { are_self_contained }
 import ./src/listing { Lister }
 import ./src/meaning { is_minimal_cut }
 import ./src/report { bounds_in, causes_in, is_probability, sets_in }
+import ./src/small
 import ./src/solver
 import ./src/translation
 import ./src/tree as trees
@@ -45,8 +46,8 @@ pub data Options {
   // The most sets to list. A tree of a hundred events can have billions. The probability and the
   // ranking don't depend on the list, so this limit leaves them exact.
   max_sets: Size = 10_000,
-  // The most work to do in each of three stages: solving exactly, closing in on what that left
-  // unsolved, and listing sets. This bounds both time and memory.
+  // The most work to do in each of four stages: solving exactly, closing in on what that left
+  // unsolved, seeking small sets, and listing sets. This bounds both time and memory.
   max_steps: Size = 5_000_000,
 }
 
@@ -94,7 +95,11 @@ pub fn analyze(tree: Tree, options: Options = Options {}) -> Analysis fails Inva
   branches = separate(graph)
   if not are_self_contained(graph, branches) { panic("only self-contained branches are separated") }
 
-  solution = solver.solve(graph, branches, options.max_steps)
+  var solution = solver.solve(graph, branches, options.max_steps)
+  if not solution.is_complete and options.order == :smallest_first {
+    small.seek(graph, branches, edit solution.families, options.max_steps)
+  }
+
   (cut_sets, listing_limit, next_size) =
     list_sets(tree, graph, Lister(graph, branches, solution.families, options.order), options)
 
