@@ -46,8 +46,8 @@ pub fn smallest_not_found(graph: Graph, branches: [Branch], families: [Family]) 
   by_node[graph.root()].of_missing
 }
 
-// For a list that isn't in order of size. This goes through the families' sets, smallest first,
-// until it comes to one that isn't listed or runs out of steps, and returns that one's size.
+// For a list that isn't in order of size. This goes through the families' sets, smallest first, and
+// returns the first size of which they have more than the list does, or at which the steps run out.
 pub fn smallest_not_listed(
   graph: Graph,
   branches: [Branch],
@@ -55,15 +55,14 @@ pub fn smallest_not_listed(
   sets: [CutSet],
   max_steps: Size,
 ) -> Int? {
-  listed = Set.of(sets.map(set => set.events))
   var lister = Lister(graph, branches, families, :smallest_first), budget = Budget(max_steps)
-  while lister.has_next() {
+  for listed_size in sets.map(set => set.events.size).sorted() {
     invariant lister.is_right()
 
     size = lister.next_size()
-    members = lister.next(edit budget) catch OutOfSteps(_) { return size }
-    if not listed.has(members.map(id => graph.events[id].name).sorted()) { return size }
+    if size < listed_size { return size }
+    _ = lister.next(edit budget) catch OutOfSteps(_) { return size }
   }
 
-  none
+  if lister.has_next() { lister.next_size() } else { none }
 }
