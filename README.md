@@ -66,7 +66,7 @@ If a limit is reached, the result is `:cut_short`, and names it. The probability
 - Groups that are only formed by several gates together, such as a chain of two-input gates, aren't found.
 - Where other gates use the groups' causes too, their order still counts, and the written order is kept if grouping looks worse for them.
 
-**An easy branch keeps its probability beside one hard branch,** whichever is larger or is written first. That's a self-contained branch whose probability is exact within a third of `max_steps`. With several hard branches it may not: the search for easy ones stops at the second hard one that it meets, or after three quarters of the second stage. The branches that are left then get equal shares of the remaining steps, and a large easy one among them may only be bounded, as widely as 0 to 1. Analyze it as a top event of its own to get its probability.
+**An easy branch keeps its probability beside one hard branch,** whichever is larger or is written first. That's a self-contained branch whose probability is exact within a third of `max_steps`. Finding out that a second branch is hard takes a third of the second stage, which can widen the bounds. With several hard branches, an easy one may be lost: the search for easy ones stops at that second hard one, or after three quarters of the stage. The branches that are left then get equal shares of the remaining steps, and a large easy one among them may only be bounded, as widely as 0 to 1. Analyze it as a top event of its own to get its probability.
 
 Probabilities and bounds are F64s, and hold up to rounding. A reduction below about 10^-15 of the top event's probability may be lost in that rounding.
 
@@ -101,12 +101,12 @@ Probabilities and bounds are F64s, and hold up to rounding. A reduction below ab
 - No event is under two of the parts that a branch treats as independent.
 
 **Where the proofs stop:**
-- They stop short of the arithmetic. It's proved that the diagrams which the solver hands to it agree with the gates for every combination of failures, except on the paths that they give up, and that no path asks about the same part twice. With the last check above, that's what makes a shared cause one event. It's also proved that the solver only calls its work complete if no path was given up. Everything from those diagrams to the numbers in the result is only tested.
+- They stop short of the arithmetic. It's proved that the diagrams which the solver hands to it agree with the gates for every combination of failures, except on the paths that they give up, and that no path asks about the same part twice. With the last check above, that's what makes a shared cause one event. It's also proved that the solver only calls its work complete if no path was given up. Everything from those diagrams to the numbers in the result is only tested, and so is bounding an or gate by its inputs.
 - They're about calls that return. That a valid tree's analysis ends, and doesn't panic, is only tested.
 
 **Only tested:**
 - the value of the probability, of each set's probability and of each reduction, and that the true values are within their bounds
-- that no set up to the size of `complete_up_to` is missing from a result that was cut short
+- that no set up to the size of `complete_up_to` is missing from a result that was cut short, and that small sets are found
 - the order of the sets and of the ranking, and which sets `max_sets` keeps
 - that `max_sets` leaves the probability and the ranking exact
 - that `max_steps` limits the work, and that an easy tree is solved within it. The proofs would allow every result to be cut short, with no sets and bounds of 0 and 1.

@@ -4,6 +4,7 @@ import ./branches { Branch, separate }
 import ./budget { Budget }
 import ./diagram { Diagram }
 import ./graph { Graph }
+import ./independence { are_self_contained }
 import ./logic { Cutoff }
 import ./probability { Estimates }
 import ./report { Bounds }
@@ -24,6 +25,10 @@ pub fn SolvedInputs.solve(edit self, graph: Graph, branch: Branch, edit budget: 
 
     (part, leaves) = graph.part(input, is_leaf)
     branches = separate(part)
+    if not are_self_contained(part, branches) {
+      panic("only self-contained branches are separated")
+    }
+
     diagrams = branches.map(each => logic.diagram_of(part, each, Cutoff.exact(each), edit budget))
     @gates[input] = Solved { graph: part, leaves, branches, diagrams }
   }
