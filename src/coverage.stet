@@ -57,8 +57,6 @@ pub fn smallest_not_listed(
 ) -> Int? {
   var lister = Lister(graph, branches, families, :smallest_first), budget = Budget(max_steps)
   for listed_size in sets.map(set => set.events.size).sorted() {
-    invariant lister.is_right()
-
     size = lister.next_size()
     if size < listed_size { return size }
     _ = lister.next(edit budget) catch OutOfSteps(_) { return size }

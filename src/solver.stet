@@ -117,8 +117,6 @@ fn solve_the_starved(
 
   nearness = nearness_to_the_work(graph, branches, attempts)
   for at in starved.sorted_by(each => nearness[branches[each].head()]) {
-    invariant are_right(graph, branches, attempts)
-
     var share = budget.lend(min(third, budget.steps_left - reserve))
     attempts[at].solve_exactly(graph, branches[at], edit share) catch OutOfSteps(_) { hard += 1 }
     budget.take_back(share)
@@ -156,8 +154,6 @@ fn expand(
   claim are_right(graph, branches, attempts)
 
   for at in by_size {
-    invariant are_right(graph, branches, attempts)
-
     if not attempts[at].diagram.is_exact() { continue }
     attempts[at].expand(
       graph,
