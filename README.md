@@ -53,9 +53,9 @@ Some small trees have billions of sets, and heavy sharing can make the exact ans
 
 If a limit is reached, the result is `:cut_short`, and names it. The probability and each cause's reduction are then `Bounds { low, high }`. Every set that's listed is still a minimal cut set, but others may be missing.
 
-**`report.complete_up_to` says which sizes to trust.** Every minimal cut set of that many events or fewer is listed, so 2 means that every single and double failure was found. It's 0 if nothing can be said, and the number of events if no set is missing. If only `max_sets` was reached, it's one less than the size of the smallest set that was left out. After `max_steps` it may understate.
+**`report.complete_up_to` says which sizes to trust.** Every minimal cut set of that many events or fewer is listed, so 2 means that every single and double failure was found. It's 0 if nothing can be said, and in a complete result it's the number of events. If only `max_sets` was reached, it's one less than the size of the smallest set that was left out. After `max_steps` it may understate.
 
-**Small sets are sought however unlikely they are,** under `:smallest_first`. If the first two stages leave sets unfound, the third looks for every single failure, then every pair and so on, until its steps run out. They're listed before the larger sets that were found. No size is promised: the default gets every pair of a grid of 100 by 100 events, but only the single failures of one of 300 by 300. Under `:likeliest_first` there's no such search, so the size is often lower.
+**Small sets are sought however unlikely they are,** under `:smallest_first`. If the first two stages leave sets unfound, the third looks for every single failure, then every pair and so on, until its steps run out. They're listed before the larger sets that were found. No size is promised: the default `max_steps` finds every pair of a grid of 100 by 100 events, but only the single failures of one of 300 by 300. Under `:likeliest_first` there's no such search, so the size is often lower.
 
 **The bounds hold, but nothing promises that they're close,** even when every failure is rare, so look at both. They can be as wide as 0 to 1, and more steps may not narrow them. test/racks.stet has 300 services on 100 shared racks, and no failure likelier than 0.002. The loss of any service has a probability of about 0.0124, and is bounded by 0.011 and 0.042. Causes whose bounds overlap may be ranked in the wrong order.
 

@@ -19,8 +19,8 @@ pub data Report<Number: Owned> {
   cut_sets: List<CutSet>,
   // Each of the tree's events, with the greatest reduction first.
   ranking: List<Cause<Number>>,
-  // Every minimal cut set of this many events or fewer is listed. It's 0 if nothing can be said,
-  // and the number of events in the tree if no set is missing.
+  // Every minimal cut set of this many events or fewer is listed. It's 0 if nothing can be said. In
+  // a complete result, it's the number of events in the tree.
   complete_up_to: Size = 0,
 }
 

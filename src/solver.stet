@@ -154,15 +154,9 @@ fn expand(
   claim are_right(graph, branches, attempts)
 
   for at in by_size {
-    if not attempts[at].diagram.is_exact() { continue }
-    attempts[at].expand(
-      graph,
-      branches[at],
-      attempts[at].diagram,
-      edit budget,
-    ) catch OutOfSteps(_) {
-      break
-    }
+    diagram = attempts[at].diagram
+    if not diagram.is_exact() { continue }
+    attempts[at].expand(graph, branches[at], diagram, edit budget) catch OutOfSteps(_) { break }
   }
 }
 
@@ -209,7 +203,7 @@ fn Attempt.solve_exactly(edit self, graph: Graph, branch: Branch, edit budget: B
   claim @is_right(graph, branch)
 
   offered = budget.steps_left
-  @exact_steps = offered
+  @exact_steps = offered  // This stands if the steps run out.
   @diagram = logic.diagram_of(graph, branch, Cutoff.exact(branch), edit budget)
   @is_complete = false
   @exact_steps = offered - budget.steps_left
