@@ -38,6 +38,11 @@ pub Bounds is Shown {
   fn text(self) -> Text { "{@low} to {@high}" }
 }
 
+fn Bounds.limit_to(edit self, most: F64) {
+  @low = min(@low, most)
+  @high = min(@high, most)
+}
+
 pub spec fn sets_in(analysis: Analysis) -> [CutSet] {
   match analysis {
     :complete(report) => report.cut_sets
@@ -83,6 +88,10 @@ pub fn conclude(take found: Report<Bounds>, order: Order, take reached: List<Lim
   if not are_all_different(found.cut_sets) { panic("the lister finds each set once") }
 
   sort_sets(edit found.cut_sets, order)
+
+  // No fix can save more than the top event's whole probability.
+  most = found.probability.high
+  for edit cause in found.ranking { cause.reduction.limit_to(most) }
   found.ranking.sort_by(cause => (-cause.reduction.low, -cause.reduction.high, cause.event[..]))
   if not reached.is_empty() { return :cut_short(found, reached) }
 

@@ -177,3 +177,21 @@ test "one large vote doesn't use up the steps that the easy branches need" {
   expect analysis is :cut_short(report, _)
     and report.probability.high - report.probability.low <= 1e-9
 }
+
+test "no cause's high bound is above the top event's" (seed: Int) {
+  tree = if seed % 2 == 0 { samples.small_tree(seed) } else { samples.overlapping_trees(seed) }
+  for max_steps in [Size(0), 10, 30, 100, 300, 1000, 3000] {
+    analysis = analyze(tree, Options { max_steps, max_sets: 0 })
+    :cut_short(report, _) = analysis else panic("every tree has a set")
+    for cause in report.ranking {
+      expect cause.reduction.low <= cause.reduction.high <= report.probability.high
+    }
+  }
+}
+
+test "an or gate that's only bounded by its inputs bounds its causes too" {
+  analysis = analyze(samples.disk_grid(20, 1e-4), Options { max_steps: 10_000 })
+  :cut_short(report, _) = analysis else panic("too few steps")
+  expect report.probability.high < 1e-4
+  expect report.ranking.all(cause => cause.reduction.high <= report.probability.high)
+}
