@@ -12,7 +12,17 @@ pub data Gate { name: Text, kind: GateKind, inputs: List<Text> }
 // How many of a gate's inputs have to fail for the gate to fail.
 pub type GateKind = all_of | any_of | at_least(Int)
 
+// Like events that can fail together. The members name two or more basic events with the same
+// probability, which is divided among each one's lone failure and the joint failures that include
+// it. One factor is the beta-factor model. Otherwise there's one fewer than there are members, for
+// the multiple Greek letter model.
+pub data Group { name: Text, members: List<Text>, factors: List<F64> }
+
 pub fn Event.new(name: Str, probability: F64) -> Event { Event { name, probability } }
+
+pub fn Group.new(name: Str, take members: List<Text>, take factors: List<F64>) -> Group {
+  Group { name, members, factors }
+}
 
 // An and gate, which fails when all of its inputs do.
 pub fn Gate.all_of(name: Str, take inputs: List<Text>) -> Gate {
