@@ -28,6 +28,7 @@ pub type Tree = trees.Tree
 pub type Event = trees.Event
 pub type Gate = trees.Gate
 pub type GateKind = trees.GateKind
+pub type Group = trees.Group
 pub type InvalidTree = trees.InvalidTree
 pub type Reason = trees.Reason
 

@@ -1,8 +1,32 @@
 // Divides the failures of a common-cause group's members into lone failures and joint ones.
-import ./tree { Group }
+import ./tree { Group, InvalidTree, max_members }
 
 // Some members fail together. They're in order of name.
 pub data JointFailure { name: Text, members: List<Text> }
+
+// Refuses a group that would make no sense in any tree.
+pub fn check(group: Group) fails InvalidTree {
+  Group { name, members, factors } = group
+  if members.size < 2 { fail InvalidTree { name, reason: :too_few_members } }
+
+  var seen = Set<Text>()
+  for member in members {
+    if seen.has(member) { fail InvalidTree { name, reason: :repeated_member(member) } }
+    seen.add(member)
+  }
+
+  if not factors.all(factor => 0.0 <= factor <= 1.0) {
+    fail InvalidTree { name, reason: :bad_factor }
+  }
+
+  if factors.size > 1 and members.size > max_members {
+    fail InvalidTree { name, reason: :too_many_members }
+  }
+
+  if factors.size != 1 and factors.size != members.size - 1 {
+    fail InvalidTree { name, reason: :bad_factor_count }
+  }
+}
 
 // The failure of all the members comes first.
 pub fn joint_failures(group: Group) -> List<JointFailure> {

@@ -1,8 +1,9 @@
 // Checks a tree, and turns its names into numbers.
-part proofs/graph
+part members, proofs/graph
 
+import ./common_cause { JointFailure, joint_failures }
 import ./ordering { Numbering, inputs_first }
-import ./tree { Event, Gate, InvalidTree, Reason, Tree }
+import ./tree { Event, Gate, Group, InvalidTree, Reason, Tree }
 import ./validity {
   Chain, gate_has_fault, has_fault, has_input, is_caused_by, is_valid, links, names_in,
 }
@@ -29,6 +30,12 @@ pub fn Graph.root(self) -> Size { @nodes.size - 1 }
 pub fn Graph.is_event(self, id: Size) -> Bool { id < @events.size }
 
 pub fn Graph.new(tree: Tree) -> Graph fails InvalidTree {
+  graph = without_groups(tree)
+  if not tree.groups.is_empty() { check_groups(tree) }
+  graph
+}
+
+fn without_groups(tree: Tree) -> Graph fails InvalidTree {
   claim if fails refusal { has_fault(tree, refusal.name, refusal.reason) }
   claim if succeeds { is_valid(tree) and result.describes(tree) }
   claim terminates

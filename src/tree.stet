@@ -1,9 +1,9 @@
 // A fault tree as its author writes it. Its parts refer to each other by name, in any order.
 
 // `top` names the gate or event whose causes are wanted.
-pub data Tree { top: Text, gates: List<Gate>, events: List<Event> }
+pub data Tree { top: Text, gates: List<Gate>, events: List<Event>, groups: List<Group> = [] }
 
-// A basic failure, which is independent of all the others.
+// A basic failure, which is independent of all the others unless it's in a group.
 pub data Event { name: Text, probability: F64 }
 
 // Each input names an event or another gate. A name means the same thing wherever it appears.
@@ -39,7 +39,7 @@ pub fn Gate.at_least(name: Str, votes: Int, take inputs: List<Text>) -> Gate {
   Gate { name, kind: :at_least(votes), inputs }
 }
 
-// Why a tree was refused. `name` is the event or gate that's at fault.
+// Why a tree was refused. `name` is the event, gate, group or joint failure that's at fault.
 pub data InvalidTree { name: Text, reason: Reason }
 
 pub type Reason =
@@ -50,6 +50,18 @@ pub type Reason =
   | bad_vote_count
   | repeated_voter(Text)
   | cycle
+  | too_few_members
+  | repeated_member(Text)
+  | member_is_gate(Text)
+  | unequal_probabilities
+  | bad_factor
+  | bad_factor_count
+  | too_many_members
+  | in_two_groups
+
+// The most members of a group with several factors, which has a joint failure for every two or
+// more.
+pub const max_members = 8
 
 pub InvalidTree is Shown {
   fn text(self) -> Text {
@@ -61,6 +73,15 @@ pub InvalidTree is Shown {
       :bad_vote_count => "needs a number of votes from 1 to its number of inputs"
       :repeated_voter(input) => "is a voting gate that lists \"{input}\" twice"
       :cycle => "is among its own causes"
+      :too_few_members => "is a group that needs two or more members"
+      :repeated_member(member) => "is a group that lists \"{member}\" twice"
+      :member_is_gate(member) => "is a group whose member \"{member}\" is a gate"
+      :unequal_probabilities => "is a group whose members need the same probability"
+      :bad_factor => "is a group that needs each factor to be from 0 to 1"
+      :bad_factor_count => "is a group that needs one factor, or one fewer than it has members"
+      :too_many_members =>
+        "is a group of over {max_members} members, so it may only have one factor"
+      :in_two_groups => "is in two groups"
     }
 
     "\"{@name}\" {problem}"

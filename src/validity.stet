@@ -19,6 +19,7 @@ pub spec fn has_fault(tree: Tree, name: Text, reason: Reason) -> Bool {
     :no_inputs | :bad_vote_count | :repeated_voter(_) =>
       tree.gates.any(gate => { gate.name == name and gate_has_fault(gate, reason) })
     :cycle => is_caused_by(tree, name, name)
+    else => false
   }
 }
 
@@ -27,7 +28,7 @@ pub spec fn gate_has_fault(gate: Gate, reason: Reason) -> Bool {
     :no_inputs => gate.inputs.is_empty()
     :bad_vote_count => gate.kind is :at_least(votes) and not 1 <= votes <= gate.inputs.size
     :repeated_voter(input) => gate.kind is :at_least(_) and gate.inputs.count_of(input) > 1
-    :defined_twice | :undefined | :bad_probability | :cycle => false
+    else => false
   }
 }
 

@@ -1,6 +1,6 @@
 // Trees for tests to analyze.
 import random
-import /src/tree { Event, Gate, GateKind, Tree }
+import /src/tree { Event, Gate, GateKind, Group, Tree }
 
 // A tree of up to nine events, in which events and gates are often shared, and sometimes repeated
 // in a gate or left unused. Its probabilities include 0, 1 and ties.
@@ -180,6 +180,16 @@ pub fn site(servers: Size, racks: Size, power: F64? = none) -> Tree {
 
   gates.push(Gate.any_of("top", List.filled_by(servers, i => "unit {i}")))
   Tree { top: "top", gates, events }
+}
+
+// A vote of two among three pumps, which can fail together.
+pub fn three_pumps() -> Tree {
+  Tree {
+    top: "vote",
+    gates: [Gate.at_least("vote", 2, ["a", "b", "c"])],
+    events: [Event("a", 0.1), Event("b", 0.1), Event("c", 0.1)],
+    groups: [Group("pumps", ["a", "b", "c"], [0.2, 0.5])],
+  }
 }
 
 // An outage needs a failure in each of the groups, so there are size^groups minimal sets.
