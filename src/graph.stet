@@ -1,7 +1,7 @@
 // Checks a tree, and turns its names into numbers.
 part members, proofs/graph
 
-import ./common_cause { JointFailure, joint_failures }
+import ./common_cause { JointFailure, joint_failures, share }
 import ./ordering { Numbering, inputs_first }
 import ./tree { Event, Gate, Group, InvalidTree, Reason, Tree }
 import ./validity {
@@ -12,8 +12,9 @@ import ./validity {
 // node with no inputs.
 pub data Node { needed: Size, inputs: List<Size> } where needed >= 1
 
-// The first nodes are the events, in the tree's order. Each gate comes after its inputs. The last
-// node is an extra gate that passes on the tree's top, so the root is a gate even if the top isn't.
+// The first nodes are the events, in the tree's order, and then its groups' joint failures. Each
+// gate comes after its inputs. The last node is an extra gate that passes on the tree's top, so the
+// root is a gate even if the top isn't.
 pub type Graph {
   pub readonly events: List<Event>,
   pub readonly nodes: List<Node>,
@@ -31,8 +32,7 @@ pub fn Graph.is_event(self, id: Size) -> Bool { id < @events.size }
 
 pub fn Graph.new(tree: Tree) -> Graph fails InvalidTree {
   graph = without_groups(tree)
-  if not tree.groups.is_empty() { check_groups(tree) }
-  graph
+  if tree.groups.is_empty() { graph } else { graph.with_groups(tree) }
 }
 
 fn without_groups(tree: Tree) -> Graph fails InvalidTree {

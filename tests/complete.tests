@@ -3,7 +3,7 @@ import faulttree { Cause, CutSet, Event, Gate, InvalidTree, Options, Order, Repo
 import ./model
 import ./samples
 
-fn report_on(tree: Tree, options: Options = Options {}) -> Report<F64> {
+pub fn report_on(tree: Tree, options: Options = Options {}) -> Report<F64> {
   :complete(report) = analyze(tree, options) else panic("a limit was reached")
   report
 }

@@ -23,7 +23,7 @@ fn with_probability(take tree: Tree, event: Size, probability: F64) -> Tree {
 }
 
 // With enough steps the result is exact, and with any fewer its bounds hold.
-fn expect_answers(tree: Tree, truth: F64, savings: Map<Text, F64>) {
+pub fn expect_answers(tree: Tree, truth: F64, savings: Map<Text, F64>) {
   rounding = 1e-12 * truth
   expect probability_of(tree).is_near(truth, rounding)
   for cause in report_on(tree).ranking { expect cause.reduction.low == cause.reduction.high }

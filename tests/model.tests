@@ -1,6 +1,6 @@
 // What SPEC.md asks for, worked out by trying every combination of failures. It calls none of the
 // package's code.
-import /src/tree { Gate, Tree }
+import /src/tree { Event, Gate, Group, Tree }
 
 pub fn happens(tree: Tree, name: Str, failed: [Text]) -> Bool {
   gate = tree.gates.first_where(each => each.name == name) else return failed.has(name)
@@ -113,4 +113,65 @@ fn if_independent(gates: Map<Text, Gate>, name: Str, chances: Map<Text, F64>) ->
     :any_of => counts[1..].sum()
     :at_least(votes) => counts[votes..].sum()
   }
+}
+
+// The same tree with no groups, as its author would write it out by hand. The rest of this model
+// only takes trees that have none.
+pub fn written_out(tree: Tree) -> Tree {
+  var events = copy tree.events, gates = List<Gate>(), stand_ins = Map<Text, Text>()
+  for group in tree.groups {
+    q = events.first_where(event => event.name == group.members[0])?.probability
+      else panic("a member is an event")
+    events.retain(event => not group.members.has(event.name))
+    failures = failures_of(group)
+    events.append(
+      failures.map(((name, members)) => Event(name, q * part_of_q(group, members.size)))
+    )
+    for member in group.members {
+      stand_ins[member] = "{member} fails"
+      own = failures.filter(((_, members)) => members.has(member))
+      gates.push(Gate.any_of("{member} fails", own.map(((name, _)) => name)))
+    }
+  }
+
+  for gate in tree.gates {
+    gates.push(Gate { ..gate, inputs: gate.inputs.map(input => stand_ins.get(input) else input) })
+  }
+
+  Tree { top: stand_ins.get(tree.top) else tree.top, gates, events }
+}
+
+// The name and the members of each of a group's failures, lone or joint.
+fn failures_of(group: Group) -> List<(Text, List<Text>)> {
+  n = group.members.size
+  var failures = List<(Text, List<Text>)>()
+  for bits in 1..1 << n {
+    var members = List<Text>()
+    for i, member in group.members {
+      if (bits >> i) % 2 == 1 { members.push(member) }
+    }
+
+    if members.size == 1 {
+      failures.push((members[0], members))
+    } else if members.size == n {
+      failures.push((group.name, members))
+    } else if group.factors.size > 1 {
+      failures.push((group.name + "[" + members.sorted().join("+") + "]", members))
+    }
+  }
+
+  failures
+}
+
+fn part_of_q(group: Group, k: Int) -> F64 {
+  if group.factors.size == 1 {
+    return if k == 1 { 1.0 - group.factors[0] } else { group.factors[0] }
+  }
+
+  // f[0] only pads the list, so that it's numbered as the factors are.
+  f = [F64.nan(), 1.0] + group.factors + [0.0]
+  var part = 1.0 - f[k + 1]
+  for i in 1..=k { part *= f[i] }
+  for i in 1..k { part *= F64(i) / F64(group.members.size - i) }
+  part
 }

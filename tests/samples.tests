@@ -23,6 +23,37 @@ pub fn large_tree(seed: Int) -> Tree {
   random_tree(size, edit rng, at => at < 3 or at == size)
 }
 
+// A tree of three to five events, with groups that bring that to at most nine.
+pub fn small_tree_with_groups(seed: Int) -> Tree {
+  var rng = random.new(seed)
+  with_groups(random_tree(Size(3 + rng.below(3)), edit rng, _ => true), 3, edit rng)
+}
+
+// A tree of 8 to 15 events, with groups of up to five.
+pub fn tangled_tree_with_groups(seed: Int) -> Tree {
+  var rng = random.new(seed)
+  with_groups(random_tree(Size(8 + rng.below(8)), edit rng, _ => true), 5, edit rng)
+}
+
+// Puts most of the events in groups of either model, in any order. The factors include 0 and 1.
+pub fn with_groups(take tree: Tree, most_members: Size, edit rng: random.Rng) -> Tree {
+  var free = List<Size>.filled_by(tree.events.size, at => at)
+  rng.shuffle(edit free)
+  while free.size >= 2 and (tree.groups.is_empty() or rng.chance(0.8)) {
+    members = free.split_off(free.size - min(free.size, 2 + rng.below(most_members - 1)))
+    for at in members {
+      tree.events[at].probability = tree.events[members[0]].probability
+    }
+
+    count = if rng.chance(0.3) { 1 } else { members.size - 1 }
+    factors = List.filled_by(count, _ => [0.0, 1.0, 0.05].get(rng.below(10)) else rng.float())
+    names = members.map(at => tree.events[at].name)
+    tree.groups.push(Group("like {names[0]}", names, factors))
+  }
+
+  tree
+}
+
 // The or gate "any" is over some trees that each use the same 24 events, and share none within
 // themselves. So each is easy, and together they're much harder.
 pub fn overlapping_trees(seed: Int) -> Tree {
@@ -190,6 +221,20 @@ pub fn three_pumps() -> Tree {
     events: [Event("a", 0.1), Event("b", 0.1), Event("c", 0.1)],
     groups: [Group("pumps", ["a", "b", "c"], [0.2, 0.5])],
   }
+}
+
+// An or gate over votes of two among three, each of which has a group of its own.
+pub fn many_votes(count: Size) -> Tree {
+  var gates = List<Gate>(), events = List<Event>(), groups = List<Group>()
+  for vote in 0..count {
+    members = List.filled_by(3, i => "part {vote}.{i}")
+    events.append(members.map(name => Event(name, 0.001)))
+    gates.push(Gate.at_least("vote {vote}", 2, members))
+    groups.push(Group("parts {vote}", members, [0.1, 0.5]))
+  }
+
+  gates.push(Gate.any_of("top", gates.map(gate => gate.name)))
+  Tree { top: "top", gates, events, groups }
 }
 
 // An outage needs a failure in each of the groups, so there are size^groups minimal sets.
