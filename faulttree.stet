@@ -39,6 +39,7 @@ pub type Limit = report.Limit
 pub type Report<Number: Owned> = report.Report<Number>
 pub type CutSet = report.CutSet
 pub type Cause<Number: Owned> = report.Cause<Number>
+pub type RankedGroup<Number: Owned> = report.RankedGroup<Number>
 pub type Bounds = report.Bounds
 
 pub data Options {
@@ -47,12 +48,14 @@ pub data Options {
   // The most sets to list. A tree of a hundred events can have billions. The probability and the
   // ranking don't depend on the list, so this limit leaves them exact.
   max_sets: Size = 10_000,
-  // The most work to do in each of four stages: solving exactly, closing in on what that left
-  // unsolved, seeking small sets, and listing sets. This bounds both time and memory.
+  // The most work to do in each of five stages: solving exactly, closing in on what that left
+  // unsolved, ranking groups, seeking small sets, and listing sets. This bounds both time and
+  // memory.
   max_steps: Size = 5_000_000,
 }
 
-// Finds a tree's minimal cut sets, the probability of its top event, and a ranking of its events.
+// Finds a tree's minimal cut sets, the probability of its top event, and rankings of its events and
+// its groups.
 pub fn analyze(tree: Tree, options: Options = Options {}) -> Analysis fails InvalidTree {
   // Only a tree that makes sense gets an answer, and a refusal names a fault that's really there.
   claim if succeeds { is_valid(tree) }
@@ -105,7 +108,7 @@ pub fn analyze(tree: Tree, options: Options = Options {}) -> Analysis fails Inva
     list_sets(tree, graph, Lister(graph, branches, solution.families, options.order), options)
 
   var reached = List<Limit>()
-  if not solution.is_complete { reached.push(:max_steps) }
+  if not solution.is_complete or not solution.groups.is_complete { reached.push(:max_steps) }
   if listing_limit is some(limit) { reached.push_unique(limit) }
 
   not_found = coverage.smallest_not_found(graph, branches, solution.families)
@@ -122,10 +125,14 @@ pub fn analyze(tree: Tree, options: Options = Options {}) -> Analysis fails Inva
     Cause<Bounds> { event: graph.events[id].name, reduction: reductions[id] }
   })
 
+  group_ranking = List.filled_by(tree.groups.size, at => {
+    RankedGroup<Bounds> { group: tree.groups[at].name, reduction: solution.groups.bounds[at] }
+  })
+
   probability = solution.estimates.probability(graph.root())
   spec listed = cut_sets
   analysis = report.conclude(
-    Report<Bounds> { probability, cut_sets, ranking, complete_up_to },
+    Report<Bounds> { probability, cut_sets, ranking, complete_up_to, group_ranking },
     options.order,
     reached,
   )

@@ -18,6 +18,8 @@ pub data Node { needed: Size, inputs: List<Size> } where needed >= 1
 pub type Graph {
   pub readonly events: List<Event>,
   pub readonly nodes: List<Node>,
+  // The ids of each group's joint failures.
+  pub readonly groups: List<List<Size>> = [],
   // The name of each node but the root.
   pub readonly names: ProofOnly<List<Text>>,
 }

@@ -5,21 +5,25 @@ part of graph
 fn Graph.with_groups(self, tree: Tree) -> Graph fails InvalidTree {
   positions = check_groups(tree)
 
-  var events = copy @events, joints = List<JointFailure>()
+  var events = copy @events, joints = List<JointFailure>(), groups = List<List<Size>>()
   for group in tree.groups {
     whole = @events[positions[group.members[0]]].probability
     for member in group.members {
       events[positions[member]].probability = whole * share(group, 1)
     }
 
+    var ids = List<Size>()
     for joint in joint_failures(group) {
+      ids.push(events.size)
       events.push(Event(joint.name, whole * share(group, joint.members.size)))
       joints.push(joint)
     }
+
+    groups.push(ids)
   }
 
   nodes = @with_or_gates(joints_by_event(tree, joints, positions), events.size)
-  Graph { events, nodes, names: proof_only([]) }
+  Graph { events, nodes, groups, names: proof_only([]) }
 }
 
 // Returns the ids of the joint failures that include each of the tree's own events.

@@ -1,6 +1,9 @@
 // Probabilities, from the branches' decision diagrams.
+part group_reductions
+
 import ./branches { Branch }
-import ./diagram { Diagram, Split, answer_count }
+import ./budget { Budget, OutOfSteps }
+import ./diagram { Diagram, Id, Split, answer_count }
 import ./graph { Graph }
 import ./report { Bounds }
 
@@ -89,16 +92,26 @@ fn split_chances(diagram: Diagram, leaves: [Chance], if_unknown: Chance) -> List
 
 // Each split on a leaf adds the probability of reaching it, times the difference that it makes.
 fn leaf_slopes(diagram: Diagram, leaves: [Chance], outcomes: [Chance]) -> List<F64> {
-  var slopes = List.filled(leaves.size, 0.0), reach = List.filled(diagram.splits.size, 0.0)
-  reach[diagram.root] = 1.0
+  reach = chances_of_reaching(diagram, leaves)
+  var slopes = List.filled(leaves.size, 0.0)
   for id in reverse answer_count..diagram.splits.size {
     Split { level, if_working, if_failed } = diagram.splits[id]
     slopes[level] += reach[id] * outcomes[if_failed].minus(outcomes[if_working])
+  }
+
+  slopes
+}
+
+fn chances_of_reaching(diagram: Diagram, leaves: [Chance]) -> List<F64> {
+  var reach = List.filled(diagram.splits.size, 0.0)
+  reach[diagram.root] = 1.0
+  for id in reverse answer_count..diagram.splits.size {
+    Split { level, if_working, if_failed } = diagram.splits[id]
     reach[if_failed] += reach[id] * leaves[level].failed
     reach[if_working] += reach[id] * leaves[level].working
   }
 
-  slopes
+  reach
 }
 
 // The best case and the worst. No failure makes a gate less likely to fail, so the truth is between
@@ -162,6 +175,12 @@ pub fn Estimates.probability(self, node: Size) -> Bounds {
 // own probability, times the probability that it decides its branch, that its branch decides the
 // next one up, and so on.
 pub fn Estimates.reductions(self, graph: Graph, branches: [Branch]) -> List<Bounds> {
+  decides_top = @decides_top(graph, branches)
+  List.filled_by(graph.events.size, event => product(@probability(event), decides_top[event]))
+}
+
+// The list is by node, and is filled in for the events and the branches' heads.
+fn Estimates.decides_top(self, graph: Graph, branches: [Branch]) -> List<Bounds> {
   var decides_top = List.filled(graph.nodes.size, Bounds { low: 0.0, high: 0.0 })
   decides_top[graph.root()] = Bounds { low: 1.0, high: 1.0 }
   for branch in reverse branches {
@@ -171,7 +190,7 @@ pub fn Estimates.reductions(self, graph: Graph, branches: [Branch]) -> List<Boun
     }
   }
 
-  List.filled_by(graph.events.size, event => product(@probability(event), decides_top[event]))
+  decides_top
 }
 
 // The probability that a branch fails if the leaf has failed, less that if the leaf works. The low
@@ -181,14 +200,18 @@ fn Estimates.decides(self, leaf: Size, head: Size) -> Bounds {
   (best, best_slope) = (@best.chances[leaf], @best.slopes[leaf])
   (worst, worst_slope) = (@worst.chances[leaf], @worst.slopes[leaf])
 
-  // A wide gap can cancel the slopes and leave only their rounding, which would pass for a lower
-  // bound on a far smaller value. Widening it a little rules that out.
-  gap = @worst.by_diagram[head].minus(@best.by_diagram[head]) * (1.0 + 1e-9)
+  gap = @gap(head)
   low = best.working * best_slope + worst.failed * worst_slope - gap
   high = worst.working * worst_slope + best.failed * best_slope + gap
 
   // The true value is a probability, so a bound beyond 0 or 1 can be tightened.
   between(low.clamp(0.0, 1.0), high.clamp(0.0, 1.0))
+}
+
+// A wide gap can cancel the slopes and leave only their rounding, which would pass for a lower
+// bound on a far smaller value. Widening it a little rules that out.
+fn Estimates.gap(self, head: Size) -> F64 {
+  @worst.by_diagram[head].minus(@best.by_diagram[head]) * (1.0 + 1e-9)
 }
 
 // Rounding can cross two bounds that are all but equal.

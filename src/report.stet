@@ -17,11 +17,13 @@ pub data Report<Number: Owned> {
   // The probability of the top event.
   probability: Number,
   cut_sets: List<CutSet>,
-  // Each of the tree's events, with the greatest reduction first.
+  // Each of the tree's events and joint failures, with the greatest reduction first.
   ranking: List<Cause<Number>>,
   // Every minimal cut set of this many events or fewer is listed. It's 0 if nothing can be said. In
-  // a complete result, it's the number of events in the tree.
+  // a complete result, it's the number of causes that are ranked.
   complete_up_to: Size = 0,
+  // Each of the tree's common-cause groups, with the greatest reduction first.
+  group_ranking: List<RankedGroup<Number>> = [],
 }
 
 // Events that cause the top event if they all fail, and of which none can be left out. They're in
@@ -30,6 +32,10 @@ pub data CutSet { events: List<Text>, probability: F64 }
 
 // `reduction` is how far the top event's probability falls if this event never fails.
 pub data Cause<Number: Owned> { event: Text, reduction: Number }
+
+// `reduction` is how far the top event's probability falls if none of this group's joint failures
+// ever happens, and its lone failures stay as they are.
+pub data RankedGroup<Number: Owned> { group: Text, reduction: Number }
 
 // The true value is from `low` to `high`, apart from floating-point rounding.
 pub data Bounds { low: F64, high: F64 }
@@ -93,6 +99,8 @@ pub fn conclude(take found: Report<Bounds>, order: Order, take reached: List<Lim
   most = found.probability.high
   for edit cause in found.ranking { cause.reduction.limit_to(most) }
   found.ranking.sort_by(cause => (-cause.reduction.low, -cause.reduction.high, cause.event[..]))
+  for edit each in found.group_ranking { each.reduction.limit_to(most) }
+  found.group_ranking.sort_by(each => (-each.reduction.low, -each.reduction.high, each.group[..]))
   if not reached.is_empty() { return :cut_short(found, reached) }
 
   // With no limit reached, each pair of bounds is one number.
@@ -101,6 +109,10 @@ pub fn conclude(take found: Report<Bounds>, order: Order, take reached: List<Lim
     ranking: found.ranking.map(cause => Cause {
       event: cause.event,
       reduction: cause.reduction.low,
+    }),
+    group_ranking: found.group_ranking.map(each => RankedGroup {
+      group: each.group,
+      reduction: each.reduction.low,
     }),
     complete_up_to: found.complete_up_to,
     cut_sets: take found.cut_sets,

@@ -8,7 +8,7 @@ import ./independence { are_in_order, are_independent }
 import ./inputs { SolvedInputs }
 import ./logic { Cutoff, is_diagram_of }
 import ./minimal { Family, has_every_set }
-import ./probability { Estimates }
+import ./probability { Estimates, GroupReductions }
 import ./report { Bounds }
 
 pub data Solution {
@@ -17,9 +17,10 @@ pub data Solution {
   estimates: Estimates,
   // Whether those are all the sets, and the estimates are exact.
   is_complete: Bool,
+  groups: GroupReductions,
 }
 
-// The exact pass and the approximate one may each take `max_steps`.
+// The exact pass, the approximate one and the groups' reductions may each take `max_steps`.
 pub fn solve(graph: Graph, branches: [Branch], max_steps: Size) -> Solution {
   proved require are_independent(graph, branches) and are_in_order(graph, branches)
 
@@ -72,7 +73,19 @@ pub fn solve(graph: Graph, branches: [Branch], max_steps: Size) -> Solution {
   }
 
   is_complete = attempts.all(attempt => attempt.is_complete)
-  Solution { families: attempts.map(attempt => attempt.family), estimates, is_complete }
+  groups = reduce_groups(graph, branches, attempts, estimates, max_steps)
+  Solution { families: attempts.map(attempt => attempt.family), estimates, is_complete, groups }
+}
+
+fn reduce_groups(
+  graph: Graph,
+  branches: [Branch],
+  attempts: [Attempt],
+  estimates: Estimates,
+  max_steps: Size,
+) -> GroupReductions {
+  if graph.groups.is_empty() { return GroupReductions { bounds: [], is_complete: true } }
+  estimates.group_reductions(graph, branches, attempts.map(attempt => attempt.diagram), max_steps)
 }
 
 // Finds exact diagrams. Small branches go first, so that a large one can't use up the steps that

@@ -141,6 +141,17 @@ pub fn written_out(tree: Tree) -> Tree {
   Tree { top: stand_ins.get(tree.top) else tree.top, gates, events }
 }
 
+// The tree written out by hand, when none of one group's joint failures ever happens.
+pub fn defended(tree: Tree, group: Group) -> Tree {
+  joint = failures_of(group).filter(((_, members)) => members.size > 1).map(((name, _)) => name)
+  var by_hand = written_out(tree)
+  for edit event in by_hand.events {
+    if joint.has(event.name) { event.probability = 0.0 }
+  }
+
+  by_hand
+}
+
 // The name and the members of each of a group's failures, lone or joint.
 fn failures_of(group: Group) -> List<(Text, List<Text>)> {
   n = group.members.size

@@ -31,7 +31,7 @@ fn set_comes_first(a: CutSet, b: CutSet, order: Order) -> Bool {
   a.events < b.events
 }
 
-fn cause_comes_first(a: Cause<Bounds>, b: Cause<Bounds>) -> Bool {
+pub fn cause_comes_first(a: Cause<Bounds>, b: Cause<Bounds>) -> Bool {
   if a.reduction.low != b.reduction.low { return a.reduction.low > b.reduction.low }
   if a.reduction.high != b.reduction.high { return a.reduction.high > b.reduction.high }
   a.event < b.event
