@@ -6,7 +6,7 @@
 part of probability
 
 // Going over a split again is about this many times quicker than a step of building a diagram.
-const splits_per_step = 32
+const splits_per_step = 16
 
 // The bounds are by group. They're looser than they need be if the steps ran out.
 pub data GroupReductions { bounds: List<Bounds>, is_complete: Bool }

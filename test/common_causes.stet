@@ -74,10 +74,10 @@ fn expect_eight_trains_to_be_exact() {
 // A large vote is split on between the two trains, so it's gone over again for every group.
 fn expect_only_the_groups_to_run_out() {
   var tree = plant(3, 400, 0.001, [0.1, 0.5])
-  voters = List.filled_by(1000, i => Event("voter {i}", 0.5))
+  voters = List.filled_by(600, i => Event("voter {i}", 0.5))
   tree.events.extend(voters)
   tree.gates.append([
-    Gate.at_least("vote", 500, voters.map(event => event.name) + ["part 0.0"]),
+    Gate.at_least("vote", 300, voters.map(event => event.name) + ["part 0.0"]),
     Gate.any_of("backup", ["vote", "train 1"]),
     Gate.all_of("outage", ["train 0", "backup"]),
   ])
@@ -85,7 +85,7 @@ fn expect_only_the_groups_to_run_out() {
 
   full = exact_report("a vote between trains", tree)
   falls = Map.of(full.group_ranking, each => (each.group, each.reduction.low))
-  analysis = analyze(tree, Options { max_sets: 1, max_steps: 2_200_000 })
+  analysis = analyze(tree, Options { max_sets: 1, max_steps: 1_600_000 })
   is_right = analysis is :cut_short(report, reached)
     and reached == [:max_steps, :max_sets]
     and report == Report { ..full, group_ranking: report.group_ranking }
