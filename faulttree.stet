@@ -16,7 +16,9 @@ import ./src/graph { Graph }
 import ./src/independence { are_self_contained }
 import ./src/listing { Lister }
 import ./src/meaning { is_minimal_cut }
-import ./src/report { bounds_in, causes_in, is_probability, sets_in }
+import ./src/report {
+  bounds_in, causes_in, groups_in, is_probability, saves_no_more_than_all, sets_in,
+}
 import ./src/small
 import ./src/solver
 import ./src/translation
@@ -83,10 +85,14 @@ pub fn analyze(tree: Tree, options: Options = Options {}) -> Analysis fails Inva
   // cross.
   claim if succeeds { is_probability(bounds_in(result)) }
 
-  // Each event is ranked once.
+  // Each event and joint failure is ranked once, and so is each group.
+  claim if succeeds { is_permutation(causes_in(result), written.failures_in(tree)) }
   claim if succeeds {
-    is_permutation(causes_in(result), tree.events.map(event => event.name))
+    is_permutation(groups_in(result), tree.groups.map(group => group.name))
   }
+
+  // No fix is said to save more than the top event's probability could be.
+  claim if succeeds and result is :cut_short(found, _) { saves_no_more_than_all(found) }
 
   // The list keeps to `max_sets`. A partial result names a limit, and only blames that one if the
   // list is full.

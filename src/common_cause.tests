@@ -4,7 +4,8 @@ fn names_in(group: Group) -> List<Text> { joint_failures(group).map(joint => joi
 
 test "with one factor, the only joint failure is of all the members" {
   group = Group("batch", List.filled_by(each(2, 3, 100), i => "disk {i}"), [0.25])
-  expect joint_failures(group) == [JointFailure { name: "batch", members: group.members.sorted() }]
+  of_all = JointFailure { name: "batch", members: group.members.sorted(), share: 0.25 }
+  expect joint_failures(group) == [of_all]
   expect share(group, 1) == 0.75 and share(group, group.members.size) == 0.25
 }
 
@@ -24,6 +25,6 @@ test "a member's failures share all of its probability, and no more" (seed: Int)
 
   member = members[rng.below(members.size)]
   joint = joint_failures(group).filter(failure => failure.members.has(member))
-  total = share(group, 1) + joint.sum(failure => share(group, failure.members.size))
+  total = share(group, 1) + joint.sum(failure => failure.share)
   expect total.is_near(1.0, 1e-14)
 }

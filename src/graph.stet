@@ -1,12 +1,17 @@
 // Checks a tree, and turns its names into numbers.
-part members, proofs/graph
+part members, proofs/graph, proofs/members
 
-import ./common_cause { JointFailure, joint_failures, share }
+import ./common_cause { JointFailure, are_joints, joint_failures, makes_sense, share }
+import ./meaning
 import ./ordering { Numbering, inputs_first }
+import ./translation
 import ./tree { Event, Gate, Group, InvalidTree, Reason, Tree }
 import ./validity {
-  Chain, gate_has_fault, has_fault, has_input, is_caused_by, is_valid, links, names_in,
+  Chain, all_names_in, gate_has_fault, group_has_fault, has_basic_fault, has_fault,
+  has_fault_in_groups, has_input, has_no_basic_fault, has_no_fault_in_groups, is_caused_by,
+  is_valid, links, members_have_fault, names_in,
 }
+import ./written { failures_in, has_failed, joints_in, joints_of }
 
 // A gate fails when at least `needed` of its inputs do, which covers all three kinds. An event is a
 // node with no inputs.
@@ -20,7 +25,7 @@ pub type Graph {
   pub readonly nodes: List<Node>,
   // The ids of each group's joint failures.
   pub readonly groups: List<List<Size>> = [],
-  // The name of each node but the root.
+  // The name of each node but the root, until the groups are added.
   pub readonly names: ProofOnly<List<Text>>,
 }
   where events.size < nodes.size and every id, node in nodes {
@@ -33,13 +38,20 @@ pub fn Graph.root(self) -> Size { @nodes.size - 1 }
 pub fn Graph.is_event(self, id: Size) -> Bool { id < @events.size }
 
 pub fn Graph.new(tree: Tree) -> Graph fails InvalidTree {
+  claim if fails refusal { has_fault(tree, refusal.name, refusal.reason) }
+  claim if succeeds { is_valid(tree) and result.describes(tree) }
+  claim terminates
+  claim never panics
+
   graph = without_groups(tree)
-  if tree.groups.is_empty() { graph } else { graph.with_groups(tree) }
+  if not tree.groups.is_empty() { return graph.with_groups(tree) }
+  proof translation.the_gates_are_enough(graph, tree)
+  graph
 }
 
 fn without_groups(tree: Tree) -> Graph fails InvalidTree {
-  claim if fails refusal { has_fault(tree, refusal.name, refusal.reason) }
-  claim if succeeds { is_valid(tree) and result.describes(tree) }
+  claim if fails refusal { has_basic_fault(tree, refusal.name, refusal.reason) }
+  claim if succeeds { has_no_basic_fault(tree) and result.has_gates_of(tree) }
   claim terminates
   claim never panics
 
@@ -98,7 +110,7 @@ pub fn Graph.part(self, gate: Size, stops: Set<Size>) -> (Graph, List<Size>) {
 fn nodes_as_written(tree: Tree, positions: Map<Text, Size>) -> List<Node> fails InvalidTree {
   proved require are_positions_of(names_in(tree), positions)
   claim if succeeds { are_as_written(tree, result) }
-  claim if fails refusal { has_fault(tree, refusal.name, refusal.reason) }
+  claim if fails refusal { has_basic_fault(tree, refusal.name, refusal.reason) }
 
   var nodes = List.filled(tree.events.size, Node { needed: 1, inputs: [] })
   for done, gate in tree.gates {
@@ -174,8 +186,15 @@ fn failures_needed(gate: Gate) -> Size fails InvalidTree {
 
 // The claims above are written in terms of these definitions.
 
-// The graph has the tree's events, gates and top, and nothing else.
+// The graph's events are the tree's independent failures, and the same ones cause the top event.
 pub spec fn Graph.describes(self, tree: Tree) -> Bool {
+  @events.map(event => event.name) == failures_in(tree)
+    and @events.all_distinct(event => event.name)
+    and translation.have_the_same_outages(self, tree)
+}
+
+// The graph has the tree's events, gates and top, and nothing else.
+pub spec fn Graph.has_gates_of(self, tree: Tree) -> Bool {
   identical(@events, tree.events)
     and @events.all_distinct(event => event.name)
     and @names.size == tree.events.size + tree.gates.size

@@ -63,6 +63,19 @@ pub spec fn causes_in(analysis: Analysis) -> [Text] {
   }
 }
 
+pub spec fn groups_in(analysis: Analysis) -> [Text] {
+  match analysis {
+    :complete(report) => report.group_ranking.map(each => each.group)
+    :cut_short(report, _) => report.group_ranking.map(each => each.group)
+  }
+}
+
+// No reduction's high bound is above the top event's.
+pub spec fn saves_no_more_than_all(report: Report<Bounds>) -> Bool {
+  not report.ranking.any(cause => cause.reduction.high > report.probability.high)
+    and not report.group_ranking.any(each => each.reduction.high > report.probability.high)
+}
+
 pub spec fn bounds_in(analysis: Analysis) -> Bounds {
   match analysis {
     :complete(report) => Bounds { low: report.probability, high: report.probability }
@@ -87,6 +100,8 @@ pub fn conclude(take found: Report<Bounds>, order: Order, take reached: List<Lim
   claim is_permutation(sets_in(result), found.cut_sets)
   claim sets_in(result).all_distinct(set => set.events)
   claim is_permutation(causes_in(result), found.ranking.map(cause => cause.event))
+  claim is_permutation(groups_in(result), found.group_ranking.map(each => each.group))
+  claim if result is :cut_short(report, _) { saves_no_more_than_all(report) }
   claim if result is :cut_short(_, limits) { limits == reached }
   claim if is_probability(found.probability) { is_probability(bounds_in(result)) }
   claim (result is :complete(_)) == reached.is_empty()

@@ -24,8 +24,46 @@ pub spec fn ids_of(graph: Graph, names: [Text]) -> [Size] {
   ids
 }
 
+// Some failures, by id and by name.
+pub spec data Failures { ids: List<Size>, names: List<Text> }
+
+pub spec fn have_the_same_outages(graph: Graph, tree: Tree) -> Bool {
+  opaque
+  every failures: Failures { agree_on(graph, tree, failures) }
+}
+
+pub spec fn agree_on(graph: Graph, tree: Tree, failures: Failures) -> Bool {
+  if are_same_events(graph, failures.ids, failures.names) {
+    meaning.causes_top(graph, failures.ids) == written.causes_top(tree, failures.names)
+  }
+}
+
 pub proof fn same_top(graph: Graph, tree: Tree, ids: [Size], names: [Text]) {
   require graph.describes(tree) and are_same_events(graph, ids, names)
+  claim meaning.causes_top(graph, ids) == written.causes_top(tree, names)
+
+  prove agree_on(graph, tree, Failures { ids, names })
+}
+
+pub proof fn the_gates_are_enough(graph: Graph, tree: Tree) {
+  require graph.has_gates_of(tree) and tree.groups.is_empty()
+  claim graph.describes(tree)
+
+  prove written.joints_in(tree).size == 0
+  prove every failures: Failures { agree_on(graph, tree, failures) } by {
+    if are_same_events(graph, failures.ids, failures.names) {
+      same_gates(graph, tree, failures.ids, failures.names)
+    }
+  }
+}
+
+// `ids` has the events that fail, alone or jointly, when the failures in `names` happen.
+pub spec fn have_failed(graph: Graph, tree: Tree, ids: [Size], names: [Text]) -> Bool {
+  every id, event in graph.events { ids.has(id) == written.has_failed(tree, names, event.name) }
+}
+
+pub proof fn same_gates(graph: Graph, tree: Tree, ids: [Size], names: [Text]) {
+  require graph.has_gates_of(tree) and have_failed(graph, tree, ids, names)
   claim meaning.causes_top(graph, ids) == written.causes_top(tree, names)
 
   root = graph.nodes.size - 1
@@ -34,7 +72,7 @@ pub proof fn same_top(graph: Graph, tree: Tree, ids: [Size], names: [Text]) {
 }
 
 proof fn same_node(graph: Graph, tree: Tree, ids: [Size], names: [Text], id: Size, depth: Int) {
-  require graph.describes(tree) and are_same_events(graph, ids, names)
+  require graph.has_gates_of(tree) and have_failed(graph, tree, ids, names)
   require id < graph.names.size and depth > id - graph.events.size
   claim meaning.happens(graph, ids, id) == written.happens(tree, names, graph.names[id], depth)
   decreases id

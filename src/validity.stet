@@ -1,6 +1,7 @@
 // What it takes for a tree to make no sense, in the terms that the claims use. None of this is
 // compiled.
-import ./tree { Gate, Reason, Tree }
+import ./tree { Gate, Group, Reason, Tree }
+import ./written { joints_in }
 
 // There's nothing that the tree could truly be refused for.
 pub spec fn is_valid(tree: Tree) -> Bool {
@@ -10,6 +11,17 @@ pub spec fn is_valid(tree: Tree) -> Bool {
 }
 
 pub spec fn has_fault(tree: Tree, name: Text, reason: Reason) -> Bool {
+  has_basic_fault(tree, name, reason) or has_fault_in_groups(tree, name, reason)
+}
+
+pub spec fn has_no_basic_fault(tree: Tree) -> Bool {
+  every name: Text {
+    every reason: Reason { not has_basic_fault(tree, name, reason) }
+  }
+}
+
+// The tree would have this fault even without its groups.
+pub spec fn has_basic_fault(tree: Tree, name: Text, reason: Reason) -> Bool {
   match reason {
     :defined_twice => names_in(tree).count_of(name) > 1
     :undefined => not names_in(tree).has(name)
@@ -32,6 +44,55 @@ pub spec fn gate_has_fault(gate: Gate, reason: Reason) -> Bool {
   }
 }
 
+pub spec fn has_no_fault_in_groups(tree: Tree) -> Bool {
+  every name: Text {
+    every reason: Reason { not has_fault_in_groups(tree, name, reason) }
+  }
+}
+
+pub spec fn has_fault_in_groups(tree: Tree, name: Text, reason: Reason) -> Bool {
+  match reason {
+    :defined_twice => all_names_in(tree).count_of(name) > 1
+    :undefined => not names_in(tree).has(name) and tree.groups.any(group => group.members.has(name))
+    :in_two_groups => tree.groups.count(group => group.members.has(name)) > 1
+    else => tree.groups.any(group => {
+      group.name == name
+        and (group_has_fault(group, reason) or members_have_fault(tree, group, reason))
+    })
+  }
+}
+
+pub spec fn group_has_fault(group: Group, reason: Reason) -> Bool {
+  Group { members, factors, .. } = group
+  match reason {
+    :too_few_members => members.size < 2
+    :repeated_member(member) => members.count_of(member) > 1
+    :bad_factor => factors.any(factor => not 0.0 <= factor <= 1.0)
+    :bad_factor_count => factors.size != 1 and factors.size != members.size - 1
+    :too_many_members => factors.size > 1 and members.size > 8
+    else => false
+  }
+}
+
+pub spec fn members_have_fault(tree: Tree, group: Group, reason: Reason) -> Bool {
+  match reason {
+    :member_is_gate(member) =>
+      group.members.has(member) and tree.gates.any(gate => gate.name == member)
+    :unequal_probabilities => any a in tree.events {
+      any b in tree.events {
+        group.members.has(a.name) and group.members.has(b.name) and a.probability != b.probability
+      }
+    }
+    else => false
+  }
+}
+
+// A group's own name is that of one of its joint failures.
+pub spec fn all_names_in(tree: Tree) -> [Text] {
+  names_in(tree) + joints_in(tree).map(joint => joint.name)
+}
+
+// The names that an input, a member or the top may have.
 pub spec fn names_in(tree: Tree) -> [Text] {
   tree.events.map(event => event.name) + tree.gates.map(gate => gate.name)
 }

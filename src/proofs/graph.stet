@@ -11,13 +11,13 @@ proof fn nothing_else_can_be_wrong(
   require are_positions_of(names_in(tree), positions) and positions.has(tree.top)
   require are_as_written(tree, written)
   require numbering.is_right_for(written.map(node => node.inputs), tree.events.size)
-  claim is_valid(tree)
+  claim has_no_basic_fault(tree)
 
   names = names_in(tree)
   prove names.all_distinct(name => name)
-  prove every name: Text { not has_fault(tree, name, :defined_twice) }
+  prove every name: Text { not has_basic_fault(tree, name, :defined_twice) }
 
-  prove every name: Text { not has_fault(tree, name, :undefined) }
+  prove every name: Text { not has_basic_fault(tree, name, :undefined) }
 
   prove every name: Text {
     every input: Text {
