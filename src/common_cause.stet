@@ -71,11 +71,7 @@ fn subsets(members: [Text]) -> List<List<Text>> {
   claim result == parts_of(members)
 
   var found: List<List<Text>> = [[]]
-  for at, member in members {
-    invariant found == parts_of(members[..at])
-
-    found.append(found.map(others => others + [member]))
-  }
+  for member in members { found.append(found.map(others => others + [member])) }
 
   found
 }

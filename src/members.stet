@@ -13,7 +13,6 @@ fn Graph.with_groups(self, tree: Tree) -> Graph fails InvalidTree {
   positions = check_names(tree, joints)
   check_members(tree, positions)
   proof nothing_else_is_wrong_with_groups(tree, positions)
-  proof joints_have_events(tree, joints, positions)
 
   events = events_of(tree, joints, positions)
   others = joints_by_event(tree, joints, positions)
@@ -29,13 +28,10 @@ fn all_joint_failures(tree: Tree) -> (List<JointFailure>, List<List<Size>>) fail
   claim never panics
 
   var joints = List<JointFailure>(), ids = List<List<Size>>()
-  for done, group in tree.groups {
-    invariant are_joints_of(tree.groups[..done], joints)
-
+  for group in tree.groups {
     common_cause.check(group)
     own = joint_failures(group)
     ids.push(List<Size>.filled_by(own.size, at => tree.events.size + joints.size + at))
-    proof one_more_group(tree.groups, done, joints, own)
     joints.append(own)
   }
 
@@ -125,11 +121,7 @@ fn events_of(tree: Tree, joints: [JointFailure], positions: Map<Text, Size>) -> 
     invariant shares.size == tree.events.size and every each in shares { 0.0 <= each <= 1.0 }
 
     lone = share(group, 1)
-    for member in group.members {
-      invariant shares.size == tree.events.size and every each in shares { 0.0 <= each <= 1.0 }
-
-      shares[positions[member]] = lone
-    }
+    for member in group.members { shares[positions[member]] = lone }
   }
 
   List.filled_by(shares.size, id => part_of(tree.events[id], tree.events[id].name, shares[id]))
@@ -195,7 +187,6 @@ fn Graph.with_or_gates(
   var nodes = List.filled(events.size, Node { needed: 1, inputs: [] }), new_ids = List<Size>()
   for id, node in @nodes {
     invariant new_ids.size == id and are_renumbered(self, others, events.size, nodes, new_ids)
-    invariant id <= @events.size or new_ids[id - 1] == nodes.size - 1
 
     if not @is_event(id) {
       nodes.push(Node { ..node, inputs: node.inputs.map(input => new_ids[input]) })

@@ -41,15 +41,12 @@ pub spec fn agree_on(graph: Graph, tree: Tree, failures: Failures) -> Bool {
 pub proof fn same_top(graph: Graph, tree: Tree, ids: [Size], names: [Text]) {
   require graph.describes(tree) and are_same_events(graph, ids, names)
   claim meaning.causes_top(graph, ids) == written.causes_top(tree, names)
-
-  prove agree_on(graph, tree, Failures { ids, names })
 }
 
 pub proof fn the_gates_are_enough(graph: Graph, tree: Tree) {
   require graph.has_gates_of(tree) and tree.groups.is_empty()
   claim graph.describes(tree)
 
-  prove written.joints_in(tree).size == 0
   prove every failures: Failures { agree_on(graph, tree, failures) } by {
     if are_same_events(graph, failures.ids, failures.names) {
       same_gates(graph, tree, failures.ids, failures.names)

@@ -18,15 +18,6 @@ spec fn are_joints_of(groups: [Group], joints: [JointFailure]) -> Bool {
     }
 }
 
-proof fn one_more_group(groups: [Group], at: Size, joints: [JointFailure], own: [JointFailure]) {
-  require at < groups.size and are_joints_of(groups[..at], joints) and is_sound(groups[at])
-  require are_joints(own, joints_of(groups[at])) and every joint in own { joint.is_of(groups[at]) }
-  claim are_joints_of(groups[..at + 1], joints + own)
-
-  prove groups[..at + 1].flat_map(joints_of)
-    == groups[..at].flat_map(joints_of) + joints_of(groups[at])
-}
-
 spec fn are_events(tree: Tree, names: [Text], positions: Map<Text, Size>) -> Bool {
   every name in names { positions.get(name) is some(at) and at < tree.events.size }
 }
@@ -51,13 +42,6 @@ proof fn nothing_else_is_wrong_with_groups(tree: Tree, positions: Map<Text, Size
   claim has_no_fault_in_groups(tree)
 
   prove every name: Text { not has_fault_in_groups(tree, name, :defined_twice) }
-  prove every name: Text { not has_fault_in_groups(tree, name, :undefined) }
-}
-
-proof fn joints_have_events(tree: Tree, joints: [JointFailure], positions: Map<Text, Size>) {
-  require are_joints_of(tree.groups, joints)
-  require every group in tree.groups { has_like_events(tree, group, positions) }
-  claim every joint in joints { has_events(tree, joint, positions) }
 }
 
 spec fn are_joints_by_event(tree: Tree, joints: [JointFailure], found: [List<Size>]) -> Bool {
@@ -179,14 +163,8 @@ proof fn renumbering_keeps_a_node(
     } by {
       renumbering_keeps_a_node(graph, with_gates, others, new_ids, passing, input)
     }
-
-    failures_are_counted(graph, passing.without, id, inputs)
-    failures_are_counted(with_gates, passing.with_gates, new_id, new_inputs)
   } else if not others[id].is_empty() {
     failures_are_counted(with_gates, passing.with_gates, new_id, new_inputs)
-    prove every input in new_inputs {
-      meaning.happens(with_gates, passing.with_gates, input) == passing.with_gates.has(input)
-    }
   }
 }
 
@@ -210,12 +188,10 @@ proof fn or_gates_are_members(
   require are_joints_by_event(tree, joints, others) and acts_through(graph, with_gates, others)
   claim with_gates.describes(tree)
 
-  prove with_gates.events.map(event => event.name) == failures_in(tree)
   prove every id, event in with_gates.events {
     event.name == all_names_in(tree)[if id < tree.events.size { id } else { id + tree.gates.size }]
   }
 
-  prove with_gates.events.all_distinct(event => event.name)
   prove every failures: translation.Failures {
     translation.agree_on(with_gates, tree, failures)
   } by {
@@ -223,14 +199,12 @@ proof fn or_gates_are_members(
       down =
         tree.events.map(event => event.name).filter(name => has_failed(tree, failures.names, name))
       passing = Passing { with_gates: failures.ids, without: translation.ids_of(graph, down) }
-      prove translation.have_failed(graph, tree, passing.without, failures.names)
       translation.same_gates(graph, tree, passing.without, failures.names)
       prove every at, joint in joints_in(tree) {
         failures.ids.has(tree.events.size + at) == failures.names.has(joint.name)
       }
 
       prove is_passed_on(others, passing)
-      prove acts_alike(graph, with_gates, others, passing)
     }
   }
 }
