@@ -1,7 +1,7 @@
 # Notes
 
 ## Open questions
-None.
+- Rounding could put an exact reduction a last digit above the top event's probability. Rule 10 now lowers it, in a complete result too, so that `max_sets` still leaves the ranking as it is. In a tree without groups, that digit can change, and so can the order of causes that are equal in theory, which then go by name. Is that acceptable? Otherwise rule 10 could only hold up to rounding.
 
 ## Rules that must always hold
 1. Every listed set causes the top event, and no member can be left out, so none is in it twice.

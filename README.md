@@ -3,6 +3,7 @@ Fault tree analysis for Stet programs. Describe how an outage could happen as a 
 - the **minimal cut sets**, which are the combinations of failures that cause the outage and have no member to spare
 - the outage's **probability**, with a cause that's under several branches treated as one event
 - a **ranking** of the causes, by how far that probability falls if each never fails
+- a ranking of any **common-cause groups**, which are like parts that can fail together
 
 ## Using it
 Add the package with `stet add PATH/TO/faulttree risk/faulttree`.
@@ -42,18 +43,60 @@ fix power first
 
 `analyze` fails with `InvalidTree { name, reason }` for a name that's undefined or defined twice, a probability outside 0 to 1, a gate with no inputs, a vote that's out of range or repeats an input, or a cycle.
 
+## Common-cause groups
+Redundant parts that share a design can fail together. Put them in a group, and let the gates name them as before.
+
+```stet
+import risk/faulttree { Event, Gate, Group, Tree, analyze }
+
+fn main() {
+  tree = Tree {
+    top: "no flow",
+    gates: [Gate.at_least("no flow", 2, ["a", "b", "c"])],
+    events: [Event("a", 0.1), Event("b", 0.1), Event("c", 0.1)],
+    groups: [Group("pumps", ["a", "b", "c"], [0.2, 0.5])],
+  }
+
+  match analyze(tree) {
+    :complete(report) => {
+      Console.print("probability {report.probability.to_fixed(4)}")
+      Console.print("caused by {report.cut_sets.map(set => set.events.join(" and ")).join(", ")}")
+      for each in report.group_ranking {
+        Console.print("defending {each.group} saves {each.reduction.to_fixed(4)}")
+      }
+    }
+    :cut_short(report, limits) => Console.print("probability {report.probability}, at {limits}")
+  }
+}
+```
+```text
+probability 0.0425
+caused by pumps, pumps[a+b], pumps[a+c], pumps[b+c], a and b, a and c, b and c
+defending pumps saves 0.0243
+```
+
+A group has n different basic events as its members, two or more, all with the same probability Q. Its factors, each from 0 to 1, divide Q among a member's *lone failure* and the *joint failures* that include it. All of these are independent, and the member fails when any of them happens.
+- **One factor, b,** is the beta-factor model, for any n. A lone failure has (1 − b)Q. The only joint failure is of all the members, and has bQ.
+- **n − 1 factors, f2 to fn,** are the multiple Greek letter model, for n up to 8. Every two or more members have a joint failure. With f1 = 1 and f(n+1) = 0, the failure of k given members has Q × f1 × … × fk × (1 − f(k+1)) / C(n − 1, k − 1).
+
+In the result, a member's name stands for its lone failure. The joint failure of all the members has the group's name, and any other is named like `pumps[a+c]`, with its members in order of name. Each is an event like any other, even at a probability of 0: it counts as one in a set's size, and is ranked as a cause. Members needn't be under the top, and the top may be a member.
+
+**`report.group_ranking` ranks the groups.** A group's reduction is how far the top event's probability falls if none of its joint failures ever happens, and its lone failures stay as they are. That isn't the sum of those failures' own reductions.
+
+A group is refused for too few members, a repeated one, one that's a gate, unequal probabilities, a bad factor, a wrong number of factors, or several factors with over 8 members. An event is refused if it's in two groups. Groups and joint failures share the names of events and gates, but count as undefined if they're used as an input, a member or the top.
+
 ## Limits
 Some small trees have billions of sets, and heavy sharing can make the exact answer too costly. To change the limits, import `Options`, and call `analyze(tree, Options { max_sets: 100 })`.
 
 | Option | Default | What it sets |
 |-|-|-|
-| `max_sets` | 10,000 | The most sets to list. Reaching it leaves the probability and the ranking exact. |
-| `max_steps` | 5,000,000 | The most work in each of four stages: solving exactly, closing in on what's left, seeking small sets, and listing. Using up the default takes about 3 to 8 seconds and 800 MB. |
+| `max_sets` | 10,000 | The most sets to list. Reaching it leaves the probability and the rankings exact. |
+| `max_steps` | 5,000,000 | The most work in each of five stages: solving exactly, closing in on what's left, ranking groups, seeking small sets, and listing. Using up the default takes about 3 to 8 seconds and 800 MB. |
 | `order` | `:smallest_first` | Which sets come first, and so are kept. The other choice is `:likeliest_first`. |
 
-If a limit is reached, the result is `:cut_short`, and names it. The probability and each cause's reduction are then `Bounds { low, high }`. Every set that's listed is still a minimal cut set, but others may be missing.
+If a limit is reached, the result is `:cut_short`, and names it. The probability and each reduction are then `Bounds { low, high }`, and no reduction's high bound is above the probability's. Every set that's listed is still a minimal cut set, but others may be missing.
 
-**`report.complete_up_to` says which sizes to trust.** Every minimal cut set of that many events or fewer is listed, so 2 means that every single and double failure was found. It's 0 if nothing can be said, and in a complete result it's the number of events. If only `max_sets` was reached, it's one less than the size of the smallest set that was left out. After `max_steps` it may understate.
+**`report.complete_up_to` says which sizes to trust.** Every minimal cut set of that many events or fewer is listed, so 2 means that every single and double failure was found. It's 0 if nothing can be said, and in a complete result it's the number of events, counting joint failures. If only `max_sets` was reached, it's one less than the size of the smallest set that was left out. After `max_steps` it may understate.
 
 **Small sets are sought however unlikely they are,** under `:smallest_first`. If the first two stages leave sets unfound, the third looks for every single failure, then every pair and so on, until its steps run out. They're listed before the larger sets that were found. No size is promised: the default `max_steps` finds every pair of a grid of 100 by 100 events, but only the single failures of one of 300 by 300. Under `:likeliest_first` there's no such search, so the size is often lower.
 
@@ -68,12 +111,15 @@ If a limit is reached, the result is `:cut_short`, and names it. The probability
 
 **An easy branch keeps its probability beside one hard branch,** whichever is larger or is written first. That's a self-contained branch whose probability is exact within a third of `max_steps`. Finding out that a second branch is hard takes a third of the second stage, which can widen the bounds. With several hard branches, an easy one may be lost: the search for easy ones stops at that second hard one, or after three quarters of the stage. The branches that are left then get equal shares of the remaining steps, and a large easy one among them may only be bounded, as widely as 0 to 1. Analyze it as a top event of its own to get its probability.
 
+**Groups take as much solving as the or gates that they stand for.** Groups that cross several trains tie those into one branch, whose work grows with the square of the number of groups. For three of four trains, the default `max_steps` solves 600 groups with three factors each, but 1,000 get bounds of 0 and 1. If only the stage that ranks groups runs out, the result names `:max_steps`, the groups that it didn't get to have looser bounds, and all else is as it would have been. A group with one factor needs none of that stage's steps.
+
 Probabilities and bounds are F64s, and hold up to rounding. A reduction below about 10^-15 of the top event's probability may be lost in that rounding.
 
 ## How it works
 | File in src/ | Its job |
 |-|-|
 | graph.stet, ordering.stet | Check the tree, and number its gates and events. |
+| common_cause.stet, members.stet | Check the groups, divide their failures, and put an or gate in each member's place. |
 | branches.stet, independence.stet | Separate out the self-contained branches, and check that they are. |
 | grouping.stet | Puts a gate's inputs in groups, by the causes that they share. |
 | logic.stet | Splits each branch on its causes, into a binary decision diagram. |
@@ -81,6 +127,7 @@ Probabilities and bounds are F64s, and hold up to rounding. A reduction below ab
 | coverage.stet | Works out the size up to which the list has every set. |
 | small.stet | Seeks small sets by their size, when the steps ran out before all were found. |
 | probability.stet | Finds the probability and the reductions, or their bounds. |
+| group_reductions.stet | Finds each group's reduction, or its bounds. |
 | inputs.stet | Solves the inputs of an or gate that's too hard, to bound it. |
 | solver.stet | Shares the steps among the branches. |
 | checker.stet | Tries each set on the gates themselves. |
@@ -88,12 +135,12 @@ Probabilities and bounds are F64s, and hold up to rounding. A reduction below ab
 | meaning.stet, translation.stet, proofs/ | Hold the rest of the proofs. |
 
 ## What's proved, and what's tested
-**Proved** of `analyze`, for a tree of any size, by its own names and gates:
+**Proved** of `analyze`, for a tree of any size, by its own names, gates and groups:
 - A tree is refused only if it has one of the faults above, and one that has any never gets an answer. The refusal names a fault that's really there. Checking a tree always ends, and never panics.
 - A `:complete` result has every minimal cut set. So the top event never happens unless all of some listed set has failed, and a result that lacks a set always says that it was cut short. No check could see that a set is missing, so this is proved of the search itself, though the proof draws on the checks below.
 - A result that was cut short names a limit. The list is never longer than `max_sets`, and that limit is only named if the list is full.
-- Each event is ranked exactly once, and each set's members are in order of name.
-- The top event's probability, or each of its bounds, is a number from 0 to 1, and the bounds don't cross.
+- Each event, joint failure and group is ranked exactly once, and each set's members are in order of name.
+- The top event's probability, or each of its bounds, is a number from 0 to 1, and the bounds don't cross. In a result that was cut short, no reduction's high bound is above the top event's.
 
 **Checked on every call,** by checks that are proved to let nothing wrong through. A failure would be a panic, and not a wrong answer.
 - Each listed set is made of different events that together cause the top event, and no part of it does. This is carried through to the names that you get back.
@@ -105,10 +152,11 @@ Probabilities and bounds are F64s, and hold up to rounding. A reduction below ab
 - They're about calls that return. That a valid tree's analysis ends, and doesn't panic, is only tested.
 
 **Only tested:**
-- the value of the probability, of each set's probability and of each reduction, and that the true values are within their bounds
+- the value of the probability, of each set's probability and of each reduction, a cause's or a group's, and that the true values are within their bounds
+- how a member's probability is divided among its lone and joint failures
 - that no set up to the size of `complete_up_to` is missing from a result that was cut short, and that small sets are found
-- the order of the sets and of the ranking, and which sets `max_sets` keeps
-- that `max_sets` leaves the probability and the ranking exact
+- the order of the sets and of the rankings, and which sets `max_sets` keeps
+- that `max_sets` leaves the probability and the rankings exact
 - that `max_steps` limits the work, and that an easy tree is solved within it. The proofs would allow every result to be cut short, with no sets and bounds of 0 and 1.
 
-Generated trees of up to nine events are compared with a model that tries every combination of failures, at limits from 0 up. Those of up to 60 events, with a few of them shared, are compared with a second model. Those of up to 30 with any amount of sharing have to obey the law of total probability for each event. Larger trees, up to 100,000 events wide or gates deep, are compared with formulas. Generated trees of 1,000 units on a few shared supplies have to be solved in 40 steps a gate. Those whose inputs fall into groups may take at most twice the steps when they're shuffled. Generated or gates that are too hard have to be bounded by their inputs, and generated easy branches have to stay exact beside hard ones. Generated hard trees with very rare events have to list every pair.
+Generated trees of up to nine events are compared with a model that tries every combination of failures, at limits from 0 up. Those of up to 60 events, with a few of them shared, are compared with a second model. Those of up to 30 with any amount of sharing have to obey the law of total probability for each event. Larger trees, up to 100,000 events wide or gates deep, are compared with formulas. Generated trees of 1,000 units on a few shared supplies have to be solved in 40 steps a gate. Those whose inputs fall into groups may take at most twice the steps when they're shuffled. Generated or gates that are too hard have to be bounded by their inputs, and generated easy branches have to stay exact beside hard ones. Generated hard trees with very rare events have to list every pair. Generated trees with common-cause groups are compared with the same trees written out by hand, and each group's reduction with such a tree whose joint failures never happen.
