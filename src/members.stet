@@ -21,7 +21,7 @@ fn Graph.with_groups(self, tree: Tree) -> Graph fails InvalidTree {
   graph
 }
 
-// This also returns the ids that each group's will have.
+// Returns the joint failures of all the groups, and the ids that they'll have, group by group.
 fn all_joint_failures(tree: Tree) -> (List<JointFailure>, List<List<Size>>) fails InvalidTree {
   claim if fails refusal { has_fault_in_groups(tree, refusal.name, refusal.reason) }
   claim if succeeds { are_joints_of(tree.groups, result.0) }
