@@ -1,5 +1,5 @@
 // Checks a tree, and turns its names into numbers.
-part members, proofs/graph, proofs/members
+part members, out_of_service, proofs/graph, proofs/members
 
 import ./common_cause { JointFailure, are_joints, joint_failures, makes_sense, share }
 import ./meaning
