@@ -12,7 +12,7 @@ import ./src/completeness {
   will_explain_all, will_explain_the_rest,
 }
 import ./src/coverage
-import ./src/graph { Graph }
+import ./src/graph { Graph, check_out_of_service }
 import ./src/independence { are_self_contained }
 import ./src/listing { Lister }
 import ./src/meaning { is_minimal_cut }
@@ -54,6 +54,9 @@ pub data Options {
   // unsolved, ranking groups, seeking small sets, and listing sets. This bounds both time and
   // memory.
   max_steps: Size = 5_000_000,
+  // The basic events that count as having failed already. The result is about what else has to
+  // fail, so these are in no set and aren't ranked.
+  out_of_service: List<Text> = [],
 }
 
 // Finds a tree's minimal cut sets, the probability of its top event, and rankings of its events and
@@ -101,7 +104,13 @@ pub fn analyze(tree: Tree, options: Options = Options {}) -> Analysis fails Inva
     not limits.is_empty() and if limits.has(:max_sets) { found.cut_sets.size == options.max_sets }
   }
 
-  graph = Graph(tree)
+  out = options.out_of_service
+  var graph = Graph(tree)
+  if not out.is_empty() {
+    check_out_of_service(tree, out)
+    graph = graph.given(out) else return already_failed(tree, graph, options)
+  }
+
   branches = separate(graph)
   if not are_self_contained(graph, branches) { panic("only self-contained branches are separated") }
 
@@ -144,6 +153,25 @@ pub fn analyze(tree: Tree, options: Options = Options {}) -> Analysis fails Inva
   )
   proof sorting_loses_no_set(tree, listed, sets_in(analysis))
   analysis
+}
+
+// The parts that are out cause the top event by themselves. Nothing else has to fail, so the only
+// set is the empty one, and no other fix would help.
+fn already_failed(tree: Tree, graph: Graph, options: Options) -> Analysis {
+  is_out = Set.of(options.out_of_service)
+  causes = graph.events.map(event => event.name).filter(name => not is_out.has(name))
+  reduction = Bounds { low: 0.0, high: 0.0 }
+  var found = Report<Bounds> {
+    probability: Bounds { low: 1.0, high: 1.0 },
+    cut_sets: [],
+    ranking: causes.map(event => Cause<Bounds> { event, reduction }),
+    group_ranking: tree.groups.map(group => RankedGroup<Bounds> { group: group.name, reduction }),
+  }
+
+  if options.max_sets == 0 { return report.conclude(found, options.order, [:max_sets]) }
+  found.cut_sets.push(CutSet { events: [], probability: 1.0 })
+  found.complete_up_to = causes.size
+  report.conclude(found, options.order, [])
 }
 
 // Returns the sets. If the list stopped early, this also returns the limit that stopped it, and the

@@ -73,20 +73,20 @@ test "a refusal reads as a sentence" {
 
 test "a gate needs one failure fewer each time that it lists an event that has failed already" {
   graph = graph_of([Gate.all_of("top", ["a", "b", "a"])])
-  expect graph.given(Set.of(["a"])) is some(rest)
+  expect graph.given(["a"]) is some(rest)
     and rest.events == [Event("b", 0.2)]
     and rest.nodes[1..] == [Node { needed: 1, inputs: [0] }, Node { needed: 1, inputs: [1] }]
 }
 
 test "a gate that then needs none has failed too, up to the top" {
   graph = graph_of([Gate.all_of("top", ["either", "b"]), Gate.any_of("either", ["a", "b"])])
-  expect graph.given(Set.of(["a"])) is some(rest)
+  expect graph.given(["a"]) is some(rest)
     and rest.nodes[1..] == [Node { needed: 1, inputs: [0] }, Node { needed: 1, inputs: [1] }]
-  expect graph.given(Set.of(["b"])) is none
+  expect graph.given(["b"]) is none
 }
 
 test "a group keeps its joint failures when a member has failed already" {
-  expect Graph(samples.three_pumps()).given(Set.of(["a"])) is some(rest)
+  expect Graph(samples.three_pumps()).given(["a"]) is some(rest)
     and rest.groups[0].map(id => rest.events[id].name)
       == ["pumps", "pumps[a+b]", "pumps[a+c]", "pumps[b+c]"]
 }

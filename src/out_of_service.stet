@@ -1,13 +1,24 @@
 // Takes the parts that are out of service out of a graph, as events that have failed already.
 part of graph
 
+// Refuses a name that isn't one of the tree's basic events. It's the first such by name, so that
+// their order doesn't matter.
+pub fn check_out_of_service(tree: Tree, names: [Text]) fails InvalidTree {
+  events = Set.of(tree.events.map(event => event.name))
+  name = names.filter(each => not events.has(each)).min() else return
+  is_gate = tree.gates.any(gate => gate.name == name)
+  fail InvalidTree { name, reason: if is_gate { :gate_out_of_service } else { :undefined } }
+}
+
 // Returns the graph of what else has to fail, or none if these events cause the top event by
 // themselves. A group's member fails with its lone failure, so the joint ones stay as they are.
-pub fn Graph.given(self, out: Set<Text>) -> Graph? {
+pub fn Graph.given(self, out: [Text]) -> Graph? {
+  is_out = Set.of(out)
+
   // A node that has failed already gets no new id.
   var events = List<Event>(), new_ids = List<Size?>()
   for event in @events {
-    if out.has(event.name) {
+    if is_out.has(event.name) {
       new_ids.push(none)
     } else {
       new_ids.push(events.size)

@@ -17,7 +17,8 @@ pub data Report<Number: Owned> {
   // The probability of the top event.
   probability: Number,
   cut_sets: List<CutSet>,
-  // Each of the tree's events and joint failures, with the greatest reduction first.
+  // Each of the tree's joint failures, and its events that are in service, with the greatest
+  // reduction first.
   ranking: List<Cause<Number>>,
   // Every minimal cut set of this many events or fewer is listed. It's 0 if nothing can be said. In
   // a complete result, it's the number of causes that are ranked.
@@ -27,7 +28,8 @@ pub data Report<Number: Owned> {
 }
 
 // Events that cause the top event if they all fail, and of which none can be left out. They're in
-// order of name. `probability` is that of their all failing.
+// order of name. `probability` is that of their all failing. There are none if the parts that are
+// out of service are enough.
 pub data CutSet { events: List<Text>, probability: F64 }
 
 // `reduction` is how far the top event's probability falls if this event never fails.

@@ -58,6 +58,7 @@ pub type Reason =
   | bad_factor_count
   | too_many_members
   | in_two_groups
+  | gate_out_of_service
 
 // The most members of a group with several factors, which has a joint failure for every two or
 // more.
@@ -82,6 +83,7 @@ pub InvalidTree is Shown {
       :too_many_members =>
         "is a group of over {max_members} members, so it may only have one factor"
       :in_two_groups => "is in two groups"
+      :gate_out_of_service => "is a gate, and only a basic event can be out of service"
     }
 
     "\"{@name}\" {problem}"

@@ -5,11 +5,11 @@ import ./larger
 import ./model
 import ./samples
 
-fn sets_of<Number: Owned>(report: Report<Number>) -> List<Text> {
+pub fn sets_of<Number: Owned>(report: Report<Number>) -> List<Text> {
   report.cut_sets.map(set => set.events.join(" "))
 }
 
-fn reduction_of(report: Report<F64>, event: Str) -> F64 {
+pub fn reduction_of(report: Report<F64>, event: Str) -> F64 {
   report.ranking.first_where(cause => cause.event == event)?.reduction else panic("it's ranked")
 }
 
