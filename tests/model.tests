@@ -12,14 +12,20 @@ pub fn happens(tree: Tree, name: Str, failed: [Text]) -> Bool {
   }
 }
 
-// Every combination of failures that causes the top event, each in order of name.
-pub fn outages(tree: Tree) -> List<List<Text>> {
+// Every combination of failures that causes the top event, each in order of name. The names in
+// `out` have failed already.
+pub fn outages(tree: Tree, out: [Text] = []) -> List<List<Text>> {
   var combinations: List<List<Text>> = [[]]
   for name in tree.events.map(event => event.name).sorted() {
     combinations.append(combinations.map(others => others + [name]))
   }
 
-  combinations.filter(failed => happens(tree, tree.top, failed))
+  combinations.filter(failed => happens(tree, tree.top, failed + out))
+}
+
+// Leaves only the events that have yet to fail. The gates still name those that are out.
+pub fn in_service(tree: Tree, out: [Text]) -> Tree {
+  Tree { ..tree, events: tree.events.filter(event => not out.has(event.name)) }
 }
 
 // The probability of any of the outages, when the event named `fixed`, if any, never fails.

@@ -1,6 +1,7 @@
 // Trees for tests to analyze.
 import random
 import /src/tree { Event, Gate, GateKind, Group, Tree }
+import ./model
 
 // A tree of up to nine events, in which events and gates are often shared, and sometimes repeated
 // in a gate or left unused. Its probabilities include 0, 1 and ties.
@@ -52,6 +53,20 @@ pub fn with_groups(take tree: Tree, most_members: Size, edit rng: random.Rng) ->
   }
 
   tree
+}
+
+// Names up to four of the tree's events, in any order and sometimes twice. They seldom cause the
+// top event by themselves, since that leaves nothing to solve.
+pub fn parts_out(tree: Tree, seed: Int) -> List<Text> {
+  var rng = random.new(~seed), out = List<Text>()
+  names = tree.events.map(event => event.name)
+  for _ in 0..1 + rng.below(4) {
+    spared = names.filter(name => not model.happens(tree, tree.top, out + [name]))
+    choices = if rng.chance(0.1) { names } else { spared }
+    if rng.choice(choices) is some(name) { out.push(name) }
+  }
+
+  out
 }
 
 // The or gate "any" is over some trees that each use the same 24 events, and share none within

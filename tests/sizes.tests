@@ -5,7 +5,7 @@ import ./model
 import ./samples
 
 // The sets that are listed, and the size that's given for them.
-fn sets_and_size(analysis: Analysis) -> (List<List<Text>>, Size) {
+pub fn sets_and_size(analysis: Analysis) -> (List<List<Text>>, Size) {
   match analysis {
     :complete(report) => (report.cut_sets.map(set => set.events), report.complete_up_to)
     :cut_short(report, _) => (report.cut_sets.map(set => set.events), report.complete_up_to)
