@@ -12,7 +12,7 @@ import ./src/completeness {
   will_explain_all, will_explain_the_rest,
 }
 import ./src/coverage
-import ./src/graph { Graph, check_out_of_service }
+import ./src/graph { Graph, check_out_of_service, in_service, only_the_rest_has_to_fail }
 import ./src/independence { are_self_contained }
 import ./src/listing { Lister }
 import ./src/meaning { is_minimal_cut }
@@ -23,7 +23,7 @@ import ./src/small
 import ./src/solver
 import ./src/translation
 import ./src/tree as trees
-import ./src/validity { has_fault, is_valid }
+import ./src/validity { are_basic_events, has_fault, is_valid, is_wrongly_out }
 import ./src/written
 
 pub type Tree = trees.Tree
@@ -62,15 +62,22 @@ pub data Options {
 // Finds a tree's minimal cut sets, the probability of its top event, and rankings of its events and
 // its groups.
 pub fn analyze(tree: Tree, options: Options = Options {}) -> Analysis fails InvalidTree {
-  // Only a tree that makes sense gets an answer, and a refusal names a fault that's really there.
-  claim if succeeds { is_valid(tree) }
+  spec out = options.out_of_service
+
+  // Only a tree that makes sense gets an answer, with only basic events out of service. A refusal
+  // names a fault that's really there, and it's the tree's own if that has any.
+  claim if succeeds { is_valid(tree) and are_basic_events(tree, out) }
   claim if fails refusal {
-    has_fault(tree, refusal.name, refusal.reason) and not is_valid(tree)
+    if is_valid(tree) {
+      is_wrongly_out(tree, out, refusal.name, refusal.reason)
+    } else {
+      has_fault(tree, refusal.name, refusal.reason)
+    }
   }
 
   // Every set that's listed causes the top event, and no member can be left out.
   claim if succeeds {
-    every set in sets_in(result) { written.is_minimal_cut(tree, set.events) }
+    every set in sets_in(result) { written.is_minimal_cut(tree, out, set.events) }
   }
 
   // Members are in order of name, so a set can't be listed twice in different orders either.
@@ -81,15 +88,29 @@ pub fn analyze(tree: Tree, options: Options = Options {}) -> Analysis fails Inva
 
   // Only a result that names a limit may leave a set out. No outage goes unexplained in any other.
   claim if succeeds and result is :complete(found) {
-    has_every_minimal_cut(tree, found.cut_sets) and explains_every_outage(tree, found.cut_sets)
+    has_every_minimal_cut(tree, out, found.cut_sets)
+      and explains_every_outage(tree, out, found.cut_sets)
   }
 
   // However the arithmetic rounds, the probability is a number from 0 to 1, and its bounds don't
   // cross.
   claim if succeeds { is_probability(bounds_in(result)) }
 
-  // Each event and joint failure is ranked once, and so is each group.
-  claim if succeeds { is_permutation(causes_in(result), written.failures_in(tree)) }
+  // If the parts that are out cause the top event by themselves, it's said to be certain.
+  claim if succeeds and written.causes_top(tree, out) { bounds_in(result).low == 1.0 }
+
+  // A part that's out of service is in no set, and isn't ranked.
+  claim if succeeds {
+    every name in out {
+      not causes_in(result).has(name) and not sets_in(result).any(set => set.events.has(name))
+    }
+  }
+
+  // Every other event and each joint failure is ranked once, and so is each group.
+  claim if succeeds {
+    is_permutation(causes_in(result), written.failures_left(tree, out))
+  }
+
   claim if succeeds {
     is_permutation(groups_in(result), tree.groups.map(group => group.name))
   }
@@ -104,13 +125,15 @@ pub fn analyze(tree: Tree, options: Options = Options {}) -> Analysis fails Inva
     not limits.is_empty() and if limits.has(:max_sets) { found.cut_sets.size == options.max_sets }
   }
 
-  out = options.out_of_service
   var graph = Graph(tree)
-  if not out.is_empty() {
-    check_out_of_service(tree, out)
-    graph = graph.given(out) else return already_failed(tree, graph, options)
+  if not options.out_of_service.is_empty() {
+    check_out_of_service(tree, options.out_of_service)
+    rest = graph.given(options.out_of_service)
+    proof only_the_rest_has_to_fail(graph, tree, out, rest)
+    graph = rest else return already_failed(tree, graph, options)
   }
 
+  proof translation.something_has_to_fail(graph, tree, out)
   branches = separate(graph)
   if not are_self_contained(graph, branches) { panic("only self-contained branches are separated") }
 
@@ -151,15 +174,28 @@ pub fn analyze(tree: Tree, options: Options = Options {}) -> Analysis fails Inva
     options.order,
     reached,
   )
-  proof sorting_loses_no_set(tree, listed, sets_in(analysis))
+  proof sorting_loses_no_set(tree, out, listed, sets_in(analysis))
   analysis
 }
 
 // The parts that are out cause the top event by themselves. Nothing else has to fail, so the only
 // set is the empty one, and no other fix would help.
 fn already_failed(tree: Tree, graph: Graph, options: Options) -> Analysis {
-  is_out = Set.of(options.out_of_service)
-  causes = graph.events.map(event => event.name).filter(name => not is_out.has(name))
+  spec out = options.out_of_service
+  proved require graph.describes(tree, []) and written.causes_top(tree, out)
+  claim is_permutation(causes_in(result), written.failures_left(tree, out))
+  claim is_permutation(groups_in(result), tree.groups.map(group => group.name))
+  claim bounds_in(result).low == 1.0 and bounds_in(result).high == 1.0
+  claim match result {
+    :complete(found) => options.max_sets > 0 and found.cut_sets is [only] and only.events.is_empty()
+    :cut_short(found, limits) => options.max_sets == 0
+      and found.cut_sets.is_empty()
+      and limits == [:max_sets]
+      and saves_no_more_than_all(found)
+  }
+
+  causes = in_service(graph.events.map(event => event.name), options.out_of_service)
+  prove causes == written.failures_left(tree, out)
   reduction = Bounds { low: 0.0, high: 0.0 }
   var found = Report<Bounds> {
     probability: Bounds { low: 1.0, high: 1.0 },
@@ -182,14 +218,15 @@ fn list_sets(
   take lister: Lister,
   options: Options,
 ) -> (List<CutSet>, Limit?, Int?) {
-  proved require graph.describes(tree) and lister.is_right()
+  spec out = options.out_of_service
+  proved require graph.describes(tree, out) and lister.is_right()
   claim every set in result.0 {
-    written.is_minimal_cut(tree, set.events) and set.events.is_sorted()
+    written.is_minimal_cut(tree, out, set.events) and set.events.is_sorted()
   }
 
   claim result.0.size <= options.max_sets
   claim if result.1 is none and will_explain_all(graph, lister) {
-    explains_every_outage(tree, result.0)
+    explains_every_outage(tree, out, result.0)
   }
 
   claim if result.1 == Limit.max_sets { result.0.size == options.max_sets }
@@ -207,15 +244,15 @@ fn list_sets(
     }
 
     set = report.cut_set_of(graph, members)
-    proof translation.minimal_by_name(graph, tree, members, set.events)
+    proof translation.minimal_by_name(graph, tree, out, members, set.events)
     proof if is_whole {
-      one_more_set(tree, graph, before, lister, sets, members, set)
+      one_more_set(tree, out, graph, before, lister, sets, members, set)
     }
 
     sets.push(set)
   }
 
-  proof if is_whole { nothing_is_left(tree, graph, lister, sets) }
+  proof if is_whole { nothing_is_left(tree, out, graph, lister, sets) }
   (sets, none, none)
 }
 

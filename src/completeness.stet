@@ -9,9 +9,9 @@ import ./tree { Tree }
 import ./written
 
 // Each minimal cut set is listed, in some order of its members.
-pub spec fn has_every_minimal_cut(tree: Tree, sets: [CutSet]) -> Bool {
+pub spec fn has_every_minimal_cut(tree: Tree, out: [Text], sets: [CutSet]) -> Bool {
   every members: List<Text> {
-    if written.is_minimal_cut(tree, members) {
+    if written.is_minimal_cut(tree, out, members) {
       any set in sets {
         is_part_of(set.events, members) and is_part_of(members, set.events)
       }
@@ -19,10 +19,11 @@ pub spec fn has_every_minimal_cut(tree: Tree, sets: [CutSet]) -> Bool {
   }
 }
 
-// The top event never happens unless all of some listed set has failed.
-pub spec fn explains_every_outage(tree: Tree, sets: [CutSet]) -> Bool {
+// While the parts in `out` are out of service, the top event never happens unless all of some
+// listed set has failed.
+pub spec fn explains_every_outage(tree: Tree, out: [Text], sets: [CutSet]) -> Bool {
   every failed: List<Text> {
-    if written.causes_top(tree, failed) {
+    if written.causes_top(tree, out + failed) {
       any set in sets { is_part_of(set.events, failed) }
     }
   }
@@ -52,6 +53,7 @@ pub spec fn explains(graph: Graph, set: CutSet, failed: [Size]) -> Bool {
 
 pub proof fn one_more_set(
   tree: Tree,
+  out: [Text],
   graph: Graph,
   before: Lister,
   lister: Lister,
@@ -59,30 +61,36 @@ pub proof fn one_more_set(
   members: [Size],
   set: CutSet,
 ) {
-  require graph.describes(tree) and are_names_of(graph, members, set.events)
+  require graph.describes(tree, out) and are_names_of(graph, members, set.events)
   require will_explain_the_rest(graph, before, sets) and lister.only_gave_up(before, members)
   claim will_explain_the_rest(graph, lister, sets + [set])
 }
 
-pub proof fn nothing_is_left(tree: Tree, graph: Graph, lister: Lister, sets: [CutSet]) {
-  require graph.describes(tree) and will_explain_the_rest(graph, lister, sets)
+pub proof fn nothing_is_left(
+  tree: Tree,
+  out: [Text],
+  graph: Graph,
+  lister: Lister,
+  sets: [CutSet],
+) {
+  require graph.describes(tree, out) and will_explain_the_rest(graph, lister, sets)
   require every failed: List<Size> { not lister.will_explain(failed) }
-  claim explains_every_outage(tree, sets)
+  claim explains_every_outage(tree, out, sets)
 
   prove every failed: List<Text> {
-    if written.causes_top(tree, failed) {
+    if written.causes_top(tree, out + failed) {
       any set in sets { is_part_of(set.events, failed) }
     }
   } by {
     ids = ids_of(graph, failed)
-    same_top(graph, tree, ids, failed)
+    same_top(graph, tree, out, ids, failed)
   }
 }
 
-pub proof fn sorting_loses_no_set(tree: Tree, sets: [CutSet], sorted: [CutSet]) {
+pub proof fn sorting_loses_no_set(tree: Tree, out: [Text], sets: [CutSet], sorted: [CutSet]) {
   require is_permutation(sorted, sets)
-    and every set in sets { written.is_minimal_cut(tree, set.events) }
-  claim if explains_every_outage(tree, sets) {
-    explains_every_outage(tree, sorted) and has_every_minimal_cut(tree, sorted)
+    and every set in sets { written.is_minimal_cut(tree, out, set.events) }
+  claim if explains_every_outage(tree, out, sets) {
+    explains_every_outage(tree, out, sorted) and has_every_minimal_cut(tree, out, sorted)
   }
 }

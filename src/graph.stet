@@ -1,5 +1,5 @@
 // Checks a tree, and turns its names into numbers.
-part members, out_of_service, proofs/graph, proofs/members
+part members, out_of_service, proofs/graph, proofs/members, proofs/out_of_service
 
 import ./common_cause { JointFailure, are_joints, joint_failures, makes_sense, share }
 import ./meaning
@@ -7,11 +7,11 @@ import ./ordering { Numbering, inputs_first }
 import ./translation
 import ./tree { Event, Gate, Group, InvalidTree, Reason, Tree }
 import ./validity {
-  Chain, all_names_in, gate_has_fault, group_has_fault, has_basic_fault, has_fault,
-  has_fault_in_groups, has_input, has_no_basic_fault, has_no_fault_in_groups, is_caused_by,
-  is_valid, links, members_have_fault, names_in,
+  Chain, all_names_in, are_basic_events, gate_has_fault, group_has_fault, has_basic_fault,
+  has_fault, has_fault_in_groups, has_input, has_no_basic_fault, has_no_fault_in_groups,
+  is_caused_by, is_valid, is_wrongly_out, links, members_have_fault, names_in,
 }
-import ./written { failures_in, has_failed, joints_in, joints_of }
+import ./written { causes_top, failures_left, has_failed, joints_in, joints_of }
 
 // A gate fails when at least `needed` of its inputs do, which covers all three kinds. An event is a
 // node with no inputs.
@@ -39,7 +39,7 @@ pub fn Graph.is_event(self, id: Size) -> Bool { id < @events.size }
 
 pub fn Graph.new(tree: Tree) -> Graph fails InvalidTree {
   claim if fails refusal { has_fault(tree, refusal.name, refusal.reason) }
-  claim if succeeds { is_valid(tree) and result.describes(tree) }
+  claim if succeeds { is_valid(tree) and result.describes(tree, []) }
   claim terminates
   claim never panics
 
@@ -186,11 +186,12 @@ fn failures_needed(gate: Gate) -> Size fails InvalidTree {
 
 // The claims above are written in terms of these definitions.
 
-// The graph's events are the tree's independent failures, and the same ones cause the top event.
-pub spec fn Graph.describes(self, tree: Tree) -> Bool {
-  @events.map(event => event.name) == failures_in(tree)
+// Given that the parts in `out` have failed, the graph's events are the tree's other independent
+// failures, and the same ones cause the top event.
+pub spec fn Graph.describes(self, tree: Tree, out: [Text]) -> Bool {
+  @events.map(event => event.name) == failures_left(tree, out)
     and @events.all_distinct(event => event.name)
-    and translation.have_the_same_outages(self, tree)
+    and translation.have_the_same_outages(self, tree, out)
 }
 
 // The graph has the tree's events, gates and top, and nothing else.

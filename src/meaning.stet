@@ -60,3 +60,14 @@ pub proof fn more_failures_never_help(graph: Graph, fewer: [Size], more: [Size],
     }
   }
 }
+
+pub proof fn nothing_happens_by_itself(graph: Graph, id: Int) {
+  claim not happens(graph, [], id)
+  decreases id
+
+  if graph.events.size <= id < graph.nodes.size {
+    prove every input in graph.nodes[id].inputs { not happens(graph, [], input) } by {
+      nothing_happens_by_itself(graph, input)
+    }
+  }
+}

@@ -5,7 +5,7 @@ part of graph
 fn Graph.with_groups(self, tree: Tree) -> Graph fails InvalidTree {
   proved require @has_gates_of(tree) and has_no_basic_fault(tree)
   claim if fails refusal { has_fault_in_groups(tree, refusal.name, refusal.reason) }
-  claim if succeeds { has_no_fault_in_groups(tree) and result.describes(tree) }
+  claim if succeeds { has_no_fault_in_groups(tree) and result.describes(tree, []) }
   claim terminates
   claim never panics
 

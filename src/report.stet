@@ -106,6 +106,10 @@ pub fn conclude(take found: Report<Bounds>, order: Order, take reached: List<Lim
   claim if result is :cut_short(report, _) { saves_no_more_than_all(report) }
   claim if result is :cut_short(_, limits) { limits == reached }
   claim if is_probability(found.probability) { is_probability(bounds_in(result)) }
+  claim if found.probability.low == 1.0 and found.probability.high == 1.0 {
+    bounds_in(result).low == 1.0 and bounds_in(result).high == 1.0
+  }
+
   claim (result is :complete(_)) == reached.is_empty()
 
   if not are_all_different(found.cut_sets) { panic("the lister finds each set once") }

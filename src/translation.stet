@@ -27,27 +27,35 @@ pub spec fn ids_of(graph: Graph, names: [Text]) -> [Size] {
 // Some failures, by id and by name.
 pub spec data Failures { ids: List<Size>, names: List<Text> }
 
-pub spec fn have_the_same_outages(graph: Graph, tree: Tree) -> Bool {
+pub spec fn have_the_same_outages(graph: Graph, tree: Tree, out: [Text]) -> Bool {
   opaque
-  every failures: Failures { agree_on(graph, tree, failures) }
+  every failures: Failures { agree_on(graph, tree, out, failures) }
 }
 
-pub spec fn agree_on(graph: Graph, tree: Tree, failures: Failures) -> Bool {
+pub spec fn agree_on(graph: Graph, tree: Tree, out: [Text], failures: Failures) -> Bool {
   if are_same_events(graph, failures.ids, failures.names) {
-    meaning.causes_top(graph, failures.ids) == written.causes_top(tree, failures.names)
+    meaning.causes_top(graph, failures.ids) == written.causes_top(tree, out + failures.names)
   }
 }
 
-pub proof fn same_top(graph: Graph, tree: Tree, ids: [Size], names: [Text]) {
-  require graph.describes(tree) and are_same_events(graph, ids, names)
-  claim meaning.causes_top(graph, ids) == written.causes_top(tree, names)
+pub proof fn same_top(graph: Graph, tree: Tree, out: [Text], ids: [Size], names: [Text]) {
+  require graph.describes(tree, out) and are_same_events(graph, ids, names)
+  claim meaning.causes_top(graph, ids) == written.causes_top(tree, out + names)
+}
+
+pub proof fn something_has_to_fail(graph: Graph, tree: Tree, out: [Text]) {
+  require graph.describes(tree, out)
+  claim not written.causes_top(tree, out)
+
+  same_top(graph, tree, out, [], [])
+  meaning.nothing_happens_by_itself(graph, graph.nodes.size - 1)
 }
 
 pub proof fn the_gates_are_enough(graph: Graph, tree: Tree) {
   require graph.has_gates_of(tree) and tree.groups.is_empty()
-  claim graph.describes(tree)
+  claim graph.describes(tree, [])
 
-  prove every failures: Failures { agree_on(graph, tree, failures) } by {
+  prove every failures: Failures { agree_on(graph, tree, [], failures) } by {
     if are_same_events(graph, failures.ids, failures.names) {
       same_gates(graph, tree, failures.ids, failures.names)
     }
@@ -91,22 +99,34 @@ pub spec fn are_names_of(graph: Graph, members: [Size], names: [Text]) -> Bool {
     and is_permutation(names, members.map(member => graph.events[member].name))
 }
 
-pub proof fn names_are_same_events(graph: Graph, tree: Tree, members: [Size], names: [Text]) {
-  require graph.describes(tree) and are_names_of(graph, members, names)
+pub proof fn names_are_same_events(
+  graph: Graph,
+  tree: Tree,
+  out: [Text],
+  members: [Size],
+  names: [Text],
+) {
+  require graph.describes(tree, out) and are_names_of(graph, members, names)
   claim are_same_events(graph, members, names)
   claim every name in names {
     any member in members { graph.events[member].name == name }
   }
 }
 
-pub proof fn minimal_by_name(graph: Graph, tree: Tree, members: [Size], names: [Text]) {
-  require graph.describes(tree) and are_names_of(graph, members, names)
+pub proof fn minimal_by_name(
+  graph: Graph,
+  tree: Tree,
+  out: [Text],
+  members: [Size],
+  names: [Text],
+) {
+  require graph.describes(tree, out) and are_names_of(graph, members, names)
   require meaning.is_minimal_cut(graph, members)
-  claim written.is_minimal_cut(tree, names)
+  claim written.is_minimal_cut(tree, out, names)
 
-  same_top(graph, tree, members, names)
+  same_top(graph, tree, out, members, names)
   prove every others: List<Text> {
-    if others.all(other => names.has(other)) and written.causes_top(tree, others) {
+    if others.all(other => names.has(other)) and written.causes_top(tree, out + others) {
       names.all(name => others.has(name))
     }
   } by {

@@ -14,6 +14,19 @@ pub spec fn has_fault(tree: Tree, name: Text, reason: Reason) -> Bool {
   has_basic_fault(tree, name, reason) or has_fault_in_groups(tree, name, reason)
 }
 
+pub spec fn are_basic_events(tree: Tree, names: [Text]) -> Bool {
+  every name in names { tree.events.any(event => event.name == name) }
+}
+
+// The name is said to be out of service, and isn't a basic event.
+pub spec fn is_wrongly_out(tree: Tree, out: [Text], name: Text, reason: Reason) -> Bool {
+  out.has(name) and not are_basic_events(tree, [name]) and match reason {
+    :gate_out_of_service => tree.gates.any(gate => gate.name == name)
+    :undefined => not names_in(tree).has(name)
+    else => false
+  }
+}
+
 pub spec fn has_no_basic_fault(tree: Tree) -> Bool {
   every name: Text {
     every reason: Reason { not has_basic_fault(tree, name, reason) }

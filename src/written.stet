@@ -33,6 +33,13 @@ pub spec fn failures_in(tree: Tree) -> [Text] {
   tree.events.map(event => event.name) + joints_in(tree).map(joint => joint.name)
 }
 
+// Those that have yet to happen, while the parts in `out` are out of service.
+pub spec fn failures_left(tree: Tree, out: [Text]) -> [Text] {
+  claim if out.is_empty() { result == failures_in(tree) }
+
+  failures_in(tree).filter(name => not out.has(name))
+}
+
 // An event fails alone, or with a joint failure that includes it.
 pub spec fn has_failed(tree: Tree, failed: [Text], event: Text) -> Bool {
   failed.has(event)
@@ -69,14 +76,14 @@ pub spec fn causes_top(tree: Tree, failed: [Text]) -> Bool {
   happens(tree, failed, tree.top, tree.gates.size)
 }
 
-// The members are different failures that together cause the top event, and no part of them does,
-// however many members it leaves out.
-pub spec fn is_minimal_cut(tree: Tree, members: [Text]) -> Bool {
-  members.all(member => failures_in(tree).has(member))
+// Given that the parts in `out` have failed, the members are other, different failures that
+// together cause the top event, and no part of them does, however many members it leaves out.
+pub spec fn is_minimal_cut(tree: Tree, out: [Text], members: [Text]) -> Bool {
+  members.all(member => failures_left(tree, out).has(member))
     and members.all_distinct(member => member)
-    and causes_top(tree, members)
+    and causes_top(tree, out + members)
     and every others: List<Text> {
-      if others.all(other => members.has(other)) and causes_top(tree, others) {
+      if others.all(other => members.has(other)) and causes_top(tree, out + others) {
         members.all(member => others.has(member))
       }
     }

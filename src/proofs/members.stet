@@ -186,14 +186,14 @@ proof fn or_gates_are_members(
   require with_gates.events.map(event => event.name)
     == tree.events.map(event => event.name) + joints.map(joint => joint.name)
   require are_joints_by_event(tree, joints, others) and acts_through(graph, with_gates, others)
-  claim with_gates.describes(tree)
+  claim with_gates.describes(tree, [])
 
   prove every id, event in with_gates.events {
     event.name == all_names_in(tree)[if id < tree.events.size { id } else { id + tree.gates.size }]
   }
 
   prove every failures: translation.Failures {
-    translation.agree_on(with_gates, tree, failures)
+    translation.agree_on(with_gates, tree, [], failures)
   } by {
     if translation.are_same_events(with_gates, failures.ids, failures.names) {
       down =
