@@ -174,6 +174,8 @@ pub fn analyze(tree: Tree, options: Options = Options {}) -> Analysis fails Inva
     options.order,
     reached,
   )
+
+  // A list of minimal cut sets that explains every outage has them all, in any order.
   proof sorting_loses_no_set(tree, out, listed, sets_in(analysis))
   analysis
 }
@@ -195,7 +197,6 @@ fn already_failed(tree: Tree, graph: Graph, options: Options) -> Analysis {
   }
 
   causes = in_service(graph.events.map(event => event.name), options.out_of_service)
-  prove causes == written.failures_left(tree, out)
   reduction = Bounds { low: 0.0, high: 0.0 }
   var found = Report<Bounds> {
     probability: Bounds { low: 1.0, high: 1.0 },

@@ -53,7 +53,6 @@ pub fn Graph.given(self, out: [Text]) -> Graph? {
     gate = @nodes[id]
     inputs = gate.inputs.filter_map(input => new_ids[input])
     needed = gate.needed - (gate.inputs.size - inputs.size)
-    prove inputs == inputs_left(gate.inputs, new_ids)
     spec before = (nodes, new_ids)
     if needed <= 0 {
       new_ids.push(none)

@@ -188,10 +188,6 @@ proof fn or_gates_are_members(
   require are_joints_by_event(tree, joints, others) and acts_through(graph, with_gates, others)
   claim with_gates.describes(tree, [])
 
-  prove every id, event in with_gates.events {
-    event.name == all_names_in(tree)[if id < tree.events.size { id } else { id + tree.gates.size }]
-  }
-
   prove every failures: translation.Failures {
     translation.agree_on(with_gates, tree, [], failures)
   } by {

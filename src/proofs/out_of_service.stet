@@ -56,6 +56,7 @@ spec fn inputs_left(inputs: [Size], new_ids: [Size?]) -> [Size] {
   inputs.filter_map(input => if input < new_ids.size { new_ids[input] } else { none })
 }
 
+// Numbering another gate leaves the earlier ones as they were.
 proof fn one_more_gate(
   graph: Graph,
   events: Int,
@@ -69,26 +70,10 @@ proof fn one_more_gate(
   require more_nodes.size >= nodes.size and more_nodes[..nodes.size] == nodes
   claim every id in graph.events.size..=new_ids.size {
     inputs_left(graph.nodes[id].inputs, more_ids) == inputs_left(graph.nodes[id].inputs, new_ids)
-  } by {
-    later_ids_change_no_inputs(graph.nodes[id].inputs, new_ids, more_ids)
   }
 
   claim every id in graph.events.size..new_ids.size {
     is_gate_left(graph, events, more_nodes, more_ids, id)
-  } by {
-    prove is_gate_left(graph, events, nodes, new_ids, id)
-    later_ids_change_no_inputs(graph.nodes[id].inputs, new_ids, more_ids)
-  }
-}
-
-proof fn later_ids_change_no_inputs(inputs: [Size], new_ids: [Size?], more_ids: [Size?]) {
-  require new_ids.size <= more_ids.size
-  require every input in inputs { input < new_ids.size and more_ids[input] == new_ids[input] }
-  claim inputs_left(inputs, more_ids) == inputs_left(inputs, new_ids)
-  decreases inputs.size
-
-  if inputs.size > 0 {
-    later_ids_change_no_inputs(inputs[..inputs.size - 1], new_ids, more_ids)
   }
 }
 
@@ -194,7 +179,6 @@ proof fn reducing_keeps_a_node(
     }
 
     failures_are_counted(graph, all, id, inputs)
-    failures_are_counted(rest, failures.ids, at, rest.nodes[at].inputs)
     kept_inputs_are_counted(graph, all, rest, failures.ids, new_ids, inputs)
   }
 }
@@ -240,13 +224,13 @@ pub proof fn only_the_rest_has_to_fail(graph: Graph, tree: Tree, out: [Text], re
   translation.same_top(graph, tree, [], translation.ids_of(graph, out), out)
   if rest is some(left) {
     names_left_are_distinct(graph.events.map(event => event.name), out)
-    prove left.events.map(event => event.name).all_distinct(name => name)
-    prove every at, event in left.events { left.events.map(each => each.name)[at] == event.name }
+
+    // What's left acts as the whole graph does with `out` failed too, and that acts as the tree
+    // does.
     prove every failures: translation.Failures {
       translation.agree_on(left, tree, out, failures)
     } by {
       names = out + failures.names
-      prove acts_with(graph, out, left, failures)
       translation.same_top(graph, tree, [], translation.ids_of(graph, names), names)
     }
   }
