@@ -85,6 +85,44 @@ In the result, a member's name stands for its lone failure. The joint failure of
 
 A group is refused for too few members, a repeated one, one that's a gate, unequal probabilities, a bad factor, a wrong number of factors, or several factors with over 8 members. An event is refused if it's in two groups. Groups and joint failures share the names of events and gates, but count as undefined if they're used as an input, a member or the top.
 
+## Parts out of service
+To see the risk while some parts are away, name those basic events in the option `out_of_service`. Each counts as having failed already, wherever it appears.
+
+```stet
+import risk/faulttree { Event, Gate, Options, Tree, analyze }
+
+fn main() {
+  tree = Tree {
+    top: "outage",
+    gates: [
+      Gate.any_of("outage", ["no flow", "no power"]),
+      Gate.all_of("no flow", ["pump a", "pump b"]),
+      Gate.all_of("no power", ["mains", "diesel"]),
+    ],
+    events: [Event("pump a", 0.01), Event("pump b", 0.02), Event("mains", 0.1), Event("diesel", 0.3)],
+  }
+
+  match analyze(tree, Options { out_of_service: ["pump a"] }) {
+    :complete(report) => {
+      Console.print("probability {report.probability.to_fixed(4)}")
+      for set in report.cut_sets { Console.print("caused by {set.events.join(" and ")}") }
+    }
+    :cut_short(report, limits) => Console.print("probability {report.probability}, at {limits}")
+  }
+}
+```
+```text
+probability 0.0494
+caused by pump b
+caused by diesel and mains
+```
+
+The probability and the reductions are those that hold while the parts are out. The sets say what else has to fail, and their sizes, probabilities and order go by the members that they list. A part that's out is in no set, and isn't ranked. A group's member may be out: the other members keep their probabilities, and all of the group's joint failures keep their names and probabilities.
+
+**If the parts that are out cause the top event by themselves,** the probability is 1, every reduction is 0, and the only set is one with no members. The ranking is empty if no cause is left.
+
+The names may be in any order, be repeated, or not be under the top. The tree still has to be valid as written. A gate's name is refused with `:gate_out_of_service`. Any other that isn't a basic event is `:undefined`, including a group's or a joint failure's.
+
 ## Limits
 Some small trees have billions of sets, and heavy sharing can make the exact answer too costly. To change the limits, import `Options`, and call `analyze(tree, Options { max_sets: 100 })`.
 
@@ -96,7 +134,7 @@ Some small trees have billions of sets, and heavy sharing can make the exact ans
 
 If a limit is reached, the result is `:cut_short`, and names it. The probability and each reduction are then `Bounds { low, high }`, and no reduction's high bound is above the probability's. Every set that's listed is still a minimal cut set, but others may be missing.
 
-**`report.complete_up_to` says which sizes to trust.** Every minimal cut set of that many events or fewer is listed, so 2 means that every single and double failure was found. It's 0 if nothing can be said, and in a complete result it's the number of events, counting joint failures. If only `max_sets` was reached, it's one less than the size of the smallest set that was left out. After `max_steps` it may understate.
+**`report.complete_up_to` says which sizes to trust.** Every minimal cut set of that many events or fewer is listed, so 2 means that every single and double failure was found. It's 0 if nothing can be said, and in a complete result it's the number of causes that are ranked. If only `max_sets` was reached, it's one less than the size of the smallest set that was left out, or 0 if that's the empty set. After `max_steps` it may understate.
 
 **Small sets are sought however unlikely they are,** under `:smallest_first`. If the first two stages leave sets unfound, the third looks for every single failure, then every pair and so on, until its steps run out. They're listed before the larger sets that were found. No size is promised: the default `max_steps` finds every pair of a grid of 100 by 100 events, but only the single failures of one of 300 by 300. Under `:likeliest_first` there's no such search, so the size is often lower.
 
@@ -120,6 +158,7 @@ Probabilities and bounds are F64s, and hold up to rounding. A reduction below ab
 |-|-|
 | graph.stet, ordering.stet | Check the tree, and number its gates and events. |
 | common_cause.stet, members.stet | Check the groups, divide their failures, and put an or gate in each member's place. |
+| out_of_service.stet | Checks the names that are out of service, and reduces the gates to what else has to fail. |
 | branches.stet, independence.stet | Separate out the self-contained branches, and check that they are. |
 | grouping.stet | Puts a gate's inputs in groups, by the causes that they share. |
 | logic.stet | Splits each branch on its causes, into a binary decision diagram. |
@@ -135,15 +174,16 @@ Probabilities and bounds are F64s, and hold up to rounding. A reduction below ab
 | meaning.stet, translation.stet, proofs/ | Hold the rest of the proofs. |
 
 ## What's proved, and what's tested
-**Proved** of `analyze`, for a tree of any size, by its own names, gates and groups:
-- A tree is refused only if it has one of the faults above, and one that has any never gets an answer. The refusal names a fault that's really there. Checking a tree always ends, and never panics.
+**Proved** of `analyze`, for a tree of any size, by its own names, gates and groups, and with any parts out of service:
+- A tree is refused only if it has one of the faults above, or a name that's out of service isn't a basic event, and then it never gets an answer. The refusal names a fault that's really there. Checking a tree and those names always ends, and never panics.
 - A `:complete` result has every minimal cut set. So the top event never happens unless all of some listed set has failed, and a result that lacks a set always says that it was cut short. No check could see that a set is missing, so this is proved of the search itself, though the proof draws on the checks below.
 - A result that was cut short names a limit. The list is never longer than `max_sets`, and that limit is only named if the list is full.
-- Each event, joint failure and group is ranked exactly once, and each set's members are in order of name.
+- A part that's out is in no set, and isn't ranked. Every other event, and each joint failure and group, is ranked exactly once. Each set's members are in order of name.
+- If the parts that are out cause the top event by themselves, its probability is given as 1.
 - The top event's probability, or each of its bounds, is a number from 0 to 1, and the bounds don't cross. In a result that was cut short, no reduction's high bound is above the top event's.
 
 **Checked on every call,** by checks that are proved to let nothing wrong through. A failure would be a panic, and not a wrong answer.
-- Each listed set is made of different events that together cause the top event, and no part of it does. This is carried through to the names that you get back.
+- Each listed set is made of different events that together cause the top event, given the parts that are out, and no part of it does. This is carried through to the names that you get back.
 - No set is listed twice.
 - No event is under two of the parts that a branch treats as independent.
 
@@ -153,10 +193,10 @@ Probabilities and bounds are F64s, and hold up to rounding. A reduction below ab
 
 **Only tested:**
 - the value of the probability, of each set's probability and of each reduction, a cause's or a group's, and that the true values are within their bounds
-- how a member's probability is divided among its lone and joint failures
+- how a member's probability is divided among its lone and joint failures, and that taking parts out leaves the other probabilities as they are
 - that no set up to the size of `complete_up_to` is missing from a result that was cut short, and that small sets are found
 - the order of the sets and of the rankings, and which sets `max_sets` keeps
 - that `max_sets` leaves the probability and the rankings exact
 - that `max_steps` limits the work, and that an easy tree is solved within it. The proofs would allow every result to be cut short, with no sets and bounds of 0 and 1.
 
-Generated trees of up to nine events are compared with a model that tries every combination of failures, at limits from 0 up. Those of up to 60 events, with a few of them shared, are compared with a second model. Those of up to 30 with any amount of sharing have to obey the law of total probability for each event. Larger trees, up to 100,000 events wide or gates deep, are compared with formulas. Generated trees of 1,000 units on a few shared supplies have to be solved in 40 steps a gate. Those whose inputs fall into groups may take at most twice the steps when they're shuffled. Generated or gates that are too hard have to be bounded by their inputs, and generated easy branches have to stay exact beside hard ones. Generated hard trees with very rare events have to list every pair. Generated trees with common-cause groups are compared with the same trees written out by hand, and each group's reduction with such a tree whose joint failures never happen.
+Generated trees of up to nine events are compared with a model that tries every combination of failures, at limits from 0 up. Those of up to 60 events, with a few of them shared, are compared with a second model. Those of up to 30 with any amount of sharing have to obey the law of total probability for each event. Larger trees, up to 100,000 events wide or gates deep, are compared with formulas. Generated trees of 1,000 units on a few shared supplies have to be solved in 40 steps a gate. Those whose inputs fall into groups may take at most twice the steps when they're shuffled. Generated or gates that are too hard have to be bounded by their inputs, and generated easy branches have to stay exact beside hard ones. Generated hard trees with very rare events have to list every pair. Generated trees with common-cause groups are compared with the same trees written out by hand, and each group's reduction with such a tree whose joint failures never happen. Generated trees with parts out of service are compared with the first model, and larger ones with the same trees written out by hand, with those parts at a probability of 1.
