@@ -140,7 +140,7 @@ If a limit is reached, the result is `:cut_short`, and names it. The probability
 
 **The bounds hold, but nothing promises that they're close,** even when every failure is rare, so look at both. They can be as wide as 0 to 1, and more steps may not narrow them. test/racks.stet has 300 services on 100 shared racks, and no failure likelier than 0.002. The loss of any service has a probability of about 0.0124, and is bounded by 0.011 and 0.042. Causes whose bounds overlap may be ranked in the wrong order.
 
-**An or gate that's too hard** is bounded no lower than its likeliest input, and no higher than the sum of its inputs, if it's the top or the head of any self-contained branch. Each input is solved as a tree of its own, and together they have half of what's left of the second stage. That's half of `max_steps` if nothing else was left unsolved, and never less than an eighth. Several such gates share it.
+**An or gate that's too hard** is bounded no lower than its likeliest input, and no higher than the sum of its inputs, if it's the top or the head of any self-contained branch, and all of its inputs can be solved. One hard input can spoil both bounds. Each input is solved as a tree of its own, and together they have half of what's left of the second stage. That's half of `max_steps` if nothing else was left unsolved, and never less than an eighth. Several such gates share it.
 
 **The written order** hardly matters where a gate's inputs fall into groups that share nothing, or only one supply, as servers do with their racks. The groups are found for you, and so are such groups within them. That's the limit, and the best order of every tree isn't sought:
 - Inputs that no one cause divides keep their written order, with the simpler ones first. That includes a grid, and racks that all share two separate supplies. List those that share a cause together.
@@ -175,28 +175,29 @@ Probabilities and bounds are F64s, and hold up to rounding. A reduction below ab
 
 ## What's proved, and what's tested
 **Proved** of `analyze`, for a tree of any size, by its own names, gates and groups, and with any parts out of service:
-- A tree is refused only if it has one of the faults above, or a name that's out of service isn't a basic event, and then it never gets an answer. The refusal names a fault that's really there. Checking a tree and those names always ends, and never panics.
-- A `:complete` result has every minimal cut set. So the top event never happens unless all of some listed set has failed, and a result that lacks a set always says that it was cut short. No check could see that a set is missing, so this is proved of the search itself, though the proof draws on the checks below.
+- A tree is refused if it has one of the faults above, or if a name that's out of service isn't a basic event. Nothing else is refused, and the refusal names a fault that's really there. Checking a tree and those names always ends, and never panics.
+- A `:complete` result has every minimal cut set. So the top event never happens unless all of some listed set has failed, and a result that lacks a set always says that it was cut short.
 - A result that was cut short names a limit. The list is never longer than `max_sets`, and that limit is only named if the list is full.
 - A part that's out is in no set, and isn't ranked. Every other event, and each joint failure and group, is ranked exactly once. Each set's members are in order of name.
 - If the parts that are out cause the top event by themselves, its probability is given as 1.
 - The top event's probability, or each of its bounds, is a number from 0 to 1, and the bounds don't cross. In a result that was cut short, no reduction's high bound is above the top event's.
 
 **Checked on every call,** by checks that are proved to let nothing wrong through. A failure would be a panic, and not a wrong answer.
-- Each listed set is made of different events that together cause the top event, given the parts that are out, and no part of it does. This is carried through to the names that you get back.
+- Each listed set causes the top event, given the parts that are out. No member is repeated, and none can be left out.
 - No set is listed twice.
-- No event is under two of the parts that a branch treats as independent.
+- Branches that are treated as independent share no event.
 
 **Where the proofs stop:**
-- They stop short of the arithmetic. It's proved that the diagrams which the solver hands to it agree with the gates for every combination of failures, except on the paths that they give up, and that no path asks about the same part twice. With the last check above, that's what makes a shared cause one event. It's also proved that the solver only calls its work complete if no path was given up. Everything from those diagrams to the numbers in the result is only tested, and so is bounding an or gate by its inputs.
+- They stop short of the arithmetic. The numbers are worked out from decision diagrams. It's proved that those agree with your gates wherever the work wasn't cut short, and treat a shared cause as one event. Getting from the diagrams to the numbers is only tested, and so is bounding an or gate by its inputs.
 - They're about calls that return. That a valid tree's analysis ends, and doesn't panic, is only tested.
 
 **Only tested:**
 - the value of the probability, of each set's probability and of each reduction, a cause's or a group's, and that the true values are within their bounds
+- that those numbers count a shared cause once, and are exact in a `:complete` result
 - how a member's probability is divided among its lone and joint failures, and that taking parts out leaves the other probabilities as they are
 - that no set up to the size of `complete_up_to` is missing from a result that was cut short, and that small sets are found
 - the order of the sets and of the rankings, and which sets `max_sets` keeps
 - that `max_sets` leaves the probability and the rankings exact
-- that `max_steps` limits the work, and that an easy tree is solved within it. The proofs would allow every result to be cut short, with no sets and bounds of 0 and 1.
+- that `max_steps` limits the work, and that an easy tree is solved within it. The proofs would allow almost every result to be cut short, with no sets and bounds of 0 and 1.
 
 Generated trees of up to nine events are compared with a model that tries every combination of failures, at limits from 0 up. Those of up to 60 events, with a few of them shared, are compared with a second model. Those of up to 30 with any amount of sharing have to obey the law of total probability for each event. Larger trees, up to 100,000 events wide or gates deep, are compared with formulas. Generated trees of 1,000 units on a few shared supplies have to be solved in 40 steps a gate. Those whose inputs fall into groups may take at most twice the steps when they're shuffled. Generated or gates that are too hard have to be bounded by their inputs, and generated easy branches have to stay exact beside hard ones. Generated hard trees with very rare events have to list every pair. Generated trees with common-cause groups are compared with the same trees written out by hand, and each group's reduction with such a tree whose joint failures never happen. Generated trees with parts out of service are compared with the first model, and larger ones with the same trees written out by hand, with those parts at a probability of 1.
