@@ -37,3 +37,34 @@ These aren't bugs. Each of the first six says that it was cut short, but gives l
 
 ### What's called proved
 Each thing that README.md calls proved has a claim that says as much. But its words on the diagrams could be read as a proof that the probability counts a shared cause once, and that a `:complete` result's numbers are exact. No claim gives a number's value, apart from the probability of 1 above. For example, none would notice if the stage that ranks groups ran out and no limit was named. README.md now lists both as only tested.
+
+## 2027-01-08, a second review, at b3efa6e
+I looked where the review above didn't, and found no wrong set, probability, reduction or bound, and no panic. I found two more kinds of easy tree that are cut short. The code hasn't changed since that review, so its bugs and gaps are still open. Figures are at the default limits.
+
+### What I tried
+- About 10,000 generated plants of 14 to 302 events, in 219,000 analyses, against a separate model with 80 digits. They had groups and parts out of service, and a third of the analyses ran out of steps. Besides the numbers and the sets, I checked their order, which sets `max_sets` keeps, and `complete_up_to`, in both orders.
+- README.md's promises on an easy branch beside a hard one, and on an or gate that's too hard, with about 2,600 generated trees each. Both held.
+- Racks within zones within regions, up to ten levels, with one supply at each level and servers of different sizes. Shuffling them never took more than about twice the steps.
+- About 5,700 trees with nothing out and no groups, at three limits. Every answer was the same as at 0f39c2d, before the last ticket.
+- The package as another program gets it, by `stet add`. README.md's three examples print what it shows, the demos of 80a255c and 0f39c2d still run, and a caller can be released.
+- Lines, rings and racks whose parts differ in size, groups of eight, hundreds of hard branches, 400,000 repeated inputs, long names and a million events. The slowest took 17 s, and the largest 1 GB.
+- I read ordering.stet, which the last review left out, and the claims' definitions of a valid tree, a minimal cut set and a whole list. They say what README.md does.
+
+### Bugs
+**1. Taking four parts out of service makes an easy line too hard, though setting them to 1 doesn't.**
+- *Input:* events `s0` to `s999`, at 0.01. For each i from 0 to 996, `w i` is an and gate of the four from `s i` on. The top is an or gate over those gates, in order. So the line is lost if any four stations in a row are. Put `s100`, `s300`, `s500` and `s700` out of service.
+- *Right answer:* `:complete`, with 989 sets and a probability of 0.0000255121. With nothing out, the tree is complete in under 0.01 s. So it is with those four at a probability of 1, which is the habit that the option was meant to replace. Taking them out only leaves less to solve.
+- *What it did:* `:cut_short` at `:max_steps`, after 2.6 s and 650 MB, with all the sets and tight bounds. With one part out it takes 0.01 s, and with three 0.3 s.
+- *With more parts out, the number is lost too.* With every twentieth from `s10` out, the bounds are 0.000126 and 0.000208, for 0.0002053747. With those 50 at a probability of 1, it's still exact in under 0.01 s.
+
+**2. Racks on two feeds are cut short if their servers differ, even when they're listed rack by rack.** Unlike the first bug of the review above, these racks have no gates of their own over the feeds alone, and it's the same at 80a255c.
+- *Input:* events `feed a` and `feed b`, at 0.001. For each of 20 racks j, `down j` is an or gate of `rack j` (0.001) and the two feeds. `A j` is an and gate of `a j` and `down j`, and `B j` is an and gate of `b j`, `down j` and `c j`, with those three events at 0.01. The top is an or gate over `A 0`, `B 0`, `A 1`, `B 1` and so on.
+- *Right answer:* `:complete`, with 120 sets and a probability of 0.0005688278. For racks that share two supplies, README.md says to list those that share a cause together, and this does. If each `A j` just names `a j` twice, which means the same, it's complete within 1,600 steps. README.md does add "with the simpler ones first", but a reader wouldn't take from that that its advice fails unless the servers are alike.
+- *What it did:* `:cut_short` at `:max_steps`, after 2 s, with all the sets and tight bounds. The steps that it needs double with each rack, and 18 racks are the most that it solves. With 1,000 racks the bounds are 0.0061 and 0.030, for 0.0120270623, which takes 0.2 s with `a j` named twice.
+- *A line has the same trouble.* Take 100 stations, each an or gate of one event at 0.01, or of two at every fifth station. The line is lost if any three in a row are. That's cut short, though it's complete in under 0.01 s with two events at every station.
+
+### Gaps for the owner to decide
+These aren't bugs, and each result says that it was cut short.
+1. **A chain of or gates loses single points of failure from about 3,100 stages.** Each stage is an or gate of the stage before and one event of its own (0.00001). With 3,200 stages, or with 10,000, just 3,134 sets are listed, and `complete_up_to` is 0. The probability is exact. This is like gap 6 above, at a thirtieth of the size.
+2. **A few too many easy branches leave a high bound of 1.** Take an or gate over votes of 4 among 8 events (0.001), each vote's own events in a group with the factors 0.1 and six of 0.5. One vote is complete in 0.01 s. With 100 the probability is exact, but with 200 the bounds are 0.0063 and 1, for 0.0085. README.md warns of this for hard branches, and none of these is hard.
+3. **A call can take longer than README.md's 3 to 8 seconds.** An and gate over 200,000 or gates, each of its own event (0.001) and one of 20 shared ones (0.1), took 10 to 17 s and listed 190 sets.
