@@ -1,7 +1,7 @@
 # Notes
 
 ## Open questions
-- The ticket doesn't say what happens when the parts that are out of service cause the top event by themselves. Nothing else has to fail, so the result has one set with no members, a probability of 1, and reductions of 0. It isn't refused, and its list isn't empty, which would read as if nothing could cause an outage. Is that what you want?
+None.
 
 ## Rules that must always hold
 1. Every listed set causes the top event, and no member can be left out, so none is in it twice.
