@@ -1,0 +1,70 @@
+// Plants that are listed rack by rack or stage by stage, at the default limits.
+import faulttree { Event, Gate, Options, Report, Tree }
+import ./complete { report_on }
+
+// `sets` has the number of sets of each size, from pairs up.
+fn expect_figures(report: Report<F64>, sets: [Int], probability: F64) {
+  expect report.probability.is_near(probability, 5e-11)
+  expect report.cut_sets.size == sets.sum()
+  for at, count in sets {
+    expect report.cut_sets.count(set => set.events.size == at + 2) == count
+  }
+}
+
+// Each rack is down if it fails, or if its own gate `dark(rack)` does.
+fn racks_with_own_gates(racks: Size, servers: Size, dark: fn(Int) -> Gate) -> Tree {
+  var events: List<Event> = [Event("feed a", 0.01), Event("feed b", 0.01)]
+  var gates = List<Gate>(), units = List<Text>()
+  for j in 0..racks {
+    events.push(Event("rack {j}", 0.001))
+    gates.append([dark(j), Gate.any_of("down {j}", ["rack {j}", "dark {j}"])])
+    for i in 0..servers {
+      events.push(Event("server {j}.{i}", 0.01))
+      gates.push(Gate.all_of("unit {j}.{i}", ["server {j}.{i}", "down {j}"]))
+      units.push("unit {j}.{i}")
+    }
+  }
+
+  gates.push(Gate.any_of("top", units))
+  Tree { top: "top", gates, events }
+}
+
+test "racks may each have their own gate over the same two feeds" {
+  (racks, probability) = each((Size(20), 0.0004309878), (Size(1000), 0.0198015257))
+  tree = racks_with_own_gates(racks, 2, j => Gate.all_of("dark {j}", ["feed a", "feed b"]))
+  expect_figures(report_on(tree), [2 * racks, 2 * racks], probability)
+}
+
+test "that may be an or gate" {
+  tree = racks_with_own_gates(20, 2, j => Gate.any_of("dark {j}", ["feed a", "feed b"]))
+  expect_figures(report_on(tree), [120], 0.0069774681)
+}
+
+test "it may be what's left once a rack's battery is out of service" {
+  var tree =
+    racks_with_own_gates(100, 10, j => Gate.all_of("dark {j}", ["feed a", "feed b", "ups {j}"]))
+  tree.events.append(List.filled_by(100, j => Event("ups {j}", 0.1)))
+  report = report_on(tree, Options { out_of_service: List.filled_by(20, j => "ups {j}") })
+  expect_figures(report, [1000, 200, 800], 0.0096095561)
+}
+
+// The top is an or gate over "A 0", "B 0", "A 1" and so on.
+fn any_server(racks: Size, take gates: List<Gate>, take events: List<Event>) -> Tree {
+  gates.push(Gate.any_of("top", List.filled_by(2 * racks, i => "{["A", "B"][i % 2]} {i / 2}")))
+  Tree { top: "top", gates, events }
+}
+
+test "racks may reach their one supply twice" {
+  var events: List<Event> = [Event("power", 0.001)], gates = List<Gate>()
+  for j in 0..24 {
+    events.append([Event("rack {j}", 0.001), Event("a {j}", 0.01), Event("b {j}", 0.01)])
+    gates.append([
+      Gate.any_of("feed {j}", ["power"]),
+      Gate.all_of("x {j}", ["feed {j}", "rack {j}"]),
+      Gate.all_of("A {j}", ["a {j}", "feed {j}", "x {j}"]),
+      Gate.all_of("B {j}", ["b {j}", "rack {j}"]),
+    ])
+  }
+
+  expect_figures(report_on(any_server(24, gates, events)), [24, 24], 0.0002402099)
+}
