@@ -129,25 +129,25 @@ Some small trees have billions of sets, and heavy sharing can make the exact ans
 | Option | Default | What it sets |
 |-|-|-|
 | `max_sets` | 10,000 | The most sets to list. Reaching it leaves the probability and the rankings exact. |
-| `max_steps` | 5,000,000 | The most work in each of five stages: solving exactly, closing in on what's left, ranking groups, seeking small sets, and listing. Using up the default takes about 3 to 8 seconds and 800 MB. |
+| `max_steps` | 5,000,000 | The most work in each of six stages: trying orders to split in, solving exactly, closing in on what's left, ranking groups, seeking small sets, and listing. Using up the default takes about 3 to 8 seconds and 800 MB. |
 | `order` | `:smallest_first` | Which sets come first, and so are kept. The other choice is `:likeliest_first`. |
 
 If a limit is reached, the result is `:cut_short`, and names it. The probability and each reduction are then `Bounds { low, high }`, and no reduction's high bound is above the probability's. Every set that's listed is still a minimal cut set, but others may be missing.
 
 **`report.complete_up_to` says which sizes to trust.** Every minimal cut set of that many events or fewer is listed, so 2 means that every single and double failure was found. It's 0 if nothing can be said, and in a complete result it's the number of causes that are ranked. If only `max_sets` was reached, it's one less than the size of the smallest set that was left out, or 0 if that's the empty set. After `max_steps` it may understate.
 
-**Small sets are sought however unlikely they are,** under `:smallest_first`. If the first two stages leave sets unfound, the third looks for every single failure, then every pair and so on, until its steps run out. They're listed before the larger sets that were found. No size is promised: the default `max_steps` finds every pair of a grid of 100 by 100 events, but only the single failures of one of 300 by 300. Under `:likeliest_first` there's no such search, so the size is often lower.
+**Small sets are sought however unlikely they are,** under `:smallest_first`. If solving and closing in leave sets unfound, a search looks for every single failure, then every pair and so on, until its steps run out. They're listed before the larger sets that were found. No size is promised: the default `max_steps` finds every pair of a grid of 100 by 100 events, but only the single failures of one of 300 by 300. Under `:likeliest_first` there's no such search, so the size is often lower.
 
 **The bounds hold, but nothing promises that they're close,** even when every failure is rare, so look at both. They can be as wide as 0 to 1, and more steps may not narrow them. test/racks.stet has 300 services on 100 shared racks, and no failure likelier than 0.002. The loss of any service has a probability of about 0.0124, and is bounded by 0.011 and 0.042. Causes whose bounds overlap may be ranked in the wrong order.
 
-**An or gate that's too hard** is bounded no lower than its likeliest input, and no higher than the sum of its inputs, if it's the top or the head of any self-contained branch, and all of its inputs can be solved. One hard input can spoil both bounds. Each input is solved as a tree of its own, and together they have half of what's left of the second stage. That's half of `max_steps` if nothing else was left unsolved, and never less than an eighth. Several such gates share it.
+**An or gate that's too hard** is bounded no lower than its likeliest input, and no higher than the sum of its inputs, if it's the top or the head of any self-contained branch, and all of its inputs can be solved. One hard input can spoil both bounds. Each input is solved as a tree of its own, and together they have half of what's left for closing in. That's half of `max_steps` if nothing else was left unsolved, and never less than an eighth. Several such gates share it.
 
 **The written order** hardly matters where a gate's inputs fall into groups that share nothing, or only one supply, as servers do with their racks. The groups are found for you, and so are such groups within them. That's the limit, and the best order of every tree isn't sought:
 - Inputs that no one cause divides keep their written order, with the simpler ones first. That includes a grid, and racks that all share two separate supplies. List those that share a cause together.
 - Groups that are only formed by several gates together, such as a chain of two-input gates, aren't found.
 - Where other gates use the groups' causes too, their order still counts, and the written order is kept if grouping looks worse for them.
 
-**An easy branch keeps its probability beside one hard branch,** whichever is larger or is written first. That's a self-contained branch whose probability is exact within a third of `max_steps`. Finding out that a second branch is hard takes a third of the second stage, which can widen the bounds. With several hard branches, an easy one may be lost: the search for easy ones stops at that second hard one, or after three quarters of the stage. The branches that are left then get equal shares of the remaining steps, and a large easy one among them may only be bounded, as widely as 0 to 1. Analyze it as a top event of its own to get its probability.
+**An easy branch keeps its probability beside one hard branch,** whichever is larger or is written first. That's a self-contained branch whose probability is exact within a third of `max_steps`. Finding out that a second branch is hard takes a third of the stage that closes in, which can widen the bounds. With several hard branches, an easy one may be lost: the search for easy ones stops at that second hard one, or after three quarters of the stage. The branches that are left then get equal shares of the remaining steps, and a large easy one among them may only be bounded, as widely as 0 to 1. Analyze it as a top event of its own to get its probability.
 
 **Groups take as much solving as the or gates that they stand for.** Groups that cross several trains tie those into one branch, whose work grows with the square of the number of groups. For three of four trains, the default `max_steps` solves 600 groups with three factors each, but 1,000 get bounds of 0 and 1. If only the stage that ranks groups runs out, the result names `:max_steps`, the groups that it didn't get to have looser bounds, and all else is as it would have been. A group with one factor needs none of that stage's steps.
 
@@ -161,6 +161,7 @@ Probabilities and bounds are F64s, and hold up to rounding. A reduction below ab
 | out_of_service.stet | Checks the names that are out of service, and reduces the gates to what else has to fail. |
 | branches.stet, independence.stet | Separate out the self-contained branches, and check that they are. |
 | grouping.stet | Puts a gate's inputs in groups, by the causes that they share. |
+| trials.stet | Settles the order that each branch is split in, by trying a few. |
 | logic.stet | Splits each branch on its causes, into a binary decision diagram. |
 | minimal.stet, catalog.stet, listing.stet | Expand the diagrams into minimal sets, and list the first of them. |
 | coverage.stet | Works out the size up to which the list has every set. |

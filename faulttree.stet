@@ -3,7 +3,6 @@
 
 pub module
 
-import ./src/branches { separate }
 import ./src/budget { Budget, OutOfSteps }
 import ./src/catalog
 import ./src/checker { Checker }
@@ -23,6 +22,7 @@ import ./src/small
 import ./src/solver
 import ./src/translation
 import ./src/tree as trees
+import ./src/trials
 import ./src/validity { are_basic_events, has_fault, is_valid, is_wrongly_out }
 import ./src/written
 
@@ -50,9 +50,9 @@ pub data Options {
   // The most sets to list. A tree of a hundred events can have billions. The probability and the
   // ranking don't depend on the list, so this limit leaves them exact.
   max_sets: Size = 10_000,
-  // The most work to do in each of five stages: solving exactly, closing in on what that left
-  // unsolved, ranking groups, seeking small sets, and listing sets. This bounds both time and
-  // memory.
+  // The most work to do in each of six stages: trying orders to split in, solving exactly, closing
+  // in on what that left unsolved, ranking groups, seeking small sets, and listing sets. This
+  // bounds both time and memory.
   max_steps: Size = 5_000_000,
   // The basic events that count as having failed already. The result is about what else has to
   // fail, so these are in no set and aren't ranked.
@@ -134,7 +134,10 @@ pub fn analyze(tree: Tree, options: Options = Options {}) -> Analysis fails Inva
   }
 
   proof translation.something_has_to_fail(graph, tree, out)
-  branches = separate(graph)
+
+  // The other half of this stage is for the inputs of hard or gates.
+  var for_trials = Budget(options.max_steps / 2)
+  branches = trials.branches_of(graph, edit for_trials)
   if not are_self_contained(graph, branches) { panic("only self-contained branches are separated") }
 
   var solution = solver.solve(graph, branches, options.max_steps)

@@ -10,6 +10,8 @@ pub data Branch {
   gates: List<Size>,
   // The events and the heads of smaller branches that those gates use, in the order to split on.
   leaves: List<Size>,
+  // Other orders of those leaves, which are yet to be tried.
+  other_orders: List<List<Size>> = [],
 }
 
 pub fn Branch.head(self) -> Size { @gates[@gates.size - 1] }
@@ -59,6 +61,14 @@ fn Branch.paths_to_leaves(self, graph: Graph) -> List<F64> {
   }
 
   @leaves.map(leaf => counts[leaf])
+}
+
+// Changes to the same branch in another order, unless that looks wider. It's only a guess, so the
+// order that loses is kept to be tried.
+fn Branch.prefer(edit self, take other: Branch, graph: Graph) {
+  // A difference of one is too small to tell by.
+  if other.width(graph) <= @width(graph) + 1 { swap(edit self, edit other) }
+  @other_orders.push(other.leaves)
 }
 
 // Roughly the most that a diagram has to remember at once. Between a gate and an input, that's the
@@ -152,9 +162,10 @@ fn Walker.branch_at(edit self, head: Size) -> Branch {
   if orders.is_empty() { return as_written }
   (grouped, _) = @walk(head, orders)
 
-  // Grouping one gate's inputs can part leaves that other gates need together. A difference of one
-  // is too small to tell by.
-  if grouped.width(@graph) > as_written.width(@graph) + 1 { as_written } else { grouped }
+  // Grouping one gate's inputs can part leaves that other gates need together.
+  var branch = as_written
+  branch.prefer(grouped, @graph)
+  branch
 }
 
 // `orders` has the inputs of the gates that are to be taken in an order of their own. This also

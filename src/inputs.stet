@@ -1,6 +1,6 @@
 // Solves the inputs of an or gate that heads a hard branch, so that they can bound it. Each is
 // taken as a tree of its own, since an input that's easy alone can be hard in its branch's order.
-import ./branches { Branch, separate }
+import ./branches { Branch }
 import ./budget { Budget }
 import ./diagram { Diagram }
 import ./graph { Graph }
@@ -8,14 +8,15 @@ import ./independence { are_self_contained }
 import ./logic { Cutoff }
 import ./probability { Estimates }
 import ./report { Bounds }
+import ./trials
 
 // The inputs that have been solved so far, by gate. Those that are leaves need no solving.
-pub type SolvedInputs { gates: Map<Size, Solved> = Map() }
+pub type SolvedInputs { gates: Map<Size, Solved> = Map(), for_trials: Budget }
 
 // `leaves` has the node of the whole tree that each of the graph's events stands for.
 data Solved { graph: Graph, leaves: List<Size>, branches: List<Branch>, diagrams: List<Diagram> }
 
-pub fn SolvedInputs.new() -> SolvedInputs { SolvedInputs {} }
+pub fn SolvedInputs.new(take for_trials: Budget) -> SolvedInputs { SolvedInputs { for_trials } }
 
 // If the steps run out, another call carries on from the input that this one was at.
 pub fn SolvedInputs.solve(edit self, graph: Graph, branch: Branch, edit budget: Budget) {
@@ -24,7 +25,7 @@ pub fn SolvedInputs.solve(edit self, graph: Graph, branch: Branch, edit budget: 
     if is_leaf.has(input) or @gates.has(input) { continue }
 
     (part, leaves) = graph.part(input, is_leaf)
-    branches = separate(part)
+    branches = trials.branches_of(part, edit @for_trials)
     if not are_self_contained(part, branches) {
       panic("only self-contained branches are separated")
     }

@@ -41,7 +41,7 @@ pub fn solve(graph: Graph, branches: [Branch], max_steps: Size) -> Solution {
   var exact_pass = Budget(max_steps), budget = Budget(max_steps)
   var attempts = solve_exactly(graph, branches, by_size, edit exact_pass)
   solve_the_starved(graph, branches, by_size, edit attempts, edit budget)
-  inputs = solve_inputs(graph, branches, attempts, edit budget)
+  inputs = solve_inputs(graph, branches, attempts, Budget(max_steps / 2), edit budget)
 
   // Expanding has what the exact pass left, or else half of what the approximate one has.
   if exact_pass.steps_left >= budget.steps_left / 2 {
@@ -178,9 +178,10 @@ fn solve_inputs(
   graph: Graph,
   branches: [Branch],
   attempts: [Attempt],
+  take for_trials: Budget,
   edit budget: Budget,
 ) -> SolvedInputs {
-  var inputs = SolvedInputs(), half = budget.lend(budget.steps_left / 2)
+  var inputs = SolvedInputs(for_trials), half = budget.lend(budget.steps_left / 2)
   hard = positions(branches).filter(at => attempts[at].needs_inputs(graph, branches[at]))
   _ = half.share_among(hard, (at, edit share) => inputs.solve(graph, branches[at], edit share))
   budget.take_back(half)

@@ -1,6 +1,8 @@
 // A plant that's listed rack by rack or stage by stage is easy, however it's worded.
-import faulttree { Options, Tree, analyze }
+import faulttree { Bounds, Gate, Options, Tree, analyze }
+import ./larger { probability_of, report_on }
 import ./plant_samples
+import ./samples
 
 // The sets aren't listed, so only the solver can run out of steps.
 fn is_solved(tree: Tree, options: Options) -> Bool {
@@ -9,8 +11,10 @@ fn is_solved(tree: Tree, options: Options) -> Bool {
 }
 
 // The default limit has this many steps for each input in a plant of 1,000 small racks.
+fn limit_for(tree: Tree) -> Size { 500 * tree.gates.sum(gate => gate.inputs.size) }
+
 fn expect_to_be_easy(tree: Tree) {
-  expect is_solved(tree, Options { max_steps: 500 * tree.gates.sum(gate => gate.inputs.size) })
+  expect is_solved(tree, Options { max_steps: limit_for(tree) })
 }
 
 test "racks of like servers are easy, however they reach their feeds" (seed: Int) {
@@ -19,4 +23,43 @@ test "racks of like servers are easy, however they reach their feeds" (seed: Int
 
 test "racks on one supply are easy, however their servers reach it" (seed: Int) {
   expect_to_be_easy(plant_samples.racks(seed, 1, servers_differ: true))
+}
+
+// To within a quarter, the lowest limit at which the tree is solved.
+fn lowest_limit(tree: Tree) -> Size {
+  var max_steps: Size = 20
+  while not is_solved(tree, Options { max_steps }) {
+    expect max_steps < 5_000_000
+    max_steps += max_steps / 4
+  }
+
+  max_steps
+}
+
+test "a plant keeps its probability beside a hard branch, of one piece or of many" {
+  plant = plant_samples.racks(each(0..4), 2, servers_differ: false)
+  (pieces, side) = each((Size(1), Size(30)), (Size(200), Size(4)))
+  hard = samples.side_by_side(:any_of, List.filled(pieces, samples.disk_grid(side, 0.0)))
+
+  truth = probability_of(plant)
+  found = report_on(samples.side_by_side(:any_of, [hard, plant]), 3 * lowest_limit(plant))
+  expect found.probability.low.is_near(truth, 1e-12 * truth)
+}
+
+test "a hard or gate is bounded by its inputs when one of them is a plant" {
+  plant = plant_samples.racks(each(0..4), 2, servers_differ: false)
+
+  // The grid's rows and columns are each easy, and never fail. A feed ties them to the plant.
+  var grid = samples.disk_grid(20, 0.0)
+  grid.gates[0].inputs.push(plant.events[0].name)
+  top = Gate.any_of("top", [plant.top] + grid.gates[grid.gates.size - 1].inputs)
+  tree = Tree {
+    top: "top",
+    gates: plant.gates + grid.gates + [top],
+    events: plant.events + grid.events,
+  }
+
+  truth = probability_of(plant)
+  Bounds { low, high } = report_on(tree, 100_000).probability
+  expect low.is_near(truth, 1e-12 * truth) and high.is_near(truth, 1e-12 * truth)
 }

@@ -1,0 +1,91 @@
+// Settles the order that each branch is split in, by trying a few. The same branch can be easy in
+// one order and far too hard in another, and its shape doesn't reliably tell which.
+import ./branches { Branch, separate }
+import ./budget { Budget, OutOfSteps }
+import ./graph { Graph }
+import ./logic { Cutoff, fewest_steps }
+
+// The steps that each order gets in each round, as a multiple of the branch's fewest. Most easy
+// branches pass their first trial, and a hard one isn't worth more than the last.
+const rounds = [8, 32, 128, 512]
+
+// Returns the branches that `separate` does, with the order of each one's leaves settled.
+pub fn branches_of(graph: Graph, edit budget: Budget) -> List<Branch> {
+  var branches = separate(graph)
+
+  // The small shares go first, and pass on what they don't use.
+  shares = shares_of(graph, branches).sorted_by(share => share.weight)
+  var weight_left = shares.sum(share => share.weight)
+  for share in shares {
+    steps = F64(budget.steps_left) * share.weight / weight_left
+    var lent = budget.lend(steps.to_int_clamped(0, budget.steps_left))
+    try_orders(graph, edit branches[share.branch], edit lent)
+    budget.take_back(lent)
+    weight_left -= share.weight
+  }
+
+  branches
+}
+
+// A lone gate costs the same in any order.
+fn has_a_choice(branch: Branch) -> Bool { branch.gates.size > 1 }
+
+data Share { branch: Size, weight: F64 }
+
+// Weighs the branches that have a choice. Two thirds of the weight is divided equally at each fork
+// on the way down from the root, so that a hard branch can't starve an easy one beside it, however
+// many smaller ones it's made of. The rest goes by size.
+fn shares_of(graph: Graph, branches: [Branch]) -> List<Share> {
+  var forks = List.filled(graph.nodes.size, 0), total_size = 0
+  for branch in branches {
+    forks[branch.head()] = branch.leaves.count(leaf => forks[leaf] > 0)
+    if has_a_choice(branch) {
+      forks[branch.head()] += 1
+      total_size += fewest_steps(graph, branch)
+    }
+  }
+
+  var handed_down = List.filled(graph.nodes.size, 1.0), shares = List<Share>()
+  for at, branch in reverse branches {
+    if forks[branch.head()] == 0 { continue }
+    by_forks = handed_down[branch.head()] / F64(forks[branch.head()])
+    for leaf in branch.leaves { handed_down[leaf] = by_forks }
+    if has_a_choice(branch) {
+      by_size = F64(fewest_steps(graph, branch)) / F64(total_size)
+      shares.push(Share { branch: at, weight: 2.0 * by_forks + by_size })
+    }
+  }
+
+  shares
+}
+
+// Takes the first order whose diagram gets finished. The branch's own goes first in each round, and
+// stays if none does, so it only ever gives way to a cheaper one.
+fn try_orders(graph: Graph, edit branch: Branch, edit budget: Budget) {
+  var orders: List<List<Size>> = [branch.leaves]
+  for leaves in replace(edit branch.other_orders, []) { orders.push_unique(leaves) }
+  if orders.size == 1 { return }
+
+  fewest = fewest_steps(graph, branch)
+  for multiple in rounds {
+    steps = min(multiple * fewest, budget.steps_left / orders.size)
+    if steps < fewest { break }
+    for leaves in orders {
+      branch.leaves = leaves
+      var lent = budget.lend(steps)
+      has_passed = is_solved(graph, branch, edit lent)
+      budget.take_back(lent)
+      if has_passed { return }
+    }
+  }
+
+  branch.leaves = orders[0]
+}
+
+fn is_solved(graph: Graph, branch: Branch, edit budget: Budget) -> Bool {
+  _ = logic.diagram_of(graph, branch, Cutoff.exact(branch), edit budget) catch OutOfSteps(_) {
+    return false
+  }
+
+  true
+}
