@@ -68,3 +68,22 @@ test "racks may reach their one supply twice" {
 
   expect_figures(report_on(any_server(24, gates, events)), [24, 24], 0.0002402099)
 }
+
+// The line is lost with any `run` of the stations "s0", "s1" and so on in a row.
+fn line(stations: Size, run: Size, take gates: List<Gate>, take events: List<Event>) -> Tree {
+  runs = List.filled_by(stations - run + 1, first => {
+    Gate.all_of("from {first}", List.filled_by(run, i => "s{first + i}"))
+  })
+
+  gates.append(runs + [Gate.any_of("top", runs.map(gate => gate.name))])
+  Tree { top: "top", gates, events }
+}
+
+test "a line stays easy with stations out of service" {
+  tree = line(1000, 4, [], List.filled_by(1000, i => Event("s{i}", 0.01)))
+  four = Options { out_of_service: ["s100", "s300", "s500", "s700"] }
+  expect_figures(report_on(tree, four), [0, 16, 973], 0.0000255121)
+
+  fifty = Options { out_of_service: List.filled_by(50, i => "s{10 + 20 * i}") }
+  expect_figures(report_on(tree, fifty), [0, 200, 697], 0.0002053747)
+}
