@@ -89,7 +89,7 @@ test "the answers are the model's, or the result says what it lacks" (seed: Int,
 }
 
 // In a tree without groups, that gives the same figures, though not the same sets.
-fn with_certain(take tree: Tree, out: [Text]) -> Tree {
+pub fn with_certain(take tree: Tree, out: [Text]) -> Tree {
   for edit event in tree.events {
     if out.has(event.name) { event.probability = 1.0 }
   }

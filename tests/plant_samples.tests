@@ -70,3 +70,18 @@ pub fn racks(seed: Int, feed_count: Size, servers_differ: Bool) -> Tree {
   top = plant.add(:any_of, servers)
   plant.tree(top)
 }
+
+// A line that's lost with all of some stations in a row, or with all but one.
+pub fn line(seed: Int) -> Tree {
+  var plant = Plant(seed), stations = List<Text>(), runs = List<Text>()
+  for _ in 0..plant.between(60, 120) { stations.append(plant.parts(1)) }
+
+  run = plant.between(2, 5)
+  votes = plant.between(max(2, run - 1), run)
+  for first in 0..=stations.size - run {
+    runs.push(plant.gate(:at_least(votes), stations[first..first + run]))
+  }
+
+  top = plant.add(:any_of, runs)
+  plant.tree(top)
+}

@@ -1,6 +1,8 @@
 // A plant that's listed rack by rack or stage by stage is easy, however it's worded.
 import faulttree { Bounds, Gate, Options, Tree, analyze }
+import random
 import ./larger { probability_of, report_on }
+import ./out_of_service_model { with_certain }
 import ./plant_samples
 import ./samples
 
@@ -62,4 +64,21 @@ test "a hard or gate is bounded by its inputs when one of them is a plant" {
   truth = probability_of(plant)
   Bounds { low, high } = report_on(tree, 100_000).probability
   expect low.is_near(truth, 1e-12 * truth) and high.is_near(truth, 1e-12 * truth)
+}
+
+test "a tree is about as cheap with parts out of service as with those at 1" (seed: Int) {
+  tree = match seed.floor_mod(4) {
+    0 => plant_samples.line(seed)
+    1 => plant_samples.racks(seed, 2, servers_differ: false)
+    2 => samples.wide_tree(seed, 100)
+    else => samples.tangled_tree(seed)
+  }
+
+  var rng = random.new(~seed)
+  out_of_service = List.filled_by(Size(1 + rng.below(tree.events.size / 8)), _ => {
+    tree.events[rng.below(tree.events.size)].name
+  })
+
+  max_steps = 2 * lowest_limit(with_certain(tree, out_of_service))
+  expect is_solved(tree, Options { max_steps, out_of_service })
 }
