@@ -16,6 +16,7 @@ None.
 10. No reduction's high bound, a group's or a cause's, is above the top event's.
 11. With parts out of service, the probability and each reduction are the real ones, given that those parts have failed, or their bounds contain those. The rules above are then about what else has to fail.
 12. A part that's out is in no set, and isn't ranked. Every other cause is ranked once.
+13. An easy tree is solved about as cheaply with parts out of service as with those parts at a probability of 1.
 
 ## Other rules that a user would notice
 - An and gate or an or gate may repeat an input.

@@ -161,7 +161,7 @@ Probabilities and bounds are F64s, and hold up to rounding. A reduction below ab
 | out_of_service.stet | Checks the names that are out of service, and reduces the gates to what else has to fail. |
 | branches.stet, independence.stet | Separate out the self-contained branches, and check that they are. |
 | grouping.stet | Puts a gate's inputs in groups, by the causes that they share. |
-| trials.stet | Settles the order that each branch is split in, by trying a few. |
+| trials.stet, sequences.stet | Settle the order that each branch is split in, by trying a few. |
 | logic.stet | Splits each branch on its causes, into a binary decision diagram. |
 | minimal.stet, catalog.stet, listing.stet | Expand the diagrams into minimal sets, and list the first of them. |
 | coverage.stet | Works out the size up to which the list has every set. |

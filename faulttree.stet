@@ -125,19 +125,17 @@ pub fn analyze(tree: Tree, options: Options = Options {}) -> Analysis fails Inva
     not limits.is_empty() and if limits.has(:max_sets) { found.cut_sets.size == options.max_sets }
   }
 
-  var graph = Graph(tree)
+  var graph = Graph(tree), whole: Graph? = none
   if not options.out_of_service.is_empty() {
     check_out_of_service(tree, options.out_of_service)
     rest = graph.given(options.out_of_service)
     proof only_the_rest_has_to_fail(graph, tree, out, rest)
-    graph = rest else return already_failed(tree, graph, options)
+    reduced = rest else return already_failed(tree, graph, options)
+    whole = replace(edit graph, reduced)
   }
 
   proof translation.something_has_to_fail(graph, tree, out)
-
-  // The other half of this stage is for the inputs of hard or gates.
-  var for_trials = Budget(options.max_steps / 2)
-  branches = trials.branches_of(graph, edit for_trials)
+  branches = trials.branches_to_solve(graph, whole, options.max_steps)
   if not are_self_contained(graph, branches) { panic("only self-contained branches are separated") }
 
   var solution = solver.solve(graph, branches, options.max_steps)

@@ -65,10 +65,11 @@ fn Branch.paths_to_leaves(self, graph: Graph) -> List<F64> {
 
 // Changes to the same branch in another order, unless that looks wider. It's only a guess, so the
 // order that loses is kept to be tried.
-fn Branch.prefer(edit self, take other: Branch, graph: Graph) {
+pub fn Branch.prefer(edit self, take other: Branch, graph: Graph) {
   // A difference of one is too small to tell by.
   if other.width(graph) <= @width(graph) + 1 { swap(edit self, edit other) }
   @other_orders.push(other.leaves)
+  @other_orders.append(other.other_orders)
 }
 
 // Roughly the most that a diagram has to remember at once. Between a gate and an input, that's the

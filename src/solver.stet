@@ -41,7 +41,7 @@ pub fn solve(graph: Graph, branches: [Branch], max_steps: Size) -> Solution {
   var exact_pass = Budget(max_steps), budget = Budget(max_steps)
   var attempts = solve_exactly(graph, branches, by_size, edit exact_pass)
   solve_the_starved(graph, branches, by_size, edit attempts, edit budget)
-  inputs = solve_inputs(graph, branches, attempts, Budget(max_steps / 2), edit budget)
+  inputs = solve_inputs(graph, branches, attempts, Budget(max_steps / 4), edit budget)
 
   // Expanding has what the exact pass left, or else half of what the approximate one has.
   if exact_pass.steps_left >= budget.steps_left / 2 {

@@ -4,6 +4,7 @@ import ./branches { Branch, separate }
 import ./budget { Budget, OutOfSteps }
 import ./graph { Graph }
 import ./logic { Cutoff, fewest_steps }
+import ./sequences
 
 // The steps that each order gets in each round, as a multiple of the branch's fewest. Most easy
 // branches pass their first trial, and a hard one isn't worth more than the last.
@@ -11,8 +12,38 @@ const rounds = [8, 32, 128, 512]
 
 // Returns the branches that `separate` does, with the order of each one's leaves settled.
 pub fn branches_of(graph: Graph, edit budget: Budget) -> List<Branch> {
-  var branches = separate(graph)
+  settle(graph, separate(graph), edit budget)
+}
 
+// The same, for a tree that's being analyzed. If parts are out of service, `whole` is its graph
+// from before they were taken out. This takes up to half of `max_steps`, and in that case a quarter
+// more. The stage's last quarter is for the inputs of hard or gates.
+pub fn branches_to_solve(graph: Graph, whole: Graph?, max_steps: Size) -> List<Branch> {
+  var half = Budget(max_steps / 2), quarter = Budget(max_steps / 4)
+  before = whole else return branches_of(graph, edit half)
+
+  // The whole graph may be hard, so it's left alone if what remains is plainly easy.
+  var branches = separate(graph)
+  is_easy = branches.all(branch => {
+    steps = min(rounds[0] * fewest_steps(graph, branch), quarter.steps_left)
+    not has_a_choice(branch) or is_solved_within(graph, branch, steps, edit quarter)
+  })
+
+  if is_easy { return branches }
+
+  // In the whole graph's order, no gate's diagram is larger for having parts out.
+  sequence = sequences.carried_over(before, branches_of(before, edit half), graph)
+  for edit branch in branches {
+    if not has_a_choice(branch) { continue }
+    as_before = Branch { gates: branch.gates, leaves: sequence.leaves_of(branch) }
+    branch.prefer(as_before, graph)
+  }
+
+  var unspent = Budget(half.steps_left + quarter.steps_left)
+  settle(graph, branches, edit unspent)
+}
+
+fn settle(graph: Graph, take branches: List<Branch>, edit budget: Budget) -> List<Branch> {
   // The small shares go first, and pass on what they don't use.
   shares = shares_of(graph, branches).sorted_by(share => share.weight)
   var weight_left = shares.sum(share => share.weight)
@@ -72,20 +103,19 @@ fn try_orders(graph: Graph, edit branch: Branch, edit budget: Budget) {
     if steps < fewest { break }
     for leaves in orders {
       branch.leaves = leaves
-      var lent = budget.lend(steps)
-      has_passed = is_solved(graph, branch, edit lent)
-      budget.take_back(lent)
-      if has_passed { return }
+      if is_solved_within(graph, branch, steps, edit budget) { return }
     }
   }
 
   branch.leaves = orders[0]
 }
 
-fn is_solved(graph: Graph, branch: Branch, edit budget: Budget) -> Bool {
-  _ = logic.diagram_of(graph, branch, Cutoff.exact(branch), edit budget) catch OutOfSteps(_) {
-    return false
+fn is_solved_within(graph: Graph, branch: Branch, steps: Size, edit budget: Budget) -> Bool {
+  var lent = budget.lend(steps), is_solved = true
+  _ = logic.diagram_of(graph, branch, Cutoff.exact(branch), edit lent) catch OutOfSteps(_) {
+    is_solved = false
   }
 
-  true
+  budget.take_back(lent)
+  is_solved
 }

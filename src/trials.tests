@@ -3,7 +3,7 @@ import /tests/samples
 
 fn steps_for(graph: Graph, branch: Branch) -> Int {
   var budget = Budget(100_000)
-  _ = is_solved(graph, branch, edit budget)
+  _ = is_solved_within(graph, branch, 100_000, edit budget)
   100_000 - budget.steps_left
 }
 
