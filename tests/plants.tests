@@ -69,6 +69,30 @@ test "racks may reach their one supply twice" {
   expect_figures(report_on(any_server(24, gates, events)), [24, 24], 0.0002402099)
 }
 
+fn racks_whose_servers_differ(racks: Size) -> Tree {
+  var events: List<Event> = [Event("feed a", 0.001), Event("feed b", 0.001)], gates = List<Gate>()
+  for j in 0..racks {
+    events.push(Event("rack {j}", 0.001))
+    events.append(["a", "b", "c"].map(name => Event("{name} {j}", 0.01)))
+    gates.append([
+      Gate.any_of("down {j}", ["rack {j}", "feed a", "feed b"]),
+      Gate.all_of("A {j}", ["a {j}", "down {j}"]),
+      Gate.all_of("B {j}", ["b {j}", "down {j}", "c {j}"]),
+    ])
+  }
+
+  any_server(racks, gates, events)
+}
+
+test "the servers in a rack may differ" {
+  expect_figures(report_on(racks_whose_servers_differ(20)), [60, 60], 0.0005688278)
+
+  report = report_on(racks_whose_servers_differ(1000))
+  expect_figures(report, [3000, 3000], 0.0120270623)
+  expect report.ranking[..2].map(cause => cause.event).sorted() == ["feed a", "feed b"]
+  expect report.ranking[..2].all(cause => cause.reduction.is_near(0.0009889228, 5e-11))
+}
+
 // The line is lost with any `run` of the stations "s0", "s1" and so on in a row.
 fn line(stations: Size, run: Size, take gates: List<Gate>, take events: List<Event>) -> Tree {
   runs = List.filled_by(stations - run + 1, first => {
@@ -86,4 +110,17 @@ test "a line stays easy with stations out of service" {
 
   fifty = Options { out_of_service: List.filled_by(50, i => "s{10 + 20 * i}") }
   expect_figures(report_on(tree, fifty), [0, 200, 697], 0.0002053747)
+}
+
+test "the stations of a line may differ" {
+  (stations, triples, probability) =
+    each((Size(100), 156, 0.0001536767), (Size(1000), 1596, 0.0015709330))
+  var events = List<Event>(), gates = List<Gate>()
+  for i in 0..stations {
+    parts = List.filled_by(if i % 5 == 0 { 2 } else { 1 }, at => "part {i}.{at}")
+    events.append(parts.map(name => Event(name, 0.01)))
+    gates.push(Gate.any_of("s{i}", parts))
+  }
+
+  expect_figures(report_on(line(stations, 3, gates, events)), [0, triples], probability)
 }
