@@ -71,10 +71,22 @@ pub fn racks(seed: Int, feed_count: Size, servers_differ: Bool) -> Tree {
   plant.tree(top)
 }
 
-// A line that's lost with all of some stations in a row, or with all but one.
+// A line that's lost with all of some stations in a row, or with all but one. Some stations may have
+// several parts, or a battery on a supply that they share.
 pub fn line(seed: Int) -> Tree {
   var plant = Plant(seed), stations = List<Text>(), runs = List<Text>()
-  for _ in 0..plant.between(60, 120) { stations.append(plant.parts(1)) }
+  power = plant.parts(1)
+  (with_more, with_battery) = (plant.rng.float() - 0.3, plant.rng.float() - 0.7)
+  for _ in 0..plant.between(60, 120) {
+    size = if plant.rng.float() < with_more { plant.between(2, 4) } else { 1 }
+    var parts = plant.parts(size)
+    if plant.rng.float() < with_battery {
+      battery = plant.parts(1)
+      parts.push(plant.gate(:all_of, battery + power))
+    }
+
+    stations.push(plant.gate(:any_of, parts))
+  }
 
   run = plant.between(2, 5)
   votes = plant.between(max(2, run - 1), run)

@@ -27,6 +27,14 @@ test "racks on one supply are easy, however their servers reach it" (seed: Int) 
   expect_to_be_easy(plant_samples.racks(seed, 1, servers_differ: true))
 }
 
+test "racks on several feeds are easy when their servers differ" (seed: Int) {
+  expect_to_be_easy(plant_samples.racks(seed, each(2, 3), servers_differ: true))
+}
+
+test "a line is easy, whether or not its stations are alike" (seed: Int) {
+  expect_to_be_easy(plant_samples.line(seed))
+}
+
 // To within a quarter, the lowest limit at which the tree is solved.
 fn lowest_limit(tree: Tree) -> Size {
   var max_steps: Size = 20
