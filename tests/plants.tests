@@ -124,3 +124,34 @@ test "the stations of a line may differ" {
 
   expect_figures(report_on(line(stations, 3, gates, events)), [0, triples], probability)
 }
+
+// A unit is lost if it fails, or if both units of the stage before are lost.
+fn trains(stages: Size, is_event_first: Bool) -> Tree {
+  var events = List<Event>(), gates = List<Gate>()
+  for stage in 0..stages {
+    for unit in ["a {stage}", "b {stage}"] {
+      events.push(Event(unit, 0.01))
+      var inputs: List<Text> = [unit]
+      if stage > 0 {
+        gates.push(Gate.all_of("{unit} starved", ["a {stage - 1} lost", "b {stage - 1} lost"]))
+        inputs.push("{unit} starved")
+      }
+
+      if not is_event_first { inputs.reverse() }
+      gates.push(Gate.any_of("{unit} lost", inputs))
+    }
+  }
+
+  gates.push(Gate.all_of("top", ["a {stages - 1} lost", "b {stages - 1} lost"]))
+  Tree { top: "top", gates, events }
+}
+
+test "two trains may be cross-connected at every stage" {
+  (stages, probability) =
+    each((Size(20), 0.0019981011), (Size(100), 0.0099506613), (Size(300), 0.0295559222))
+  report = report_on(trains(stages, each(true, false)))
+  expect_figures(report, [stages], probability)
+  if stages == 100 {
+    expect report.ranking.all(cause => cause.reduction.is_near(0.0000990148, 5e-11))
+  }
+}
