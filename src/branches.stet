@@ -151,7 +151,7 @@ data Entered {
 
 // The first walk shows what each gate's inputs share, and a second takes them group by group.
 fn Walker.branch_at(edit self, head: Size) -> Branch {
-  (as_written, linked) = @walk(head, Map())
+  (lightest_first, linked) = @walk(head, Map())
   var orders = Map<Size, List<Size>>()
   for entered in linked {
     positions = in_groups(entered.inputs.size, entered.links)
@@ -160,11 +160,11 @@ fn Walker.branch_at(edit self, head: Size) -> Branch {
     }
   }
 
-  if orders.is_empty() { return as_written }
+  if orders.is_empty() { return lightest_first }
   (grouped, _) = @walk(head, orders)
 
   // Grouping one gate's inputs can part leaves that other gates need together.
-  var branch = as_written
+  var branch = lightest_first
   branch.prefer(grouped, @graph)
   branch
 }

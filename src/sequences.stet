@@ -40,3 +40,43 @@ pub fn carried_over(whole: Graph, branches: [Branch], rest: Graph) -> Sequence {
   for id, event in whole.events { by_name[event.name] = positions[id] }
   Sequence(rest, rest.events.map(event => by_name[event.name]))
 }
+
+// Takes each gate's inputs as they're written, from the first or from the last. That keeps a
+// plant's racks or stages together, whatever their sizes.
+pub fn as_written(graph: Graph) -> List<Sequence> {
+  Direction.all.map(direction => Walk(graph, gate => direction.inputs(graph, gate)).sequence(graph))
+}
+
+type Direction = forward | backward
+
+fn Direction.inputs(self, graph: Graph, gate: Size) -> List<Size> {
+  match self {
+    :forward => graph.nodes[gate].inputs
+    :backward => graph.nodes[gate].inputs.reversed()
+  }
+}
+
+// The nodes in the order that a depth-first walk from the root first came to them.
+data Walk { nodes: List<Size> }
+
+// `next` gives the nodes to go on to from a gate.
+fn Walk.new(graph: Graph, next: fn(Size) -> List<Size>) -> Walk {
+  var nodes = List<Size>(), is_reached = List.filled(graph.nodes.size, false)
+  var pending: List<Size> = [graph.root()]
+  while pending.pop() is some(node) {
+    if replace(edit is_reached[node], true) { continue }
+    nodes.push(node)
+    for input in reverse next(node) { pending.push(input) }
+  }
+
+  Walk { nodes }
+}
+
+fn Walk.sequence(self, graph: Graph) -> Sequence {
+  var positions = List.filled(graph.events.size, 0)
+  for position, node in @nodes {
+    if graph.is_event(node) { positions[node] = position }
+  }
+
+  Sequence(graph, positions)
+}

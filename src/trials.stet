@@ -4,7 +4,7 @@ import ./branches { Branch, separate }
 import ./budget { Budget, OutOfSteps }
 import ./graph { Graph }
 import ./logic { Cutoff, fewest_steps }
-import ./sequences
+import ./sequences { Sequence }
 
 // The steps that each order gets in each round, as a multiple of the branch's fewest. Most easy
 // branches pass their first trial, and a hard one isn't worth more than the last.
@@ -44,13 +44,16 @@ pub fn branches_to_solve(graph: Graph, whole: Graph?, max_steps: Size) -> List<B
 }
 
 fn settle(graph: Graph, take branches: List<Branch>, edit budget: Budget) -> List<Branch> {
+  if not branches.any(has_a_choice) { return branches }
+  written = sequences.as_written(graph)
+
   // The small shares go first, and pass on what they don't use.
   shares = shares_of(graph, branches).sorted_by(share => share.weight)
   var weight_left = shares.sum(share => share.weight)
   for share in shares {
     steps = F64(budget.steps_left) * share.weight / weight_left
     var lent = budget.lend(steps.to_int_clamped(0, budget.steps_left))
-    try_orders(graph, edit branches[share.branch], edit lent)
+    try_orders(graph, edit branches[share.branch], written, edit lent)
     budget.take_back(lent)
     weight_left -= share.weight
   }
@@ -92,9 +95,10 @@ fn shares_of(graph: Graph, branches: [Branch]) -> List<Share> {
 
 // Takes the first order whose diagram gets finished. The branch's own goes first in each round, and
 // stays if none does, so it only ever gives way to a cheaper one.
-fn try_orders(graph: Graph, edit branch: Branch, edit budget: Budget) {
+fn try_orders(graph: Graph, edit branch: Branch, written: [Sequence], edit budget: Budget) {
   var orders: List<List<Size>> = [branch.leaves]
   for leaves in replace(edit branch.other_orders, []) { orders.push_unique(leaves) }
+  for sequence in written { orders.push_unique(sequence.leaves_of(branch)) }
   if orders.size == 1 { return }
 
   fewest = fewest_steps(graph, branch)

@@ -71,8 +71,8 @@ pub fn racks(seed: Int, feed_count: Size, servers_differ: Bool) -> Tree {
   plant.tree(top)
 }
 
-// A line that's lost with all of some stations in a row, or with all but one. Some stations may have
-// several parts, or a battery on a supply that they share.
+// A line that's lost with all of some stations in a row, or with all but one. Some stations may
+// have several parts, or a battery on a supply that they share.
 pub fn line(seed: Int) -> Tree {
   var plant = Plant(seed), stations = List<Text>(), runs = List<Text>()
   power = plant.parts(1)
