@@ -41,6 +41,23 @@ fn Plant.gate(edit self, kind: GateKind, take inputs: List<Text>) -> Text {
   @add(kind, inputs)
 }
 
+// Adds an or gate over the units, in order. It's one gate, one over sections, or a chain.
+fn Plant.any_of(edit self, units: [Text]) -> Text {
+  match @rng.below(4) {
+    0 | 1 => @add(:any_of, units)
+    2 => {
+      size = @between(10, 30)
+      sections = units.chunks(size).map(section => @add(:any_of, section))
+      @add(:any_of, sections)
+    }
+    else => {
+      var chain = units[0]
+      for unit in units[1..] { chain = @gate(:any_of, [unit, chain]) }
+      chain
+    }
+  }
+}
+
 fn Plant.tree(self, top: Str) -> Tree { Tree { top, gates: @gates, events: @events } }
 
 // Each rack names the feeds itself, or has a gate of its own over them, and perhaps over a battery.
@@ -67,7 +84,7 @@ pub fn racks(seed: Int, feed_count: Size, servers_differ: Bool) -> Tree {
     }
   }
 
-  top = plant.add(:any_of, servers)
+  top = plant.any_of(servers)
   plant.tree(top)
 }
 
@@ -94,6 +111,35 @@ pub fn line(seed: Int) -> Tree {
     runs.push(plant.gate(:at_least(votes), stations[first..first + run]))
   }
 
-  top = plant.add(:any_of, runs)
+  top = plant.any_of(runs)
+  plant.tree(top)
+}
+
+// Each stage has two or three units of any size. A unit is lost with its parts, with any supply that
+// its train has, or with two or more units of the stage before. Some stages share one gate for that.
+pub fn trains(seed: Int) -> Tree {
+  var plant = Plant(seed), losses = List<Text>()
+  supplies = if plant.rng.chance(0.3) { plant.parts(2) } else { List<Text>() }
+  (most_units, most_parts) = (plant.between(2, 3), plant.between(1, 3))
+  with_one_gate = plant.rng.float() - 0.7
+  for _ in 0..plant.between(30, 60) {
+    before = replace(edit losses, [])
+    has_one_gate = plant.rng.float() < with_one_gate
+    var starved = List<Text>()
+    for train in 0..plant.between(2, most_units) {
+      if not before.is_empty() and (train == 0 or not has_one_gate) {
+        votes = plant.between(2, before.size)
+        starved = [plant.gate(:at_least(votes), before)]
+      }
+
+      size = plant.between(1, most_parts)
+      var own = plant.parts(size)
+      if supplies.get(train) is some(supply) { own.push(supply) }
+      if plant.rng.chance(0.3) { own = [plant.gate(:any_of, own)] }
+      losses.push(plant.gate(:any_of, own + starved))
+    }
+  }
+
+  top = plant.gate(:all_of, losses)
   plant.tree(top)
 }

@@ -35,6 +35,10 @@ test "a line is easy, whether or not its stations are alike" (seed: Int) {
   expect_to_be_easy(plant_samples.line(seed))
 }
 
+test "cross-connected trains are easy, whether or not their stages are alike" (seed: Int) {
+  expect_to_be_easy(plant_samples.trains(seed))
+}
+
 // To within a quarter, the lowest limit at which the tree is solved.
 fn lowest_limit(tree: Tree) -> Size {
   var max_steps: Size = 20
