@@ -41,10 +41,38 @@ pub fn carried_over(whole: Graph, branches: [Branch], rest: Graph) -> Sequence {
   Sequence(rest, rest.events.map(event => by_name[event.name]))
 }
 
-// Takes each gate's inputs as they're written, from the first or from the last. That keeps a
-// plant's racks or stages together, whatever their sizes.
+// Each of these takes a gate's inputs as they're written, from the first or from the last. That
+// keeps a plant's racks or stages together, whatever their sizes.
 pub fn as_written(graph: Graph) -> List<Sequence> {
-  Direction.all.map(direction => Walk(graph, gate => direction.inputs(graph, gate)).sequence(graph))
+  forward = Walk(graph, gate => Direction.forward.inputs(graph, gate))
+  backward = Walk(graph, gate => Direction.backward.inputs(graph, gate))
+  walks = [
+    stage_by_stage(graph, :forward, opposite: backward),
+    stage_by_stage(graph, :backward, opposite: forward),
+    forward,
+    backward,
+  ]
+  walks.map(walk => walk.sequence(graph))
+}
+
+// Where each stage is under the next, a plain walk goes all the way down before it has finished the
+// first. This one finishes each stage on the way:
+// - It enters a shared gate from its last user, which is the first for the opposite walk.
+// - It leaves an input until last if that leads to over two thirds of the gate's nodes. At just a
+//   half, the two halves of a line would change places for the smallest difference.
+// An event is taken at its first use, so that a supply comes before the stages that it feeds.
+fn stage_by_stage(graph: Graph, direction: Direction, opposite: Walk) -> Walk {
+  var sizes = List.filled(graph.nodes.size, 1)
+  for node in reverse opposite.nodes {
+    if opposite.reached_from[node] is some(gate) { sizes[gate] += sizes[node] }
+  }
+
+  Walk(graph, gate => {
+    var inputs = direction.inputs(graph, gate)
+    inputs.retain(input => graph.is_event(input) or opposite.reached_from[input] == gate)
+    inputs.sort_by(input => 3 * sizes[input] > 2 * sizes[gate])
+    inputs
+  })
 }
 
 type Direction = forward | backward
@@ -56,20 +84,22 @@ fn Direction.inputs(self, graph: Graph, gate: Size) -> List<Size> {
   }
 }
 
-// The nodes in the order that a depth-first walk from the root first came to them.
-data Walk { nodes: List<Size> }
+// The nodes in the order that a depth-first walk from the root came to them, and the gate that it
+// first came to each from.
+data Walk { nodes: List<Size>, reached_from: List<Size?> }
 
 // `next` gives the nodes to go on to from a gate.
 fn Walk.new(graph: Graph, next: fn(Size) -> List<Size>) -> Walk {
-  var nodes = List<Size>(), is_reached = List.filled(graph.nodes.size, false)
-  var pending: List<Size> = [graph.root()]
-  while pending.pop() is some(node) {
-    if replace(edit is_reached[node], true) { continue }
+  var nodes = List<Size>(), reached_from = List<Size?>.filled(graph.nodes.size, none)
+  var pending: List<(Size, Size?)> = [(graph.root(), none)]
+  while pending.pop() is some((node, from)) {
+    if reached_from[node] is not none { continue }
+    reached_from[node] = from
     nodes.push(node)
-    for input in reverse next(node) { pending.push(input) }
+    for input in reverse next(node) { pending.push((input, node)) }
   }
 
-  Walk { nodes }
+  Walk { nodes, reached_from }
 }
 
 fn Walk.sequence(self, graph: Graph) -> Sequence {

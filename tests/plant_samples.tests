@@ -115,8 +115,9 @@ pub fn line(seed: Int) -> Tree {
   plant.tree(top)
 }
 
-// Each stage has two or three units of any size. A unit is lost with its parts, with any supply that
-// its train has, or with two or more units of the stage before. Some stages share one gate for that.
+// Each stage has two or three units of any size. A unit is lost with its parts, with any supply
+// that its train has, or with two or more units of the stage before. Some stages share one gate for
+// that.
 pub fn trains(seed: Int) -> Tree {
   var plant = Plant(seed), losses = List<Text>()
   supplies = if plant.rng.chance(0.3) { plant.parts(2) } else { List<Text>() }

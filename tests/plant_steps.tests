@@ -79,10 +79,11 @@ test "a hard or gate is bounded by its inputs when one of them is a plant" {
 }
 
 test "a tree is about as cheap with parts out of service as with those at 1" (seed: Int) {
-  tree = match seed.floor_mod(4) {
+  tree = match seed.floor_mod(5) {
     0 => plant_samples.line(seed)
-    1 => plant_samples.racks(seed, 2, servers_differ: false)
-    2 => samples.wide_tree(seed, 100)
+    1 => plant_samples.racks(seed, 2, servers_differ: seed % 2 == 0)
+    2 => plant_samples.trains(seed)
+    3 => samples.wide_tree(seed, 100)
     else => samples.tangled_tree(seed)
   }
 
