@@ -24,23 +24,27 @@ pub fn branches_to_solve(graph: Graph, whole: Graph?, max_steps: Size) -> List<B
 
   // The whole graph may be hard, so it's left alone if what remains is plainly easy.
   var branches = separate(graph)
-  is_easy = branches.all(branch => {
-    steps = min(rounds[0] * fewest_steps(graph, branch), quarter.steps_left)
-    not has_a_choice(branch) or is_solved_within(graph, branch, steps, edit quarter)
-  })
-
-  if is_easy { return branches }
+  if are_plainly_easy(graph, branches, edit quarter) { return branches }
 
   // In the whole graph's order, no gate's diagram is larger for having parts out.
   sequence = sequences.carried_over(before, branches_of(before, edit half), graph)
-  for edit branch in branches {
-    if not has_a_choice(branch) { continue }
-    as_before = Branch { gates: branch.gates, leaves: sequence.leaves_of(branch) }
-    branch.prefer(as_before, graph)
+  as_before = branches.map(each => Branch { gates: each.gates, leaves: sequence.leaves_of(each) })
+  var unspent = Budget(half.steps_left + quarter.steps_left)
+  if are_plainly_easy(graph, as_before, edit unspent) { return as_before }
+
+  for at, branch in as_before {
+    if has_a_choice(branch) { branches[at].prefer(branch, graph) }
   }
 
-  var unspent = Budget(half.steps_left + quarter.steps_left)
   settle(graph, branches, edit unspent)
+}
+
+// Whether each branch would pass its first trial. One that doesn't leaves half of the steps.
+fn are_plainly_easy(graph: Graph, branches: [Branch], edit budget: Budget) -> Bool {
+  branches.all(branch => {
+    steps = min(rounds[0] * fewest_steps(graph, branch), budget.steps_left / 2)
+    not has_a_choice(branch) or is_solved_within(graph, branch, steps, edit budget)
+  })
 }
 
 fn settle(graph: Graph, take branches: List<Branch>, edit budget: Budget) -> List<Branch> {

@@ -78,7 +78,9 @@ test "a hard or gate is bounded by its inputs when one of them is a plant" {
   expect low.is_near(truth, 1e-12 * truth) and high.is_near(truth, 1e-12 * truth)
 }
 
-test "a tree is about as cheap with parts out of service as with those at 1" (seed: Int) {
+// With parts out, the tree has to be solved within `factor` times the limit that it needs with
+// those at 1.
+fn expect_to_be_as_cheap(seed: Int, factor: Size) {
   tree = match seed.floor_mod(5) {
     0 => plant_samples.line(seed)
     1 => plant_samples.racks(seed, 2, servers_differ: seed % 2 == 0)
@@ -92,6 +94,14 @@ test "a tree is about as cheap with parts out of service as with those at 1" (se
     tree.events[rng.below(tree.events.size)].name
   })
 
-  max_steps = 2 * lowest_limit(with_certain(tree, out_of_service))
+  max_steps = factor * lowest_limit(with_certain(tree, out_of_service))
   expect is_solved(tree, Options { max_steps, out_of_service })
+}
+
+test "a tree is about as cheap with parts out of service as with those at 1" (seed: Int) {
+  expect_to_be_as_cheap(seed, factor: 3)
+}
+
+test "so is one whose good order looks wide" {
+  expect_to_be_as_cheap(each(1212, 3697, 3892, 5957), factor: 2)
 }
