@@ -107,7 +107,9 @@ fn try_orders(graph: Graph, edit branch: Branch, written: [Sequence], edit budge
 
   fewest = fewest_steps(graph, branch)
   for multiple in rounds {
-    steps = min(multiple * fewest, budget.steps_left / orders.size)
+    // A round takes all that's left if that wouldn't pay for the next.
+    affordable = budget.steps_left / orders.size
+    steps = if 4 * multiple * fewest <= affordable { multiple * fewest } else { affordable }
     if steps < fewest { break }
     for leaves in orders {
       branch.leaves = leaves
