@@ -142,10 +142,15 @@ If a limit is reached, the result is `:cut_short`, and names it. The probability
 
 **An or gate that's too hard** is bounded no lower than its likeliest input, and no higher than the sum of its inputs, if it's the top or the head of any self-contained branch, and all of its inputs can be solved. One hard input can spoil both bounds. Each input is solved as a tree of its own, and together they have half of what's left for closing in. That's half of `max_steps` if nothing else was left unsolved, and never less than an eighth. Several such gates share it.
 
-**The written order** hardly matters where a gate's inputs fall into groups that share nothing, or only one supply, as servers do with their racks. The groups are found for you, and so are such groups within them. That's the limit, and the best order of every tree isn't sought:
-- Inputs that no one cause divides keep their written order, with the simpler ones first. That includes a grid, and racks that all share two separate supplies. List those that share a cause together.
-- Groups that are only formed by several gates together, such as a chain of two-input gates, aren't found.
-- Where other gates use the groups' causes too, their order still counts, and the written order is kept if grouping looks worse for them.
+**List a plant rack by rack, or stage by stage along a line.** That's good enough whether or not the racks or stages are alike. They may share a few supplies, and have gates of their own over those or over the stage before. What counts is the order of the inputs of the gate that joins them, and not that of `gates` or `events`. 1,000 racks of two servers, a line of 1,000 stations, or 300 stages of two cross-connected trains each take under a second. Taking parts out of service costs about as much as setting them to a probability of 1.
+
+Where a gate's inputs fall into groups that share nothing, or only one supply, even that order hardly matters. The groups are found for you, and so are such groups within them.
+
+**The best order of every tree isn't sought.** Each branch is tried in a few, including the written one, and these may still be cut short:
+- Racks on two or more supplies, or the stages of a line, that are shuffled. So may groups that are shuffled among several gates, such as a chain of two-input gates.
+- A plant that's listed more than once, as with one gate over every rack's first server and another over every rack's second, or with a vote among the racks beside them. Where you can, put all that depends on a rack in one place.
+- Parts that are tied together in more than one direction, as in a grid, which is hard in any order.
+- A plant that's too large for its trial, which gets about a twelfth of `max_steps`, or less beside other branches that need trials. Each shared supply can double the work. The default is enough for 10,000 small racks on two feeds, but not for 1,000 that each use any two of six. A higher `max_steps` does help here.
 
 **An easy branch keeps its probability beside one hard branch,** whichever is larger or is written first. That's a self-contained branch whose probability is exact within a third of `max_steps`. Finding out that a second branch is hard takes a third of the stage that closes in, which can widen the bounds. With several hard branches, an easy one may be lost: the search for easy ones stops at that second hard one, or after three quarters of the stage. The branches that are left then get equal shares of the remaining steps, and a large easy one among them may only be bounded, as widely as 0 to 1. Analyze it as a top event of its own to get its probability.
 
@@ -199,6 +204,6 @@ Probabilities and bounds are F64s, and hold up to rounding. A reduction below ab
 - that no set up to the size of `complete_up_to` is missing from a result that was cut short, and that small sets are found
 - the order of the sets and of the rankings, and which sets `max_sets` keeps
 - that `max_sets` leaves the probability and the rankings exact
-- that `max_steps` limits the work, and that an easy tree is solved within it. The proofs would allow almost every result to be cut short, with no sets and bounds of 0 and 1.
+- that `max_steps` limits the work, and that an easy tree is solved within it, with or without parts out of service. The proofs would allow almost every result to be cut short, with no sets and bounds of 0 and 1.
 
-Generated trees of up to nine events are compared with a model that tries every combination of failures, at limits from 0 up. Those of up to 60 events, with a few of them shared, are compared with a second model. Those of up to 30 with any amount of sharing have to obey the law of total probability for each event. Larger trees, up to 100,000 events wide or gates deep, are compared with formulas. Generated trees of 1,000 units on a few shared supplies have to be solved in 40 steps a gate. Those whose inputs fall into groups may take at most twice the steps when they're shuffled. Generated or gates that are too hard have to be bounded by their inputs, and generated easy branches have to stay exact beside hard ones. Generated hard trees with very rare events have to list every pair. Generated trees with common-cause groups are compared with the same trees written out by hand, and each group's reduction with such a tree whose joint failures never happen. Generated trees with parts out of service are compared with the first model, and larger ones with the same trees written out by hand, with those parts at a probability of 1.
+Generated trees of up to nine events are compared with a model that tries every combination of failures, at limits from 0 up. Those of up to 60 events, with a few of them shared, are compared with a second model. Those of up to 30 with any amount of sharing have to obey the law of total probability for each event. Larger trees, up to 100,000 events wide or gates deep, are compared with formulas. Generated trees of 1,000 units on a few shared supplies have to be solved in 40 steps a gate. Those whose inputs fall into groups may take at most twice the steps when they're shuffled. Generated racks, lines and cross-connected trains that are listed in order have to be solved with a `max_steps` of 500 for each of their gates' inputs. Generated or gates that are too hard have to be bounded by their inputs, and generated easy branches have to stay exact beside hard ones. Generated hard trees with very rare events have to list every pair. Generated trees with common-cause groups are compared with the same trees written out by hand, and each group's reduction with such a tree whose joint failures never happen. Generated trees with parts out of service are compared with the first model, and larger ones with the same trees written out by hand, with those parts at a probability of 1. They may need at most three times the `max_steps` that they do with those parts at 1.
