@@ -34,6 +34,14 @@ test "max_sets keeps the first sets, and is reported only if it left one out" (
   }
 }
 
+test "a max_sets of 0 lists nothing, and the bounds read as a range" {
+  tree = Tree { top: "a", gates: [], events: [Event("a", 0.25), Event("b", 0.5)] }
+  :cut_short(report, reached) =
+    analyze(tree, Options { max_sets: 0 }) else panic("a set is missing")
+  expect reached == [:max_sets] and report.cut_sets.is_empty() and report.complete_up_to == 0
+  expect "{report.probability}" == "0.25 to 0.25"
+}
+
 test "the likeliest of 10^30 sets are found without going through the rest" {
   analysis = analyze(samples.redundant_groups(30, 10), Options { max_sets: 32 })
   :cut_short(report, reached) = analysis else panic("sets are missing")

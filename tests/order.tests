@@ -105,3 +105,14 @@ test "a probability of -0 ties with one of 0" {
   order = each(Order.all)
   expect_in_order(analyze(tree, Options { order }), order)
 }
+
+test "names go byte by byte, so capitals come first and digits aren't read as numbers" {
+  names: List<Text> = ["pump2", "pump10", "pump", "Pump"]
+  events = names.map(name => Event(name, 0.5))
+  tree = Tree { top: "top", gates: [Gate.all_of("top", names)], events }
+
+  in_order: List<Text> = ["Pump", "pump", "pump10", "pump2"]
+  :complete(report) = analyze(tree) else panic("a limit was reached")
+  expect report.probability == 0.0625 and report.cut_sets.map(set => set.events) == [in_order]
+  expect report.ranking == in_order.map(event => Cause<F64> { event, reduction: 0.0625 })
+}

@@ -67,6 +67,41 @@ test "a set's size, probability and place go by the members that it lists" {
     and short.probability == Bounds { low: report.probability, high: report.probability }
 }
 
+test "a part at a probability of 1 is in sets and is ranked, unlike one that's out" {
+  tree = Tree {
+    top: "top",
+    gates: [
+      Gate.any_of("top", ["ab", "bc"]),
+      Gate.all_of("ab", ["a", "b"]),
+      Gate.all_of("bc", ["b", "c"]),
+    ],
+    events: [Event("a", 1.0), Event("b", 0.5), Event("c", 0.25)],
+  }
+
+  certain = report_on(tree)
+  expect sets_of(certain) == ["a b", "b c"] and certain.probability == 0.5
+  expect causes_of(certain) == ["b", "a", "c"]
+  expect certain.ranking.map(cause => cause.reduction) == [0.5, 0.375, 0.0]
+
+  out = report_without(tree, ["a"])
+  expect sets_of(out) == ["b"] and out.probability == 0.5 and out.complete_up_to == 2
+  expect causes_of(out) == ["b", "c"] and out.ranking.map(cause => cause.reduction) == [0.5, 0.0]
+}
+
+test "a group whose members are all out is still ranked" {
+  tree = Tree {
+    ..triple(),
+    events: [Event("a", 0.1), Event("b", 0.1), Event("c", 0.25)],
+    groups: [Group("pumps", ["a", "b"], [0.2])],
+  }
+
+  report = report_without(tree, ["a", "b"])
+  expect sets_of(report) == ["c"] and report.probability == 0.25
+  expect causes_of(report) == ["c", "pumps"]
+  expect report.ranking.map(cause => cause.reduction) == [0.25, 0.0]
+  expect report.group_ranking is [pumps] and pumps.group == "pumps" and pumps.reduction == 0.0
+}
+
 test "a group's member may be out, and the others keep their probabilities" {
   report = report_without(triple_of_pumps(), ["a"])
   expect sets_of(report) == ["pumps", "b c"] and report.probability.is_near(0.026272, 1e-15)

@@ -101,3 +101,24 @@ test "a group's refusal reads as a sentence" {
   refusal = InvalidTree { name: "pumps", reason: :member_is_gate("vote") }
   expect "{refusal}" == `"pumps" is a group whose member "vote" is a gate`
 }
+
+test "a space is part of a name" {
+  gates: List<Gate> = [Gate.any_of("top", ["pump "])]
+  expect_refusal(Tree { top: "top", gates, events: [Event("pump", 0.1)] }, "pump ", :undefined)
+}
+
+test "a gate's refusal reads as a sentence" {
+  (gate, sentence) = each(
+    (Gate.any_of("top", []), `"top" has no inputs`),
+    (
+      Gate.at_least("top", 3, ["a", "b"]),
+      `"top" needs a number of votes from 1 to its number of inputs`,
+    ),
+    (Gate.at_least("top", 2, ["a", "a"]), `"top" is a voting gate that lists "a" twice`),
+    (Gate.any_of("top", ["a", "top"]), `"top" is among its own causes`),
+    (Gate.any_of("top", ["a", "z"]), `"z" is used, but isn't an event or a gate`),
+  )
+
+  tree = Tree { top: "top", gates: [gate], events: [Event("a", 0.1), Event("b", 0.1)] }
+  expect analyze(tree) fails refusal and "{refusal}" == sentence
+}
