@@ -2,7 +2,7 @@
 // such a branch is used outside it, so it can be solved alone, and then stands in the branch above
 // as if it were one independent event.
 import ./graph { Graph }
-import ./grouping { Link, in_groups }
+import ./clusters { Link, in_clusters }
 import ./ordering { Visit }
 
 pub data Branch {
@@ -149,28 +149,28 @@ data Entered {
   links: List<Link> = [],
 }
 
-// The first walk shows what each gate's inputs share, and a second takes them group by group.
+// The first walk shows what each gate's inputs share, and a second takes them cluster by cluster.
 fn Walker.branch_at(edit self, head: Size) -> Branch {
   (lightest_first, linked) = @walk(head, Map())
   var orders = Map<Size, List<Size>>()
   for entered in linked {
-    positions = in_groups(entered.inputs.size, entered.links)
+    positions = in_clusters(entered.inputs.size, entered.links)
     if not positions.is_sorted() {
       orders[entered.gate] = positions.map(at => entered.inputs[at])
     }
   }
 
   if orders.is_empty() { return lightest_first }
-  (grouped, _) = @walk(head, orders)
+  (clustered, _) = @walk(head, orders)
 
-  // Grouping one gate's inputs can part leaves that other gates need together.
+  // Clustering one gate's inputs can part leaves that other gates need together.
   var branch = lightest_first
-  branch.prefer(grouped, @graph)
+  branch.prefer(clustered, @graph)
   branch
 }
 
 // `orders` has the inputs of the gates that are to be taken in an order of their own. This also
-// returns the gates whose inputs share something, if they have enough to be out of their groups.
+// returns the gates whose inputs share something, if they have enough to be out of their clusters.
 fn Walker.walk(edit self, head: Size, orders: Map<Size, List<Size>>) -> (Branch, List<Entered>) {
   since = @now
   var branch = Branch { gates: [], leaves: [] }, linked = List<Entered>()

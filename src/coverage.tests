@@ -3,7 +3,7 @@ import ./branches { separate }
 import ./solver
 
 test "if the steps run out while a list is gone through, nothing is said of that size" {
-  graph = Graph(samples.redundant_groups(2, 3))
+  graph = Graph(samples.redundant_trains(2, 3))
   branches = separate(graph)
   families = solver.solve(graph, branches, 1000).families
   pairs = List.filled_by(9, i => {

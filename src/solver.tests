@@ -49,8 +49,8 @@ test "hard branches share the steps, and none gets them all" {
 }
 
 test "a hard branch gets the steps that easier ones before it didn't use" {
-  // Each group is larger than the grid, so the exact pass never gets to it.
-  var tree = samples.redundant_groups(10, 400)
+  // Each train is larger than the grid, so the exact pass never gets to it.
+  var tree = samples.redundant_trains(10, 400)
   grid = samples.disk_grid(10, 0.001)
   tree.events.append(grid.events)
   tree.gates.append(grid.gates + [Gate.all_of("both", [tree.top, grid.top])])
@@ -64,7 +64,7 @@ test "a hard branch gets the steps that easier ones before it didn't use" {
 }
 
 test "going through a choice's options counts against the limit" {
-  graph = Graph(samples.redundant_groups(1, 1000))
+  graph = Graph(samples.redundant_trains(1, 1000))
   branches = separate(graph)
   families = solve(graph, branches, 1_000_000).families
   var lister = Lister(graph, branches, families, :smallest_first), budget = Budget(500)

@@ -10,7 +10,7 @@ fn steps_for(graph: Graph, branch: Branch) -> Int {
 test "trials never make a branch costlier, however few steps they have" (seed: Int) {
   graph = Graph(match seed.floor_mod(3) {
     0 => samples.overlapping_trees(seed)
-    1 => samples.grouped_tree(seed)
+    1 => samples.clustered_tree(seed)
     else => plant_samples.racks(seed, 2, servers_differ: false)
   })
 

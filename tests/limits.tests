@@ -43,11 +43,11 @@ test "a max_sets of 0 lists nothing, and the bounds read as a range" {
 }
 
 test "the likeliest of 10^30 sets are found without going through the rest" {
-  analysis = analyze(samples.redundant_groups(30, 10), Options { max_sets: 32 })
+  analysis = analyze(samples.redundant_trains(30, 10), Options { max_sets: 32 })
   :cut_short(report, reached) = analysis else panic("sets are missing")
   expect reached == [:max_sets]
 
-  // After the best come the 30 ways to take one group's second part, and then a third part.
+  // After the best come the 30 ways to take one train's second part, and then a third part.
   expect report.cut_sets[0].probability.is_near(1e-30, 1e-44)
   expect report.cut_sets[1..31].all(set => set.probability.is_near(1e-30 / 2.0, 1e-44))
   expect report.cut_sets[31].probability.is_near(1e-30 / 3.0, 1e-44)
@@ -122,7 +122,7 @@ test "where failures are rare, a reduction's bounds are no wider than the probab
 }
 
 test "when the steps run out during the listing, the sets so far are kept, once each" {
-  tree = samples.redundant_groups(3, 4)
+  tree = samples.redundant_trains(3, 4)
   :complete(full) = analyze(tree) else panic("a limit was reached")
   var counts = Set<Int>()
   for max_steps in 30..600 by 3 {
@@ -171,9 +171,9 @@ test "a hard branch that's shared doesn't hide the outages in which it works" {
 test "one large vote doesn't use up the steps that the easy branches need" {
   var events = List.filled_by(200, i => Event("voter {i}", 0.5))
   var gates: List<Gate> = [Gate.at_least("vote", 100, events.map(event => event.name))]
-  for group in 0..100 {
-    parts = List.filled_by(if group == 0 { 500 } else { 1 }, i => Event("part {group}.{i}", 1e-6))
-    gates.push(Gate.any_of("group {group}", parts.map(event => event.name)))
+  for unit in 0..100 {
+    parts = List.filled_by(if unit == 0 { 500 } else { 1 }, i => Event("part {unit}.{i}", 1e-6))
+    gates.push(Gate.any_of("unit {unit}", parts.map(event => event.name)))
     events.append(parts)
   }
 

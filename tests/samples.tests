@@ -172,39 +172,40 @@ pub fn wide_tree(seed: Int, units: Size) -> Tree {
   Tree { top: if rng.chance(0.5) { "both" } else { "units" }, gates, events }
 }
 
-// The gate "units" has uneven inputs of every kind, written group by group. A group's units share
-// its one or two causes. The groups share nothing, or one supply, which they reach through their
-// causes, through every unit, or through only one unit each. Other gates may use these too.
-pub fn grouped_tree(seed: Int) -> Tree {
+// The gate "units" has uneven inputs of every kind, written cluster by cluster. A cluster's units
+// share its one or two causes. The clusters share nothing, or one supply, which they reach through
+// their causes, through every unit, or through only one unit each. Other gates may use these too.
+pub fn clustered_tree(seed: Int) -> Tree {
   var rng = random.new(seed), gates = List<Gate>(), units = List<Text>()
   var events: List<Event> = [Event("mains", 0.01), Event("diesel", 0.1), Event("other", 0.1)]
   gates.push(random_gate("supply", ["mains", "diesel"], edit rng))
   supplied = ["nothing", "causes", "units", "one unit"][rng.below(4)]
   most_units = 2 + rng.below(30)
-  groups = 15 + rng.below(10)
-  for group in 0..groups {
-    var causes = List.filled_by(Size(1 + rng.below(2)), i => "cause {group}.{i}")
+  clusters = 15 + rng.below(10)
+  for cluster in 0..clusters {
+    var causes = List.filled_by(Size(1 + rng.below(2)), i => "cause {cluster}.{i}")
     events.append(causes.map(name => Event(name, 0.001)))
     if supplied == "causes" {
-      gates.push(random_gate("supplied {group}", [causes[0], "supply"], edit rng))
-      causes[0] = "supplied {group}"
+      gates.push(random_gate("supplied {cluster}", [causes[0], "supply"], edit rng))
+      causes[0] = "supplied {cluster}"
     }
 
     for unit in 0..1 + rng.below(most_units) {
-      var inputs = List.filled_by(Size(1 + rng.below(2)), i => "part {group}.{unit}.{i}")
+      var inputs = List.filled_by(Size(1 + rng.below(2)), i => "part {cluster}.{unit}.{i}")
       events.append(inputs.map(name => Event(name, 0.01)))
       inputs.extend(causes[..1 + rng.below(causes.size)])
       if supplied == "units" or (supplied == "one unit" and unit == 0) { inputs.push("supply") }
-      gates.push(random_gate("unit {group}.{unit}", inputs, edit rng))
-      units.push("unit {group}.{unit}")
+      gates.push(random_gate("unit {cluster}.{unit}", inputs, edit rng))
+      units.push("unit {cluster}.{unit}")
     }
   }
 
   gates.push(Gate.at_least("units", [1, 2, units.size - 1, units.size][rng.below(4)], units))
   gates.push(Gate.at_least("three units", 3, units))
 
-  // This cause is split on early, and remembered until its group. That costs most if it's the last.
-  gates.push(Gate.all_of("elsewhere", ["other", "mains", "cause {groups - 1}.0"]))
+  // This cause is split on early, and remembered until its cluster. That costs most if it's the
+  // last.
+  gates.push(Gate.all_of("elsewhere", ["other", "mains", "cause {clusters - 1}.0"]))
   gates.push(random_gate("both", ["units", ["elsewhere", "three units"][rng.below(2)]], edit rng))
   Tree { top: if rng.chance(0.5) { "both" } else { "units" }, gates, events }
 }
@@ -252,12 +253,12 @@ pub fn many_votes(count: Size) -> Tree {
   Tree { top: "top", gates, events, groups }
 }
 
-// An outage needs a failure in each of the groups, so there are size^groups minimal sets.
-pub fn redundant_groups(groups: Size, size: Size) -> Tree {
+// An outage needs a failure in each of the trains, so there are size^trains minimal sets.
+pub fn redundant_trains(trains: Size, size: Size) -> Tree {
   var gates = List<Gate>(), events = List<Event>()
-  for group in 0..groups {
-    parts = List.filled_by(size, i => Event("part {group}.{i}", 0.1 / F64(i + 1)))
-    gates.push(Gate.any_of("group {group}", parts.map(each => each.name)))
+  for train in 0..trains {
+    parts = List.filled_by(size, i => Event("part {train}.{i}", 0.1 / F64(i + 1)))
+    gates.push(Gate.any_of("train {train}", parts.map(each => each.name)))
     events.append(parts)
   }
 

@@ -38,7 +38,7 @@ test "the users of a cause that has only a few are combined together" {
 }
 
 test "a small part of a large model is solved, though the rest uses the same power" {
-  var tree = samples.redundant_groups(1, 9000)
+  var tree = samples.redundant_trains(1, 9000)
   tree.events.push(Event("power", 0.01))
   tree.gates.push(Gate.all_of("outage", ["top", "power"]))
   tree.gates.append(List.filled_by(50_000, i => Gate.any_of("elsewhere {i}", ["power"])))
@@ -62,7 +62,7 @@ test "gates that aren't under the top change nothing, at any limit" (seed: Int) 
 }
 
 test "checking sets counts against the limit when each member is under 120 gates" {
-  var tree = samples.redundant_groups(1, 1000)
+  var tree = samples.redundant_trains(1, 1000)
   shared = List.filled_by(40, i => Event("shared {i}", 0.5))
   names = shared.map(event => event.name)
   tree.events.append(shared)

@@ -1,4 +1,5 @@
-// Gates whose inputs fall into groups, and aren't written group by group.
+// Gates whose inputs fall into clusters that each share a cause, and aren't written cluster by
+// cluster.
 import faulttree { Event, Gate, Tree, analyze }
 import random
 import /src/branches { separate }
@@ -45,18 +46,18 @@ fn steps_to_solve(tree: Tree, limit: Size) -> Size? {
   limit - budget.steps_left
 }
 
-test "inputs that fall into groups cost about the same in any order" (seed: Int) {
-  var tree = samples.grouped_tree(seed), rng = random.new(seed)
-  group_by_group = steps_to_solve(tree, 5_000_000) else panic("the tree is easy")
+test "inputs that fall into clusters cost about the same in any order" (seed: Int) {
+  var tree = samples.clustered_tree(seed), rng = random.new(seed)
+  cluster_by_cluster = steps_to_solve(tree, 5_000_000) else panic("the tree is easy")
 
-  // The order of "elsewhere" decides which shared cause is split on first, which no grouping can.
+  // The order of "elsewhere" decides which shared cause is split on first, which no clustering can.
   for edit gate in tree.gates {
     if gate.name != "elsewhere" { rng.shuffle(edit gate.inputs) }
   }
 
   rng.shuffle(edit tree.gates)
   rng.shuffle(edit tree.events)
-  expect steps_to_solve(tree, 2 * group_by_group) is not none
+  expect steps_to_solve(tree, 2 * cluster_by_cluster) is not none
 }
 
 test "racks are found within rows, when each row has a supply of its own as well" {
@@ -67,7 +68,7 @@ test "racks are found within rows, when each row has a supply of its own as well
   expect steps_to_solve(tree, 100_000) is not none
 }
 
-test "the written order is kept when grouping would part what other gates need together" {
+test "the written order is kept when clustering would part what other gates need together" {
   var tree = samples.site(300, 3)
   for i in 1..300 {
     tree.gates.push(Gate.all_of("neighbors {i}", ["unit {i - 1}", "unit {i}"]))

@@ -1,16 +1,18 @@
-// Puts a gate's inputs in groups, by the causes that they share. A diagram has to remember a shared
-// cause from its first user to its last, and each that it remembers can double the work.
+// Puts a gate's inputs in clusters, each of which is held together by the causes that its inputs
+// share. A diagram has to remember a shared cause from its first user to its last, and each that it
+// remembers can double the work.
 
 // A gate's input, by its position, uses a node that another of its inputs does.
 pub data Link { input: Size, cause: Size }
 
 // Splitting in halves never goes this deep. It stops a large tangle from being searched again for
-// each of the many small groups that may hang from it.
+// each of the many small clusters that may hang from it.
 const max_rounds = 40
 
-// Returns the positions of the inputs, group by group. Inputs that all hold together are split at
-// the one shared cause that divides them best, if any does, and each group is then split in turn.
-pub fn in_groups(count: Size, links: [Link]) -> List<Size> {
+// Returns the positions of the inputs, cluster by cluster. Inputs that all hold together are split
+// at the one shared cause that divides them best, if any does, and each cluster is then split in
+// turn.
+pub fn in_clusters(count: Size, links: [Link]) -> List<Size> {
   var sharing = Sharing(count, links), ordered = List<Size>()
   var pending: List<(List<Size>, Int)> = [(List<Size>.filled_by(count, at => at), 0)]
   while pending.pop() is some((inputs, round)) {
@@ -19,9 +21,9 @@ pub fn in_groups(count: Size, links: [Link]) -> List<Size> {
       continue
     }
 
-    Division { groups, best_cut } = sharing.divide(inputs)
-    if groups.size > 1 {
-      for group in reverse groups { pending.push((group, round + 1)) }
+    Division { clusters, best_cut } = sharing.divide(inputs)
+    if clusters.size > 1 {
+      for cluster in reverse clusters { pending.push((cluster, round + 1)) }
     } else if best_cut is some(cause) {
       sharing.is_cut[cause] = true
       pending.push((inputs, round + 1))
@@ -62,8 +64,9 @@ fn Sharing.new(input_count: Size, links: [Link]) -> Sharing {
   }
 }
 
-// If there's only one group, `best_cut` is the cause whose removal leaves the smallest largest one.
-data Division { groups: List<List<Size>>, best_cut: Size? }
+// If there's only one cluster, `best_cut` is the cause whose removal leaves the smallest largest
+// one.
+data Division { clusters: List<List<Size>>, best_cut: Size? }
 
 // A vertex on the search's path. The counts are of the inputs that were reached through it.
 data Stop {
@@ -72,30 +75,30 @@ data Stop {
   // The earliest time of a vertex that's next to this one, or to one that was reached through it.
   earliest: Int,
   inputs: Int = 0,
-  // Those that only this vertex connects to the rest, and the largest group of them.
+  // Those that only this vertex connects to the rest, and the largest cluster of them.
   hanging: Int = 0,
   largest_hanging: Int = 0,
 }
 
-// Each group keeps its order, and they go by their last inputs. So an order that's already group by
-// group stays as it is, and the last input stays last.
+// Each cluster keeps its order, and they go by their last inputs. So an order that's already
+// cluster by cluster stays as it is, and the last input stays last.
 fn Sharing.divide(edit self, inputs: [Size]) -> Division {
   since = @now
-  var groups = List<List<Size>>(), best_cut: Size? = none
+  var clusters = List<List<Size>>(), best_cut: Size? = none
   for input in reverse inputs {
     if @reached_at[input] > since { continue }
-    (group, cut) = @search(input, since, inputs.size)
-    groups.push(group.sorted())
+    (cluster, cut) = @search(input, since, inputs.size)
+    clusters.push(cluster.sorted())
     best_cut = cut
   }
 
-  Division { groups: groups.reversed(), best_cut }
+  Division { clusters: clusters.reversed(), best_cut }
 }
 
 // Returns the inputs that are connected to `start`, and the best cut if there are `count` of them.
 // This is Hopcroft and Tarjan's search for cut vertices.
 fn Sharing.search(edit self, start: Size, since: Int, count: Size) -> (List<Size>, Size?) {
-  var group: List<Size> = [start], path: List<Stop> = [@reach(start)]
+  var cluster: List<Size> = [start], path: List<Stop> = [@reach(start)]
   var best_cut: Size? = none, best_largest: Int = count
   while path.pop() is some(stop) {
     if @neighbors[stop.vertex].get(stop.next_neighbor) is some(neighbor) {
@@ -104,7 +107,7 @@ fn Sharing.search(edit self, start: Size, since: Int, count: Size) -> (List<Size
       path.push(Stop { ..stop, next_neighbor: stop.next_neighbor + 1, earliest })
       if is_new and not @is_cut[neighbor] {
         path.push(@reach(neighbor))
-        if neighbor < @input_count { group.push(neighbor) }
+        if neighbor < @input_count { cluster.push(neighbor) }
       }
 
       continue
@@ -125,7 +128,7 @@ fn Sharing.search(edit self, start: Size, since: Int, count: Size) -> (List<Size
     }
   }
 
-  (group, best_cut)
+  (cluster, best_cut)
 }
 
 fn Sharing.reach(edit self, vertex: Size) -> Stop {

@@ -4,13 +4,13 @@ import random
 fn order_of(causes: [List<Size>]) -> List<Size> {
   var links = List<Link>()
   for input, used in causes { links.append(used.map(cause => Link { input, cause })) }
-  in_groups(causes.size, links)
+  in_clusters(causes.size, links)
 }
 
 expect order_of([[7], [8], [7], [8]]) == [0, 2, 1, 3]
 expect order_of([[7], [8], [8], [7]]) == [1, 2, 0, 3]
 
-// Cause 9 is a supply, which is used by every input or by one in each group.
+// Cause 9 is a supply, which is used by every input or by one in each cluster.
 expect order_of([[7, 9], [8, 9], [7, 9], [8, 9]]) == [0, 2, 1, 3]
 expect order_of([[7, 9], [8, 9], [7], [8]]) == [0, 2, 1, 3]
 
