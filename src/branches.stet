@@ -3,7 +3,7 @@
 // as if it were one independent event.
 import ./graph { Graph }
 import ./clusters { Link, in_clusters }
-import ./ordering { Visit }
+import ./numbering { Visit }
 
 pub data Branch {
   // Each gate comes after its inputs, so the last is the branch's head.

@@ -3,7 +3,7 @@ part members, out_of_service, proofs/graph, proofs/members, proofs/out_of_servic
 
 import ./common_cause { JointFailure, are_joints, joint_failures, makes_sense, share }
 import ./meaning
-import ./ordering { Numbering, inputs_first }
+import ./numbering as ordering { Numbering, inputs_first }
 import ./translation
 import ./tree { Event, Gate, Group, InvalidTree, Reason, Tree }
 import ./validity {

@@ -10,7 +10,7 @@ import ./complete { report_on }
 import ./joint_failures { pumps_and_valves, two_of_three_pumps, two_pumps }
 import ./larger { probability_of }
 import ./model
-import ./order { cause_comes_first }
+import ./result_order { cause_comes_first }
 import ./samples
 
 fn only_reduction(tree: Tree) -> F64 {

@@ -1,7 +1,7 @@
 // Analyses that a limit cuts short.
 import faulttree { Bounds, Event, Gate, Options, Order, Tree, analyze }
 import ./model
-import ./order { expect_in_order, with_exact_bounds }
+import ./result_order { expect_in_order, with_exact_bounds }
 import ./samples
 
 test "the defaults are those in README.md" {

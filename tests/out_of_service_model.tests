@@ -2,7 +2,7 @@
 import faulttree { Analysis, Bounds, Options, Order, Tree, analyze }
 import ./larger { probability_of }
 import ./model
-import ./order { expect_in_order }
+import ./result_order { expect_in_order }
 import ./samples
 import ./sizes { sets_and_size }
 

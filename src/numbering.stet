@@ -1,4 +1,4 @@
-// Orders a tree's gates so that each comes after its inputs, or finds a cycle.
+// Numbers a tree's gates so that each comes after its inputs, or finds a cycle.
 import ./tree { InvalidTree, Tree }
 import ./validity { an_input_is_a_cause, has_input, is_caused_by, so_is_its_input }
 
