@@ -1,12 +1,8 @@
 // Analyses that no limit cuts short.
-import faulttree { Cause, CutSet, Event, Gate, InvalidTree, Options, Order, Report, Tree, analyze }
+import faulttree { Cause, CutSet, Event, Gate, InvalidTree, Options, Order, Tree }
 import ./model
+import ./results { complete_report }
 import ./samples
-
-pub fn report_on(tree: Tree, options: Options = Options {}) -> Report<F64> {
-  :complete(report) = analyze(tree, options) else panic("a limit was reached")
-  report
-}
 
 fn two_servers() -> Tree {
   Tree {
@@ -21,33 +17,34 @@ fn two_servers() -> Tree {
 }
 
 test "a power supply under two branches is one event" {
-  expect report_on(two_servers()).probability == 0.0625 + 0.9375 * 0.5 * 0.25
+  expect complete_report(two_servers()).probability == 0.0625 + 0.9375 * 0.5 * 0.25
 }
 
 test "an invalid tree gets no answer" {
-  expect report_on(Tree { ..two_servers(), top: "x" }) fails InvalidTree { name: "x", .. }
+  expect complete_report(Tree { ..two_servers(), top: "x" }) fails InvalidTree { name: "x", .. }
 }
 
 test "a tiny probability keeps its precision" {
   events: List<Event> = [Event("a", 1e-30), Event("b", 1e-30), Event("power", 1e-60)]
-  expect report_on(Tree { ..two_servers(), events }).probability.is_near(2e-60, 1e-74)
+  expect complete_report(Tree { ..two_servers(), events }).probability.is_near(2e-60, 1e-74)
 }
 
 test "the probability is that of all the outages together" (seed: Int) {
   tree = samples.small_tree(seed)
   expected = model.probability(tree, model.outages(tree))
-  expect report_on(tree).probability.is_near(expected, 1e-13 * expected)
+  expect complete_report(tree).probability.is_near(expected, 1e-13 * expected)
 }
 
 test "sets come smallest first, or likeliest first on request" {
   power = CutSet { events: ["power"], probability: 0.0625 }
   servers = CutSet { events: ["a", "b"], probability: 0.125 }
-  expect report_on(two_servers()).cut_sets == [power, servers]
-  expect report_on(two_servers(), Options { order: :likeliest_first }).cut_sets == [servers, power]
+  expect complete_report(two_servers()).cut_sets == [power, servers]
+  expect complete_report(two_servers(), Options { order: :likeliest_first }).cut_sets
+    == [servers, power]
 }
 
 test "a vote expands to each way of losing it, and ties go by name" {
-  report = report_on(Tree {
+  report = complete_report(Tree {
     top: "quorum",
     gates: [Gate.at_least("quorum", 2, ["c", "a", "b"])],
     events: [Event("c", 0.5), Event("b", 0.5), Event("a", 0.5)],
@@ -59,7 +56,7 @@ test "a vote expands to each way of losing it, and ties go by name" {
 
 test "every minimal set is listed once, and no other set is" (seed: Int, order: Order) {
   tree = samples.small_tree(seed)
-  listed = report_on(tree, Options { order }).cut_sets
+  listed = complete_report(tree, Options { order }).cut_sets
   expect listed.map(set => set.events).sorted() == model.minimal_sets(model.outages(tree))
   for set in listed {
     expected = model.probability_of_all(tree, set.events)
@@ -70,7 +67,7 @@ test "every minimal set is listed once, and no other set is" (seed: Int, order: 
 test "a cause is ranked by what fixing it saves, and not by its own probability" {
   var tree = two_servers()
   tree.events = [Event("b", 0.25), Event("a", 0.25), Event("power", 0.125), Event("unused", 1.0)]
-  expect report_on(tree).ranking == [
+  expect complete_report(tree).ranking == [
     Cause { event: "power", reduction: 0.125 * (1.0 - 0.0625) },
     Cause { event: "a", reduction: 0.875 * 0.0625 },
     Cause { event: "b", reduction: 0.875 * 0.0625 },
@@ -81,7 +78,7 @@ test "a cause is ranked by what fixing it saves, and not by its own probability"
 test "causes are still told apart when the top event is all but certain" {
   events = List.filled_by(100, i => Event("e{i}", 0.99 - 0.001 * F64(i)))
   names = events.map(event => event.name)
-  report = report_on(Tree { top: "top", gates: [Gate.any_of("top", names)], events })
+  report = complete_report(Tree { top: "top", gates: [Gate.any_of("top", names)], events })
   expect report.probability == 1.0
   expect report.ranking.map(cause => cause.event) == names
 }
@@ -92,7 +89,7 @@ test "each reduction is what's saved when that event never fails, and the greate
   tree = samples.small_tree(seed)
   outages = model.outages(tree)
   before = model.probability(tree, outages)
-  ranking = report_on(tree).ranking
+  ranking = complete_report(tree).ranking
   expect ranking.map(cause => cause.event).sorted() == tree.events.map(event => event.name)
   for at, cause in ranking {
     after = model.probability(tree, outages, fixed: cause.event)
@@ -102,7 +99,7 @@ test "each reduction is what's saved when that event never fails, and the greate
 }
 
 test "a tree in which all 49 events are shared agrees with its formula" {
-  report = report_on(samples.disk_grid(7, 0.01))
+  report = complete_report(samples.disk_grid(7, 0.01))
   expect report.probability.is_near(samples.disk_grid_probability(7, 0.01), 1e-13)
   expect report.cut_sets.size == 14 * 21  // Each row and column has 21 pairs.
 }

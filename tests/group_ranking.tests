@@ -6,21 +6,20 @@ import /src/budget { Budget }
 import /src/graph { Graph }
 import /src/logic { Cutoff }
 import /src/probability { Estimates }
-import ./complete { report_on }
 import ./joint_failures { pumps_and_valves, two_of_three_pumps, two_pumps }
-import ./larger { probability_of }
 import ./model
 import ./result_order { cause_comes_first }
+import ./results { complete_report, probability_of, report_without_sets }
 import ./samples
 
 fn only_reduction(tree: Tree) -> F64 {
-  [ranked] = report_on(tree).group_ranking else panic("the tree has one group")
+  [ranked] = complete_report(tree).group_ranking else panic("the tree has one group")
   ranked.reduction
 }
 
 test "a group with one joint failure saves what that does" {
   expect only_reduction(two_pumps(0.1)).is_near(0.000999919, 1e-15)
-  expect only_reduction(two_pumps(0.1)) == report_on(two_pumps(0.1)).ranking[0].reduction
+  expect only_reduction(two_pumps(0.1)) == complete_report(two_pumps(0.1)).ranking[0].reduction
   expect only_reduction(two_pumps(0.0)) == 0.0
 }
 
@@ -42,17 +41,17 @@ test "members needn't be under the top" {
 
 test "the greatest reduction is first, and ties go by name" {
   var tree = pumps_and_valves()
-  expect report_on(tree).group_ranking is [pumps, valves]
+  expect complete_report(tree).group_ranking is [pumps, valves]
     and pumps.group == "pumps"
     and pumps.reduction.is_near(0.046606791, 5e-10)
     and valves.reduction.is_near(0.018072021, 5e-10)
 
   for edit group in tree.groups { group.factors = [0.0] }
-  expect report_on(tree).group_ranking.map(ranked => ranked.group) == ["pumps", "valves"]
+  expect complete_report(tree).group_ranking.map(ranked => ranked.group) == ["pumps", "valves"]
 }
 
 test "a tree with no groups ranks none" {
-  expect report_on(samples.site(4, 2)).group_ranking.is_empty()
+  expect complete_report(samples.site(4, 2)).group_ranking.is_empty()
 }
 
 test "1,000 groups are ranked, even when they're all in one branch" {
@@ -68,7 +67,7 @@ test "1,000 groups are ranked, even when they're all in one branch" {
     reduction *= 0.5
   }
 
-  ranking = report_on(tree, Options { max_steps: 200_000 }).group_ranking
+  ranking = complete_report(tree, Options { max_steps: 200_000 }).group_ranking
   expect ranking.size == 1000 and ranking.all(ranked => ranked.reduction.is_near(reduction, 5e-13))
 }
 
@@ -82,7 +81,7 @@ test "each reduction is the model's" (seed: Int) {
   tree = samples.small_tree_with_groups(seed)
   outages = model.outages(model.written_out(tree))
   truth = model.probability(model.written_out(tree), outages)
-  ranking = report_on(tree).group_ranking
+  ranking = complete_report(tree).group_ranking
   expect ranking.size == tree.groups.size
   for group in tree.groups {
     fall = truth - model.probability(model.defended(tree, group), outages)
@@ -125,10 +124,11 @@ test "wherever the steps run out, the bounds hold and are in order" (seed: Int) 
 
   (truth, falls) = falls_in(tree)
   for max_steps in [Size(0), 30, 100, 200, 400, 800, 1600, 5000, 5_000_000] {
-    expect_bounds_to_hold(larger.report_on(tree, max_steps), tree, truth, falls)
+    expect_bounds_to_hold(report_without_sets(tree, max_steps), tree, truth, falls)
   }
 
-  expect larger.report_on(tree).group_ranking.all(each => each.reduction.low == each.reduction.high)
+  expect report_without_sets(tree).group_ranking
+    .all(each => each.reduction.low == each.reduction.high)
 }
 
 test "they hold at any cutoff, however few steps the groups have of their own" (seed: Int) {
@@ -155,6 +155,6 @@ test "they hold at any cutoff, however few steps the groups have of their own" (
 test "a group that's under a hard or gate gets bounds that are of use" {
   var tree = samples.disk_grid(10, 0.001)
   tree.groups.push(Group("shelf", ["disk 0.0", "disk 0.1", "disk 0.2"], [0.2, 0.5]))
-  Bounds { low, high } = larger.report_on(tree, 200_000).group_ranking[0].reduction
+  Bounds { low, high } = report_without_sets(tree, 200_000).group_ranking[0].reduction
   expect 0.00024 < low < high < 0.00026
 }

@@ -5,7 +5,7 @@ import /src/branches { separate }
 import /src/budget { Budget }
 import /src/graph { Graph }
 import /src/logic { Cutoff }
-import ./larger { probability_of, report_on }
+import ./results { probability_of, report_without_sets }
 import ./samples
 
 // The steps that the tree's exact probability takes.
@@ -37,7 +37,8 @@ test "a hard or gate is bounded by its likeliest input and their sum, in any bra
   }
 
   max_steps = 3 * trees.size * steps
-  Bounds { low, high } = report_on(samples.side_by_side(:all_of, trees), max_steps).probability
+  Bounds { low, high } =
+    report_without_sets(samples.side_by_side(:all_of, trees), max_steps).probability
   rounding = 1.0 + 1e-12
   expect by_hand.low <= low * rounding and high <= by_hand.high * rounding
   expect low <= truth * rounding and truth <= high * rounding
@@ -85,6 +86,7 @@ test "a branch that's exact in a third of the steps stays exact beside a hard on
   rng.shuffle(edit trees)
 
   truth = probability_of(easy)
-  Bounds { low, high } = report_on(samples.side_by_side(:any_of, trees), max_steps).probability
+  Bounds { low, high } =
+    report_without_sets(samples.side_by_side(:any_of, trees), max_steps).probability
   expect low.is_near(truth, 1e-12 * truth) and high.is_near(truth, 1e-12 * truth)
 }

@@ -1,17 +1,9 @@
 // The sets, the probability and the causes of trees with common-cause groups.
-import faulttree { Event, Gate, Group, Options, Order, Report, Tree, analyze }
-import ./complete { report_on }
+import faulttree { Event, Gate, Group, Options, Order, Tree, analyze }
 import ./larger
 import ./model
+import ./results { complete_report, reduction_of, report_without_sets, sets_of }
 import ./samples
-
-pub fn sets_of<Number: Owned>(report: Report<Number>) -> List<Text> {
-  report.cut_sets.map(set => set.events.join(" "))
-}
-
-pub fn reduction_of(report: Report<F64>, event: Str) -> F64 {
-  report.ranking.first_where(cause => cause.event == event)?.reduction else panic("it's ranked")
-}
 
 pub fn two_pumps(factor: F64) -> Tree {
   Tree {
@@ -45,7 +37,7 @@ pub fn pumps_and_valves() -> Tree {
 }
 
 test "two pumps fail together, or each alone" {
-  report = report_on(two_pumps(0.1))
+  report = complete_report(two_pumps(0.1))
   expect sets_of(report) == ["pumps", "a b"]
   expect report.cut_sets[0].probability.is_near(0.001, 1e-15)
   expect report.cut_sets[1].probability.is_near(0.000081, 1e-15)
@@ -55,13 +47,13 @@ test "two pumps fail together, or each alone" {
 }
 
 test "a joint failure that never happens is still an event" {
-  report = report_on(two_pumps(0.0))
+  report = complete_report(two_pumps(0.0))
   expect sets_of(report) == ["pumps", "a b"] and report.probability.is_near(0.0001, 1e-15)
   expect reduction_of(report, "pumps") == 0.0
 }
 
 test "a vote of two among three is lost by any joint failure, which counts as one event" {
-  report = report_on(samples.three_pumps())
+  report = complete_report(samples.three_pumps())
   singles: List<Text> = ["pumps", "pumps[a+b]", "pumps[a+c]", "pumps[b+c]"]
   expect sets_of(report) == singles + ["a b", "a c", "b c"]
   expect report.probability.is_near(0.0425015475, 5e-11)
@@ -73,25 +65,25 @@ test "a vote of two among three is lost by any joint failure, which counts as on
 }
 
 test "a member that's under no gate still has joint failures with the others" {
-  report = report_on(two_of_three_pumps())
+  report = complete_report(two_of_three_pumps())
   expect sets_of(report)
     == ["pumps", "pumps[a+b]", "a b", "a pumps[b+c]", "b pumps[a+c]", "pumps[a+c] pumps[b+c]"]
   expect report.probability.is_near(0.0220001605, 5e-11) and reduction_of(report, "c") == 0.0
 }
 
 test "the top may be a member" {
-  report = report_on(Tree { ..samples.three_pumps(), top: "a", gates: [] })
+  report = complete_report(Tree { ..samples.three_pumps(), top: "a", gates: [] })
   expect sets_of(report) == ["a", "pumps", "pumps[a+b]", "pumps[a+c]"]
   expect report.probability.is_near(0.09828523, 5e-9)
   expect report.ranking.size == 7 and report.complete_up_to == 7
 }
 
 test "two groups may cross the same gates" {
-  expect report_on(pumps_and_valves()).probability.is_near(0.114470971, 5e-10)
+  expect complete_report(pumps_and_valves()).probability.is_near(0.114470971, 5e-10)
 }
 
 test "1,000 votes with a group each are solved" {
-  report = report_on(samples.many_votes(1000))
+  report = complete_report(samples.many_votes(1000))
   expect report.cut_sets.size == 7000 and report.probability.is_near(0.119645606, 5e-10)
 }
 
@@ -113,7 +105,7 @@ test "the answers are the model's, for the tree written out by hand" (seed: Int,
   outages = model.outages(by_hand)
   truth = model.probability(by_hand, outages)
 
-  report = report_on(tree, Options { order })
+  report = complete_report(tree, Options { order })
   expect report.probability.is_near(truth, 1e-13 * truth)
   expect report.cut_sets.map(set => set.events).sorted() == model.minimal_sets(outages)
   for set in report.cut_sets {
@@ -130,7 +122,7 @@ test "the answers are the model's, for the tree written out by hand" (seed: Int,
 
 // The probability and the reductions are exact with enough steps, and within their bounds with any.
 fn expect_the_same_by_hand(tree: Tree) {
-  exact = larger.report_on(model.written_out(tree))
+  exact = report_without_sets(model.written_out(tree))
   expect exact.probability.low == exact.probability.high
   savings = Map.of(exact.ranking, cause => (cause.event, cause.reduction.low))
   larger.expect_answers(tree, exact.probability.low, savings)
@@ -151,5 +143,6 @@ test "so does a vote among the most members that several factors allow" {
   }
 
   expect_the_same_by_hand(tree)
-  expect sets_of(report_on(tree)).sorted() == sets_of(report_on(model.written_out(tree))).sorted()
+  expect sets_of(complete_report(tree)).sorted()
+    == sets_of(complete_report(model.written_out(tree))).sorted()
 }

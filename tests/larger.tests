@@ -1,21 +1,9 @@
 // The probability, the reductions and their bounds, in trees with too many events to try every
 // combination of failures.
-import faulttree { Bounds, Options, Report, Tree, analyze }
+import faulttree { Tree }
 import ./model
+import ./results { probability_of, report_without_sets }
 import ./samples
-
-// The sets aren't listed, since there can be very many.
-pub fn report_on(tree: Tree, max_steps: Size = 5_000_000) -> Report<Bounds> {
-  analysis = analyze(tree, Options { max_sets: 0, max_steps })
-  :cut_short(report, _) = analysis else panic("every tree has a set")
-  report
-}
-
-pub fn probability_of(tree: Tree) -> F64 {
-  Bounds { low, high } = report_on(tree).probability
-  expect low == high
-  low
-}
 
 fn with_probability(take tree: Tree, event: Size, probability: F64) -> Tree {
   tree.events[event].probability = probability
@@ -26,10 +14,12 @@ fn with_probability(take tree: Tree, event: Size, probability: F64) -> Tree {
 pub fn expect_answers(tree: Tree, truth: F64, savings: Map<Text, F64>) {
   rounding = 1e-12 * truth
   expect probability_of(tree).is_near(truth, rounding)
-  for cause in report_on(tree).ranking { expect cause.reduction.low == cause.reduction.high }
+  for cause in report_without_sets(tree).ranking {
+    expect cause.reduction.low == cause.reduction.high
+  }
 
   for max_steps in [Size(0), 30, 60, 100, 150, 250, 400, 700, 1200, 5_000_000] {
-    report = report_on(tree, max_steps)
+    report = report_without_sets(tree, max_steps)
     expect report.probability.low - rounding <= truth <= report.probability.high + rounding
     for cause in report.ranking {
       expect savings.get(cause.event) is some(saving)
@@ -83,7 +73,7 @@ test "the bounds hold when an or gate is narrowed by its inputs, and so is one a
     }
   }
 
-  exact = report_on(tree)
+  exact = report_without_sets(tree)
   savings = Map.of(exact.ranking, cause => (cause.event, cause.reduction.low))
   expect_answers(tree, exact.probability.low, savings)
 }

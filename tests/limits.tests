@@ -1,7 +1,8 @@
 // Analyses that a limit cuts short.
 import faulttree { Bounds, Event, Gate, Options, Order, Tree, analyze }
 import ./model
-import ./result_order { expect_in_order, with_exact_bounds }
+import ./result_order { expect_in_order }
+import ./results { report_in }
 import ./samples
 
 test "the defaults are those in README.md" {
@@ -22,7 +23,7 @@ test "max_sets keeps the first sets, and is reported only if it left one out" (
       analyze(tree, Options { order, max_sets }) else panic("sets are missing")
     expect reached == [:max_sets] and report.cut_sets.size == max_sets
     expect report.probability == Bounds { low: full.probability, high: full.probability }
-    expect report.ranking == full.ranking.map(with_exact_bounds)
+    expect report.ranking == report_in(:complete(full)).ranking
 
     // Either of two sets that tie may be the one that's kept.
     for at, set in report.cut_sets {

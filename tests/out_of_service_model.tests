@@ -1,40 +1,20 @@
 // Generated trees with some parts out of service, at limits from 0 up.
 import faulttree { Analysis, Bounds, Options, Order, Tree, analyze }
-import ./larger { probability_of }
 import ./model
 import ./result_order { expect_in_order }
+import ./results { members_of, probability_of, report_in, report_without_sets }
 import ./samples
-import ./sizes { sets_and_size }
 
 // The top event's probability, and the reduction of each cause and each group, by name.
-data Figures<Number: Owned> {
-  probability: Number,
-  causes: List<(Text, Number)>,
-  groups: List<(Text, Number)>,
-}
-
-fn exactly(value: F64) -> Bounds { Bounds { low: value, high: value } }
-
-fn figures_in(analysis: Analysis) -> Figures<Bounds> {
-  match analysis {
-    :complete(report) => Figures {
-      probability: exactly(report.probability),
-      causes: report.ranking.map(each => (each.event, exactly(each.reduction))),
-      groups: report.group_ranking.map(each => (each.group, exactly(each.reduction))),
-    }
-    :cut_short(report, _) => Figures {
-      probability: report.probability,
-      causes: report.ranking.map(each => (each.event, each.reduction)),
-      groups: report.group_ranking.map(each => (each.group, each.reduction)),
-    }
-  }
-}
+data Figures { probability: F64, causes: List<(Text, F64)>, groups: List<(Text, F64)> }
 
 // The same names are ranked, once each. The bounds hold, and are exact if the steps didn't run out.
-fn expect_figures(analysis: Analysis, truth: Figures<F64>) {
-  found = figures_in(analysis)
+fn expect_figures(analysis: Analysis, truth: Figures) {
+  found = report_in(analysis)
+  causes = found.ranking.map(each => (each.event, each.reduction))
+  groups = found.group_ranking.map(each => (each.group, each.reduction))
   var pairs: List<(Bounds, F64)> = [(found.probability, truth.probability)]
-  for (ranked, expected) in [(found.causes, truth.causes), (found.groups, truth.groups)] {
+  for (ranked, expected) in [(causes, truth.causes), (groups, truth.groups)] {
     expect ranked.map(each => each.0).sorted() == expected.map(each => each.0).sorted()
     falls = Map.of_pairs(expected)
     pairs.append(ranked.map(((name, bounds)) => (bounds, falls[name])))
@@ -55,7 +35,7 @@ test "the answers are the model's, or the result says what it lacks" (seed: Int,
   outages = model.outages(rest, out)
   minimal_sets = model.minimal_sets(outages)
   probability = model.probability(rest, outages)
-  truth = Figures<F64> {
+  truth = Figures {
     probability,
     causes: rest.events.map(event => {
       (event.name, probability - model.probability(rest, outages, fixed: event.name))
@@ -81,7 +61,8 @@ test "the answers are the model's, or the result says what it lacks" (seed: Int,
       expect_figures(analysis, truth)
       expect_in_order(analysis, order)
 
-      (sets, size) = sets_and_size(analysis)
+      found = report_in(analysis)
+      (sets, size) = (members_of(found), found.complete_up_to)
       expect sets.all(set => minimal_sets.has(set))
       expect size == 0 or minimal_sets.all(set => set.size > size or sets.has(set))
     }
@@ -105,11 +86,11 @@ test "a larger tree has the figures that it has written out, with those parts at
   }
 
   out = samples.parts_out(tree, seed)
-  by_hand = larger.report_on(with_certain(model.written_out(tree), out))
+  by_hand = report_without_sets(with_certain(model.written_out(tree), out))
   expect by_hand.probability.low == by_hand.probability.high
   probability = by_hand.probability.low
   causes = by_hand.ranking.filter(cause => not out.has(cause.event))
-  truth = Figures<F64> {
+  truth = Figures {
     probability,
     causes: causes.map(cause => (cause.event, cause.reduction.low)),
     groups: tree.groups.map(group => {

@@ -1,9 +1,9 @@
 // A plant that's listed rack by rack or stage by stage is easy, however it's worded.
 import faulttree { Bounds, Gate, Options, Tree, analyze }
 import random
-import ./larger { probability_of, report_on }
 import ./out_of_service_model { with_certain }
 import ./plant_samples
+import ./results { probability_of, report_without_sets }
 import ./samples
 
 // The sets aren't listed, so only the solver can run out of steps.
@@ -56,7 +56,7 @@ test "a plant keeps its probability beside a hard branch, of one piece or of man
   hard = samples.side_by_side(:any_of, List.filled(pieces, samples.disk_grid(side, 0.0)))
 
   truth = probability_of(plant)
-  found = report_on(samples.side_by_side(:any_of, [hard, plant]), 3 * lowest_limit(plant))
+  found = report_without_sets(samples.side_by_side(:any_of, [hard, plant]), 3 * lowest_limit(plant))
   expect found.probability.low.is_near(truth, 1e-12 * truth)
 }
 
@@ -74,7 +74,7 @@ test "a hard or gate is bounded by its inputs when one of them is a plant" {
   }
 
   truth = probability_of(plant)
-  Bounds { low, high } = report_on(tree, 100_000).probability
+  Bounds { low, high } = report_without_sets(tree, 100_000).probability
   expect low.is_near(truth, 1e-12 * truth) and high.is_near(truth, 1e-12 * truth)
 }
 

@@ -1,9 +1,9 @@
 // Plants that are listed rack by rack or stage by stage, at the default limits.
 import faulttree { Event, Gate, Options, Report, Tree }
-import ./complete { report_on }
+import ./results { complete_report }
 
 // `sets` has the number of sets of each size, from pairs up.
-fn expect_figures(report: Report<F64>, sets: [Int], probability: F64) {
+fn expect_sets_and_probability(report: Report<F64>, sets: [Int], probability: F64) {
   expect report.probability.is_near(probability, 5e-11)
   expect report.cut_sets.size == sets.sum()
   for at, count in sets {
@@ -32,20 +32,20 @@ fn racks_with_own_gates(racks: Size, servers: Size, dark: fn(Int) -> Gate) -> Tr
 test "racks may each have their own gate over the same two feeds" {
   (racks, probability) = each((Size(20), 0.0004309878), (Size(1000), 0.0198015257))
   tree = racks_with_own_gates(racks, 2, j => Gate.all_of("dark {j}", ["feed a", "feed b"]))
-  expect_figures(report_on(tree), [2 * racks, 2 * racks], probability)
+  expect_sets_and_probability(complete_report(tree), [2 * racks, 2 * racks], probability)
 }
 
 test "that may be an or gate" {
   tree = racks_with_own_gates(20, 2, j => Gate.any_of("dark {j}", ["feed a", "feed b"]))
-  expect_figures(report_on(tree), [120], 0.0069774681)
+  expect_sets_and_probability(complete_report(tree), [120], 0.0069774681)
 }
 
 test "it may be what's left once a rack's battery is out of service" {
   var tree =
     racks_with_own_gates(100, 10, j => Gate.all_of("dark {j}", ["feed a", "feed b", "ups {j}"]))
   tree.events.append(List.filled_by(100, j => Event("ups {j}", 0.1)))
-  report = report_on(tree, Options { out_of_service: List.filled_by(20, j => "ups {j}") })
-  expect_figures(report, [1000, 200, 800], 0.0096095561)
+  report = complete_report(tree, Options { out_of_service: List.filled_by(20, j => "ups {j}") })
+  expect_sets_and_probability(report, [1000, 200, 800], 0.0096095561)
 }
 
 // The top is an or gate over "A 0", "B 0", "A 1" and so on.
@@ -66,7 +66,11 @@ test "racks may reach their one supply twice" {
     ])
   }
 
-  expect_figures(report_on(any_server(24, gates, events)), [24, 24], 0.0002402099)
+  expect_sets_and_probability(
+    complete_report(any_server(24, gates, events)),
+    [24, 24],
+    0.0002402099,
+  )
 }
 
 fn racks_whose_servers_differ(racks: Size) -> Tree {
@@ -85,10 +89,14 @@ fn racks_whose_servers_differ(racks: Size) -> Tree {
 }
 
 test "the servers in a rack may differ" {
-  expect_figures(report_on(racks_whose_servers_differ(20)), [60, 60], 0.0005688278)
+  expect_sets_and_probability(
+    complete_report(racks_whose_servers_differ(20)),
+    [60, 60],
+    0.0005688278,
+  )
 
-  report = report_on(racks_whose_servers_differ(1000))
-  expect_figures(report, [3000, 3000], 0.0120270623)
+  report = complete_report(racks_whose_servers_differ(1000))
+  expect_sets_and_probability(report, [3000, 3000], 0.0120270623)
   expect report.ranking[..2].map(cause => cause.event).sorted() == ["feed a", "feed b"]
   expect report.ranking[..2].all(cause => cause.reduction.is_near(0.0009889228, 5e-11))
 }
@@ -106,10 +114,10 @@ fn line(stations: Size, run: Size, take gates: List<Gate>, take events: List<Eve
 test "a line stays easy with stations out of service" {
   tree = line(1000, 4, [], List.filled_by(1000, i => Event("s{i}", 0.01)))
   four = Options { out_of_service: ["s100", "s300", "s500", "s700"] }
-  expect_figures(report_on(tree, four), [0, 16, 973], 0.0000255121)
+  expect_sets_and_probability(complete_report(tree, four), [0, 16, 973], 0.0000255121)
 
   fifty = Options { out_of_service: List.filled_by(50, i => "s{10 + 20 * i}") }
-  expect_figures(report_on(tree, fifty), [0, 200, 697], 0.0002053747)
+  expect_sets_and_probability(complete_report(tree, fifty), [0, 200, 697], 0.0002053747)
 }
 
 test "the stations of a line may differ" {
@@ -122,7 +130,11 @@ test "the stations of a line may differ" {
     gates.push(Gate.any_of("s{i}", parts))
   }
 
-  expect_figures(report_on(line(stations, 3, gates, events)), [0, triples], probability)
+  expect_sets_and_probability(
+    complete_report(line(stations, 3, gates, events)),
+    [0, triples],
+    probability,
+  )
 }
 
 // A unit is lost if it fails, or if both units of the stage before are lost.
@@ -149,8 +161,8 @@ fn trains(stages: Size, is_event_first: Bool) -> Tree {
 test "two trains may be cross-connected at every stage" {
   (stages, probability) =
     each((Size(20), 0.0019981011), (Size(100), 0.0099506613), (Size(300), 0.0295559222))
-  report = report_on(trains(stages, each(true, false)))
-  expect_figures(report, [stages], probability)
+  report = complete_report(trains(stages, each(true, false)))
+  expect_sets_and_probability(report, [stages], probability)
   if stages == 100 {
     expect report.ranking.all(cause => cause.reduction.is_near(0.0000990148, 5e-11))
   }

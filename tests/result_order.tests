@@ -1,24 +1,22 @@
 // The order of a result's sets and causes, as NOTES.md gives it. Each comparison is strict, so
 // nothing can be listed twice.
-import faulttree { Analysis, Bounds, Cause, CutSet, Event, Gate, Options, Order, Tree, analyze }
+import faulttree {
+  Analysis, Bounds, Cause, CutSet, Event, Gate, Options, Order, Report, Tree, analyze,
+}
+import ./results { report_in }
 import ./samples
 
 pub fn expect_in_order(analysis: Analysis, order: Order) {
-  (sets, ranking) = match analysis {
-    :complete(report) => (report.cut_sets, report.ranking.map(with_exact_bounds))
-    :cut_short(report, _) => (report.cut_sets, report.ranking)
-  }
-
-  for set in sets {
+  Report { cut_sets, ranking, .. } = report_in(analysis)
+  for set in cut_sets {
     for at in 1..set.events.size { expect set.events[at - 1] < set.events[at] }
   }
 
-  for at in 1..sets.size { expect set_comes_first(sets[at - 1], sets[at], order) }
-  for at in 1..ranking.size { expect cause_comes_first(ranking[at - 1], ranking[at]) }
-}
+  for at in 1..cut_sets.size {
+    expect set_comes_first(cut_sets[at - 1], cut_sets[at], order)
+  }
 
-pub fn with_exact_bounds(cause: Cause<F64>) -> Cause<Bounds> {
-  Cause { event: cause.event, reduction: Bounds { low: cause.reduction, high: cause.reduction } }
+  for at in 1..ranking.size { expect cause_comes_first(ranking[at - 1], ranking[at]) }
 }
 
 fn set_comes_first(a: CutSet, b: CutSet, order: Order) -> Bool {

@@ -1,16 +1,9 @@
 // The size up to which a result has every set.
-import faulttree { Analysis, Event, Gate, Options, Order, Tree, analyze }
+import faulttree { Event, Gate, Options, Order, Tree, analyze }
 import random
 import ./model
+import ./results { members_of, report_in }
 import ./samples
-
-// The sets that are listed, and the size that's given for them.
-pub fn sets_and_size(analysis: Analysis) -> (List<List<Text>>, Size) {
-  match analysis {
-    :complete(report) => (report.cut_sets.map(set => set.events), report.complete_up_to)
-    :cut_short(report, _) => (report.cut_sets.map(set => set.events), report.complete_up_to)
-  }
-}
 
 test "with a single and two triples, the size is 0 until the single is listed, and then 2" {
   tree = Tree {
@@ -38,8 +31,8 @@ test "a likely pair that's listed says nothing of a rare single that isn't" {
     events: [Event("a", 0.001), Event("b", 0.5), Event("c", 0.5)],
   }
 
-  (sets, size) = sets_and_size(analyze(tree, Options { order: :likeliest_first, max_sets: 1 }))
-  expect sets == [["b", "c"]] and size == 0
+  report = report_in(analyze(tree, Options { order: :likeliest_first, max_sets: 1 }))
+  expect members_of(report) == [["b", "c"]] and report.complete_up_to == 0
 }
 
 test "with only max_sets reached, the size is one less than that of the smallest set left out" (
@@ -49,9 +42,10 @@ test "with only max_sets reached, the size is one less than that of the smallest
   tree = samples.small_tree(seed)
   minimal_sets = model.minimal_sets(model.outages(tree))
   for max_sets in 0..=minimal_sets.size {
-    (sets, size) = sets_and_size(analyze(tree, Options { order, max_sets }))
-    left_out = minimal_sets.filter(set => not sets.has(set))
-    expect size == (left_out.map(set => set.size - 1).min() else tree.events.size)
+    report = report_in(analyze(tree, Options { order, max_sets }))
+    listed = members_of(report)
+    left_out = minimal_sets.filter(set => not listed.has(set))
+    expect report.complete_up_to == (left_out.map(set => set.size - 1).min() else tree.events.size)
   }
 }
 
@@ -59,9 +53,9 @@ fn expect_no_small_set_to_be_missing(tree: Tree, minimal_sets: [List<Text>], ord
   var max_steps: Size = 0
   while max_steps < 3000 {
     for max_sets in [Size(4), 10_000] {
-      (sets, size) = sets_and_size(analyze(tree, Options { order, max_sets, max_steps }))
-      listed = Set.of(sets)
-      expect minimal_sets.all(set => set.size > size or listed.has(set))
+      report = report_in(analyze(tree, Options { order, max_sets, max_steps }))
+      listed = Set.of(members_of(report))
+      expect minimal_sets.all(set => set.size > report.complete_up_to or listed.has(set))
     }
 
     max_steps += 1 + max_steps / 4
@@ -87,8 +81,8 @@ test "nor is one missing in a larger tree" (seed: Int, order: Order) {
 test "under :likeliest_first, a size is given for what the search by likelihood has covered" {
   tree = samples.disk_grid(10, 0.001)
   for (max_steps, at_least) in [(Size(100_000), 1), (1_000_000, 2)] {
-    (sets, size) = sets_and_size(analyze(tree, Options { order: :likeliest_first, max_steps }))
-    expect size >= at_least and sets.size == 20 * 45
+    report = report_in(analyze(tree, Options { order: :likeliest_first, max_steps }))
+    expect report.complete_up_to >= at_least and report.cut_sets.size == 20 * 45
   }
 }
 
@@ -109,8 +103,9 @@ test "after max_steps, small sets are found however rare, in every hard branch" 
   pairs = sides.sum(side => side * side * (side - 1))
 
   analysis = analyze(tree, Options { max_steps: 20 * pairs })
-  (sets, size) = sets_and_size(analysis)
-  expect analysis is :cut_short(_, _) and sets.size == pairs and size >= 2
+  expect analysis is :cut_short(report, _)
+    and report.cut_sets.size == pairs
+    and report.complete_up_to >= 2
 }
 
 test "the large sets that are likely are still listed, after the small ones" {
@@ -129,7 +124,8 @@ test "the large sets that are likely are still listed, after the small ones" {
   tree.gates.push(Gate.all_of("all likely", likely.map(event => event.name)))
   tree.gates.push(Gate.any_of("top", tree.gates.map(gate => gate.name)))
   tree.top = "top"
-  (sets, size) = sets_and_size(analyze(tree, Options { max_steps: 100_000 }))
-  expect 2 <= size < 20 and sets.count(set => set.size == 2) == 940
+  report = report_in(analyze(tree, Options { max_steps: 100_000 }))
+  sets = members_of(report)
+  expect 2 <= report.complete_up_to < 20 and sets.count(set => set.size == 2) == 940
   expect sets.last() == likely.map(event => event.name)
 }
