@@ -8,6 +8,7 @@ import /src/listing { Lister }
 import /src/logic { Cutoff }
 import /src/minimal { Family }
 import /src/probability { Estimates }
+import ./expectations { expect_within }
 import ./model
 import ./samples
 
@@ -38,10 +39,9 @@ fn check_cutoffs(seed: Int) {
       families.push(minimal.sets_of(diagram, edit budget))
     }
 
-    top = estimates.probability(graph.root())
-    expect top.low - rounding <= truth <= top.high + rounding
+    expect_within(estimates.probability(graph.root()), truth, rounding)
     for event, bounds in estimates.reductions(graph, branches) {
-      expect bounds.low - rounding <= savings[event] <= bounds.high + rounding
+      expect_within(bounds, savings[event], rounding)
     }
 
     var lister = Lister(graph, branches, families, :smallest_first), listed = List<List<Text>>()

@@ -1,14 +1,14 @@
 // What it would save to stop all of a common-cause group's joint failures.
-import faulttree { Bounds, Cause, Event, Gate, Group, Options, Report, Tree, analyze }
+import faulttree { Bounds, Event, Gate, Group, Options, Tree, analyze }
 import random
 import /src/branches { separate }
 import /src/budget { Budget }
 import /src/graph { Graph }
 import /src/logic { Cutoff }
 import /src/probability { Estimates }
+import ./expectations { expect_group_bounds_to_hold, expect_in_order, expect_within }
 import ./joint_failures { pumps_and_valves, two_of_three_pumps, two_pumps }
 import ./model
-import ./result_order { cause_comes_first }
 import ./results { complete_report, probability_of, report_without_sets }
 import ./samples
 
@@ -91,25 +91,13 @@ test "each reduction is the model's" (seed: Int) {
 }
 
 // The top event's probability, and each group's reduction, from trees that are written out by hand.
-fn falls_in(tree: Tree) -> (F64, List<F64>) {
+fn falls_in(tree: Tree) -> (F64, Map<Text, F64>) {
   truth = probability_of(model.written_out(tree))
-  (truth, tree.groups.map(group => truth - probability_of(model.defended(tree, group))))
-}
+  falls = Map.of(tree.groups, group => {
+    (group.name, truth - probability_of(model.defended(tree, group)))
+  })
 
-fn expect_to_contain(bounds: Bounds, fall: F64, truth: F64) {
-  expect bounds.low - 1e-12 * truth <= fall <= bounds.high + 1e-12 * truth
-}
-
-fn expect_bounds_to_hold(report: Report<Bounds>, tree: Tree, truth: F64, falls: [F64]) {
-  ranking = report.group_ranking.map(each => Cause { event: each.group, reduction: each.reduction })
-  for at in 1..ranking.size { expect cause_comes_first(ranking[at - 1], ranking[at]) }
-
-  expect ranking.size == tree.groups.size
-  for at, group in tree.groups {
-    found = ranking.first_where(each => each.event == group.name) else panic("it's ranked")
-    expect_to_contain(found.reduction, falls[at], truth)
-    expect 0.0 <= found.reduction.low <= found.reduction.high <= report.probability.high
-  }
+  (truth, falls)
 }
 
 test "wherever the steps run out, the bounds hold and are in order" (seed: Int) {
@@ -124,7 +112,9 @@ test "wherever the steps run out, the bounds hold and are in order" (seed: Int) 
 
   (truth, falls) = falls_in(tree)
   for max_steps in [Size(0), 30, 100, 200, 400, 800, 1600, 5000, 5_000_000] {
-    expect_bounds_to_hold(report_without_sets(tree, max_steps), tree, truth, falls)
+    report = report_without_sets(tree, max_steps)
+    expect_group_bounds_to_hold(report, falls, 1e-12 * truth)
+    expect_in_order(report, :smallest_first)
   }
 
   expect report_without_sets(tree).group_ranking
@@ -147,7 +137,9 @@ test "they hold at any cutoff, however few steps the groups have of their own" (
 
     for max_steps in [Size(0), 2, 1_000_000] {
       found = estimates.group_reductions(graph, branches, diagrams, max_steps)
-      for at, fall in falls { expect_to_contain(found.bounds[at], fall, truth) }
+      for at, group in tree.groups {
+        expect_within(found.bounds[at], falls[group.name], 1e-12 * truth)
+      }
     }
   }
 }

@@ -1,6 +1,6 @@
 // The sets, the probability and the causes of trees with common-cause groups.
 import faulttree { Event, Gate, Group, Options, Order, Tree, analyze }
-import ./larger
+import ./expectations { expect_answers }
 import ./model
 import ./results { complete_report, reduction_of, report_without_sets, sets_of }
 import ./samples
@@ -125,7 +125,7 @@ fn expect_the_same_by_hand(tree: Tree) {
   exact = report_without_sets(model.written_out(tree))
   expect exact.probability.low == exact.probability.high
   savings = Map.of(exact.ranking, cause => (cause.event, cause.reduction.low))
-  larger.expect_answers(tree, exact.probability.low, savings)
+  expect_answers(tree, exact.probability.low, savings)
 }
 
 test "a larger tree has the answers that it has when it's written out by hand" (seed: Int) {

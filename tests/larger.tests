@@ -1,6 +1,7 @@
 // The probability, the reductions and their bounds, in trees with too many events to try every
 // combination of failures.
 import faulttree { Tree }
+import ./expectations { expect_answers }
 import ./model
 import ./results { probability_of, report_without_sets }
 import ./samples
@@ -8,24 +9,6 @@ import ./samples
 fn with_probability(take tree: Tree, event: Size, probability: F64) -> Tree {
   tree.events[event].probability = probability
   tree
-}
-
-// With enough steps the result is exact, and with any fewer its bounds hold.
-pub fn expect_answers(tree: Tree, truth: F64, savings: Map<Text, F64>) {
-  rounding = 1e-12 * truth
-  expect probability_of(tree).is_near(truth, rounding)
-  for cause in report_without_sets(tree).ranking {
-    expect cause.reduction.low == cause.reduction.high
-  }
-
-  for max_steps in [Size(0), 30, 60, 100, 150, 250, 400, 700, 1200, 5_000_000] {
-    report = report_without_sets(tree, max_steps)
-    expect report.probability.low - rounding <= truth <= report.probability.high + rounding
-    for cause in report.ranking {
-      expect savings.get(cause.event) is some(saving)
-        and cause.reduction.low - rounding <= saving <= cause.reduction.high + rounding
-    }
-  }
 }
 
 test "the two models agree" (seed: Int) {

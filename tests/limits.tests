@@ -1,7 +1,7 @@
 // Analyses that a limit cuts short.
 import faulttree { Bounds, Event, Gate, Options, Order, Tree, analyze }
+import ./expectations { expect_bounds_to_hold, expect_in_order }
 import ./model
-import ./result_order { expect_in_order }
 import ./results { report_in }
 import ./samples
 
@@ -69,15 +69,9 @@ test "wherever the steps run out, the result is either right or says that it's p
   var max_steps: Size = 0
   while analyze(tree, Options { max_steps }) is :cut_short(report, reached) {
     expect reached == [:max_steps]
-    expect report.probability.low - rounding <= truth <= report.probability.high + rounding
+    expect_bounds_to_hold(report, truth, savings, rounding)
     expect report.cut_sets.all(set => minimal_sets.has(set.events))
-    expect_in_order(:cut_short(report, reached), :smallest_first)
-    expect report.ranking.map(cause => cause.event).sorted() == tree.events.map(event => event.name)
-    for cause in report.ranking {
-      expect savings.get(cause.event) is some(saving)
-        and cause.reduction.low - rounding <= saving <= cause.reduction.high + rounding
-    }
-
+    expect_in_order(report, :smallest_first)
     max_steps += 1 + max_steps / 16
   }
 
@@ -130,7 +124,7 @@ test "when the steps run out during the listing, the sets so far are kept, once 
     :cut_short(report, reached) = analyze(tree, Options { max_steps }) else continue
     expect reached == [:max_steps]
     expect report.cut_sets.all(set => full.cut_sets.has(set))
-    expect_in_order(:cut_short(report, reached), :smallest_first)
+    expect_in_order(report, :smallest_first)
     counts.add(report.cut_sets.size)
   }
 

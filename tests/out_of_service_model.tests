@@ -1,31 +1,24 @@
 // Generated trees with some parts out of service, at limits from 0 up.
-import faulttree { Analysis, Bounds, Options, Order, Tree, analyze }
+import faulttree { Analysis, Options, Order, Tree, analyze }
+import ./expectations { expect_bounds_to_hold, expect_group_bounds_to_hold, expect_in_order }
 import ./model
-import ./result_order { expect_in_order }
 import ./results { members_of, probability_of, report_in, report_without_sets }
 import ./samples
 
 // The top event's probability, and the reduction of each cause and each group, by name.
-data Figures { probability: F64, causes: List<(Text, F64)>, groups: List<(Text, F64)> }
+data Figures { probability: F64, causes: Map<Text, F64>, groups: Map<Text, F64> }
 
-// The same names are ranked, once each. The bounds hold, and are exact if the steps didn't run out.
+// The bounds hold, and are exact if the steps didn't run out.
 fn expect_figures(analysis: Analysis, truth: Figures) {
   found = report_in(analysis)
-  causes = found.ranking.map(each => (each.event, each.reduction))
-  groups = found.group_ranking.map(each => (each.group, each.reduction))
-  var pairs: List<(Bounds, F64)> = [(found.probability, truth.probability)]
-  for (ranked, expected) in [(causes, truth.causes), (groups, truth.groups)] {
-    expect ranked.map(each => each.0).sorted() == expected.map(each => each.0).sorted()
-    falls = Map.of_pairs(expected)
-    pairs.append(ranked.map(((name, bounds)) => (bounds, falls[name])))
-  }
-
-  ran_out = analysis is :cut_short(_, reached) and reached.has(:max_steps)
   rounding = 1e-12 * truth.probability
-  for (bounds, value) in pairs {
-    expect bounds.low - rounding <= value <= bounds.high + rounding
-    expect bounds.high <= found.probability.high and (ran_out or bounds.low == bounds.high)
-  }
+  expect_bounds_to_hold(found, truth.probability, truth.causes, rounding)
+  expect_group_bounds_to_hold(found, truth.groups, rounding)
+  if analysis is :cut_short(_, reached) and reached.has(:max_steps) { return }
+
+  expect found.probability.low == found.probability.high
+  expect found.ranking.all(each => each.reduction.low == each.reduction.high)
+  expect found.group_ranking.all(each => each.reduction.low == each.reduction.high)
 }
 
 test "the answers are the model's, or the result says what it lacks" (seed: Int, order: Order) {
@@ -37,10 +30,10 @@ test "the answers are the model's, or the result says what it lacks" (seed: Int,
   probability = model.probability(rest, outages)
   truth = Figures {
     probability,
-    causes: rest.events.map(event => {
+    causes: Map.of(rest.events, event => {
       (event.name, probability - model.probability(rest, outages, fixed: event.name))
     }),
-    groups: tree.groups.map(group => {
+    groups: Map.of(tree.groups, group => {
       defended = model.in_service(model.defended(tree, group), out)
       (group.name, probability - model.probability(defended, outages))
     }),
@@ -59,9 +52,9 @@ test "the answers are the model's, or the result says what it lacks" (seed: Int,
     for max_steps in [Size(0), 5, 10, 20, 40, 80, 160, 5_000_000] {
       analysis = analyze(tree, Options { ..options, max_sets, max_steps })
       expect_figures(analysis, truth)
-      expect_in_order(analysis, order)
 
       found = report_in(analysis)
+      expect_in_order(found, order)
       (sets, size) = (members_of(found), found.complete_up_to)
       expect sets.all(set => minimal_sets.has(set))
       expect size == 0 or minimal_sets.all(set => set.size > size or sets.has(set))
@@ -92,8 +85,8 @@ test "a larger tree has the figures that it has written out, with those parts at
   causes = by_hand.ranking.filter(cause => not out.has(cause.event))
   truth = Figures {
     probability,
-    causes: causes.map(cause => (cause.event, cause.reduction.low)),
-    groups: tree.groups.map(group => {
+    causes: Map.of(causes, cause => (cause.event, cause.reduction.low)),
+    groups: Map.of(tree.groups, group => {
       (group.name, probability - probability_of(with_certain(model.defended(tree, group), out)))
     }),
   }

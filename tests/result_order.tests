@@ -1,45 +1,14 @@
-// The order of a result's sets and causes, as NOTES.md gives it. Each comparison is strict, so
-// nothing can be listed twice.
-import faulttree {
-  Analysis, Bounds, Cause, CutSet, Event, Gate, Options, Order, Report, Tree, analyze,
-}
+// The order of a result's sets and causes, as NOTES.md gives it.
+import faulttree { Cause, Event, Gate, Options, Order, Tree, analyze }
+import ./expectations { expect_in_order }
 import ./results { report_in }
 import ./samples
-
-pub fn expect_in_order(analysis: Analysis, order: Order) {
-  Report { cut_sets, ranking, .. } = report_in(analysis)
-  for set in cut_sets {
-    for at in 1..set.events.size { expect set.events[at - 1] < set.events[at] }
-  }
-
-  for at in 1..cut_sets.size {
-    expect set_comes_first(cut_sets[at - 1], cut_sets[at], order)
-  }
-
-  for at in 1..ranking.size { expect cause_comes_first(ranking[at - 1], ranking[at]) }
-}
-
-fn set_comes_first(a: CutSet, b: CutSet, order: Order) -> Bool {
-  if order == :smallest_first and a.events.size != b.events.size {
-    return a.events.size < b.events.size
-  }
-
-  if a.probability != b.probability { return a.probability > b.probability }
-  if a.events.size != b.events.size { return a.events.size < b.events.size }
-  a.events < b.events
-}
-
-pub fn cause_comes_first(a: Cause<Bounds>, b: Cause<Bounds>) -> Bool {
-  if a.reduction.low != b.reduction.low { return a.reduction.low > b.reduction.low }
-  if a.reduction.high != b.reduction.high { return a.reduction.high > b.reduction.high }
-  a.event < b.event
-}
 
 test "a result is in order, whichever limits it reached" (seed: Int, order: Order) {
   tree = samples.small_tree(seed)
   for max_sets in [Size(3), 10_000] {
     for max_steps in [Size(0), 10, 20, 40, 80, 160, 5_000_000] {
-      expect_in_order(analyze(tree, Options { order, max_sets, max_steps }), order)
+      expect_in_order(report_in(analyze(tree, Options { order, max_sets, max_steps })), order)
     }
   }
 }
@@ -101,7 +70,7 @@ test "a probability of -0 ties with one of 0" {
   events: List<Event> = [Event("c", 0.0), Event("b", -0.0), Event("a", 0.0)]
   tree = Tree { top: "top", gates: [Gate.any_of("top", ["a", "b", "c"])], events }
   order = each(Order.all)
-  expect_in_order(analyze(tree, Options { order }), order)
+  expect_in_order(report_in(analyze(tree, Options { order })), order)
 }
 
 test "names go byte by byte, so capitals come first and digits aren't read as numbers" {
