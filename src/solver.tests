@@ -1,17 +1,14 @@
 import /tests/samples
+import /tests/step_counts { untried_steps }
 import ./branches { separate }
 import ./listing { Lister }
-import ./tree { Event, Gate, Tree }
+import ./tree { Gate }
 
 test "expanding takes steps too, and if they run out there the probability stays exact" {
-  graph = Graph(samples.disk_grid(5, 0.01))
-  branches = separate(graph)
-  var budget = Budget(1_000_000)
-  for branch in branches {
-    _ = logic.diagram_of(graph, branch, Cutoff.exact(branch), edit budget)
-  }
-
-  solution = solve(graph, branches, 1_000_000 - budget.steps_left + 10)
+  tree = samples.disk_grid(5, 0.01)
+  steps = untried_steps(tree, :diagrams) else panic("the grid is small")
+  graph = Graph(tree)
+  solution = solve(graph, separate(graph), steps + 10)
   Bounds { low, high } = solution.estimates.probability(graph.root())
   expect not solution.is_complete
   expect low == high and low.is_near(samples.disk_grid_probability(5, 0.01), 1e-13)
@@ -19,21 +16,7 @@ test "expanding takes steps too, and if they run out there the probability stays
 
 // How far apart the bounds are for each of some equally hard branches.
 fn widths(grids: Size, max_steps: Size) -> List<F64> {
-  grid = samples.disk_grid(10, 0.001)
-  var gates = List<Gate>(), events = List<Event>()
-  for i in 0..grids {
-    events.append(grid.events.map(event => Event("{i} {event.name}", event.probability)))
-    for gate in grid.gates {
-      gates.push(Gate {
-        ..gate,
-        name: "{i} {gate.name}",
-        inputs: gate.inputs.map(input => "{i} {input}"),
-      })
-    }
-  }
-
-  gates.push(Gate.any_of("top", List.filled_by(grids, i => "{i} {grid.top}")))
-  graph = Graph(Tree { top: "top", gates, events })
+  graph = Graph(samples.side_by_side(:any_of, List.filled(grids, samples.disk_grid(10, 0.001))))
   branches = separate(graph)
   estimates = solve(graph, branches, max_steps).estimates
   branches[..grids].map(branch => {

@@ -1,11 +1,6 @@
 import /tests/plant_samples
 import /tests/samples
-
-fn steps_for(graph: Graph, branch: Branch) -> Int {
-  var budget = Budget(100_000)
-  _ = is_solved_within(graph, branch, 100_000, edit budget)
-  100_000 - budget.steps_left
-}
+import /tests/step_counts { steps_for }
 
 test "trials never make a branch costlier, however few steps they have" (seed: Int) {
   graph = Graph(match seed.floor_mod(3) {
@@ -14,11 +9,13 @@ test "trials never make a branch costlier, however few steps they have" (seed: I
     else => plant_samples.racks(seed, 2, servers_differ: false)
   })
 
-  untried = separate(graph).map(branch => steps_for(graph, branch))
+  // A branch that takes over the limit counts as taking all of it.
+  limit: Size = 100_000
+  untried = separate(graph).map(branch => steps_for(graph, [branch], :diagrams, limit) else limit)
   for steps in [Size(0), 3000, 10_000, 100_000] {
     var budget = Budget(steps)
     for at, branch in branches_of(graph, edit budget) {
-      expect steps_for(graph, branch) <= untried[at]
+      expect (steps_for(graph, [branch], :diagrams, limit) else limit) <= untried[at]
     }
   }
 }

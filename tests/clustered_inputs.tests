@@ -2,12 +2,8 @@
 // cluster.
 import faulttree { Event, Gate, Tree, analyze }
 import random
-import /src/branches { separate }
-import /src/budget { Budget, OutOfSteps }
-import /src/graph { Graph }
-import /src/logic { Cutoff }
-import /src/minimal
 import ./samples
+import ./step_counts { untried_steps }
 
 fn expect_pairs(tree: Tree, pairs: Size, probability: F64) {
   :complete(report) = analyze(tree) else panic("a limit was reached")
@@ -30,25 +26,9 @@ test "they're solved in a shuffled order" {
   expect_pairs(tree, 1000, 0.0095166767)
 }
 
-// The steps that the tree's diagrams and families take, if that's within the limit.
-fn steps_to_solve(tree: Tree, limit: Size) -> Size? {
-  graph = Graph(tree)
-  var budget = Budget(limit)
-  for branch in separate(graph) {
-    _ = {
-      diagram = logic.diagram_of(graph, branch, Cutoff.exact(branch), edit budget)
-      minimal.sets_of(diagram, edit budget)
-    } catch OutOfSteps(_) {
-      return none
-    }
-  }
-
-  limit - budget.steps_left
-}
-
 test "inputs that fall into clusters cost about the same in any order" (seed: Int) {
   var tree = samples.clustered_tree(seed), rng = random.new(seed)
-  cluster_by_cluster = steps_to_solve(tree, 5_000_000) else panic("the tree is easy")
+  cluster_by_cluster = untried_steps(tree, :diagrams_and_sets) else panic("the tree is easy")
 
   // The order of "elsewhere" decides which shared cause is split on first, which no clustering can.
   for edit gate in tree.gates {
@@ -57,7 +37,7 @@ test "inputs that fall into clusters cost about the same in any order" (seed: In
 
   rng.shuffle(edit tree.gates)
   rng.shuffle(edit tree.events)
-  expect steps_to_solve(tree, 2 * cluster_by_cluster) is not none
+  expect untried_steps(tree, :diagrams_and_sets, 2 * cluster_by_cluster) is not none
 }
 
 test "racks are found within rows, when each row has a supply of its own as well" {
@@ -65,7 +45,7 @@ test "racks are found within rows, when each row has a supply of its own as well
   tree.events.append(List.filled_by(4, row => Event("row {row}", 0.001)))
   for rack in 0..100 { tree.gates[rack].inputs.push("row {rack % 4}") }
   rng.shuffle(edit tree.gates[tree.gates.size - 1].inputs)
-  expect steps_to_solve(tree, 100_000) is not none
+  expect untried_steps(tree, :diagrams_and_sets, 100_000) is not none
 }
 
 test "the written order is kept when clustering would part what other gates need together" {
@@ -77,5 +57,5 @@ test "the written order is kept when clustering would part what other gates need
   tree.gates.push(Gate.any_of("any neighbors", List.filled_by(299, i => "neighbors {i + 1}")))
   tree.gates.push(Gate.all_of("both", ["top", "any neighbors"]))
   tree.top = "both"
-  expect steps_to_solve(tree, 1_000_000) is not none
+  expect untried_steps(tree, :diagrams_and_sets, 1_000_000) is not none
 }

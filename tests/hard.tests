@@ -1,23 +1,9 @@
 // What's left of the probability when part of a tree is too hard to solve.
 import faulttree { Bounds, Event, Gate, Tree }
 import random
-import /src/branches { separate }
-import /src/budget { Budget }
-import /src/graph { Graph }
-import /src/logic { Cutoff }
 import ./results { probability_of, report_without_sets }
 import ./samples
-
-// The steps that the tree's exact probability takes.
-fn steps_for(tree: Tree) -> Size {
-  graph = Graph(tree)
-  var budget = Budget(5_000_000)
-  for branch in separate(graph) {
-    _ = logic.diagram_of(graph, branch, Cutoff.exact(branch), edit budget)
-  }
-
-  5_000_000 - budget.steps_left
-}
+import ./step_counts { untried_steps }
 
 // The inputs of the tree's last gate, each as a tree of its own.
 fn inputs_of(tree: Tree) -> List<Tree> {
@@ -33,7 +19,9 @@ test "a hard or gate is bounded by its likeliest input and their sum, in any bra
     by_hand.low *= own.max() else panic("a gate has an input")
     by_hand.high *= own.sum()
     truth *= probability_of(tree)
-    steps += inputs_of(tree).sum(steps_for)
+    steps += inputs_of(tree).sum(input => {
+      untried_steps(input, :diagrams) else panic("each input is easy")
+    })
   }
 
   max_steps = 3 * trees.size * steps
@@ -75,7 +63,7 @@ fn hard_tree(max_steps: Size, edit rng: random.Rng) -> Tree {
 test "a branch that's exact in a third of the steps stays exact beside a hard one" (seed: Int) {
   var rng = random.new(seed)
   easy = easy_tree(edit rng)
-  max_steps = 3 * steps_for(easy)
+  max_steps = 3 * (untried_steps(easy, :diagrams) else panic("the tree is easy"))
 
   // The hard branch is behind an event that never happens, so it adds nothing to the bounds.
   never_fails = Tree { top: "never", gates: [], events: [Event("never", 0.0)] }
