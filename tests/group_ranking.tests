@@ -7,10 +7,9 @@ import /src/graph { Graph }
 import /src/logic { Cutoff }
 import /src/probability { Estimates }
 import ./expectations { expect_group_bounds_to_hold, expect_in_order, expect_within }
-import ./joint_failures { pumps_and_valves, two_of_three_pumps, two_pumps }
 import ./model
 import ./results { complete_report, probability_of, report_without_sets }
-import ./samples
+import ./samples { pumps_and_valves, two_of_three_pumps, two_pumps }
 
 fn only_reduction(tree: Tree) -> F64 {
   [ranked] = complete_report(tree).group_ranking else panic("the tree has one group")

@@ -3,38 +3,7 @@ import faulttree { Event, Gate, Group, Options, Order, Tree, analyze }
 import ./expectations { expect_answers }
 import ./model
 import ./results { complete_report, reduction_of, report_without_sets, sets_of }
-import ./samples
-
-pub fn two_pumps(factor: F64) -> Tree {
-  Tree {
-    top: "both",
-    gates: [Gate.all_of("both", ["a", "b"])],
-    events: [Event("a", 0.01), Event("b", 0.01)],
-    groups: [Group("pumps", ["a", "b"], [factor])],
-  }
-}
-
-pub fn two_of_three_pumps() -> Tree {
-  Tree {
-    ..samples.three_pumps(),
-    top: "both",
-    gates: [Gate.all_of("both", ["a", "b"])],
-    groups: [Group("pumps", ["c", "b", "a"], [0.2, 0.5])],
-  }
-}
-
-pub fn pumps_and_valves() -> Tree {
-  Tree {
-    top: "both",
-    gates: [
-      Gate.all_of("both", ["left", "right"]),
-      Gate.any_of("left", ["a", "v"]),
-      Gate.any_of("right", ["b", "w"]),
-    ],
-    events: [Event("a", 0.1), Event("b", 0.1), Event("v", 0.2), Event("w", 0.2)],
-    groups: [Group("valves", ["v", "w"], [0.1]), Group("pumps", ["a", "b"], [0.5])],
-  }
-}
+import ./samples { pumps_and_valves, two_of_three_pumps, two_pumps }
 
 test "two pumps fail together, or each alone" {
   report = complete_report(two_pumps(0.1))

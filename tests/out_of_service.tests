@@ -1,30 +1,13 @@
 // Trees with some parts out of service.
-import faulttree { Bounds, CutSet, Event, Gate, Group, InvalidTree, Options, Report, Tree, analyze }
-import ./joint_failures { two_of_three_pumps }
+import faulttree { Bounds, CutSet, Event, Gate, Group, Options, Report, Tree, analyze }
 import ./results { complete_report, reduction_of, sets_of }
-import ./samples
+import ./samples { triple, triple_of_pumps, two_of_three_pumps }
 
 fn report_given(tree: Tree, take out_of_service: List<Text>) -> Report<F64> {
   complete_report(tree, Options { out_of_service })
 }
 
 fn causes_of(report: Report<F64>) -> List<Text> { report.ranking.map(cause => cause.event) }
-
-fn triple() -> Tree {
-  Tree {
-    top: "all",
-    gates: [Gate.all_of("all", ["a", "b", "c"])],
-    events: [Event("a", 0.1), Event("b", 0.2), Event("c", 0.3)],
-  }
-}
-
-fn triple_of_pumps() -> Tree {
-  Tree {
-    ..triple(),
-    events: [Event("a", 0.1), Event("b", 0.1), Event("c", 0.1)],
-    groups: [Group("pumps", ["a", "b", "c"], [0.2])],
-  }
-}
 
 test "a part that's out is in no set, and isn't ranked" {
   report = report_given(triple(), ["a"])
@@ -158,33 +141,4 @@ test "the top itself may be out, and so may every event" {
 
   report = report_given(triple(), ["a", "b", "c"])
   expect sets_of(report) == [""] and report.probability == 1.0 and report.ranking.is_empty()
-}
-
-test "a gate can't be out" {
-  expect report_given(triple_of_pumps(), ["a", "all"]) fails refusal
-    and refusal == InvalidTree { name: "all", reason: :gate_out_of_service }
-    and "{refusal}" == `"all" is a gate, and only a basic event can be out of service`
-}
-
-test "a group, a joint failure or an unknown name is undefined" {
-  name = each("pumps", "pumps[a+b]", "z", "")
-  for tree in [triple_of_pumps(), samples.three_pumps()] {
-    expect report_given(tree, [name]) fails refusal
-      and refusal == InvalidTree { name, reason: :undefined }
-  }
-}
-
-test "of several wrong names, the same one is refused in any order" {
-  expect report_given(triple(), ["z", "all"]) fails InvalidTree { name: "all", .. }
-  expect report_given(triple(), ["all", "z"]) fails InvalidTree { name: "all", .. }
-}
-
-test "the tree still has to be valid as written" {
-  var tree = triple()
-  tree.events[0].probability = 1.5
-  expect report_given(tree, ["a"]) fails InvalidTree { name: "a", reason: :bad_probability }
-
-  tree = triple_of_pumps()
-  tree.events[0].probability = 1.0
-  expect report_given(tree, ["a"]) fails InvalidTree { reason: :unequal_probabilities, .. }
 }

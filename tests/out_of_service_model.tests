@@ -1,9 +1,9 @@
 // Generated trees with some parts out of service, at limits from 0 up.
-import faulttree { Analysis, Options, Order, Tree, analyze }
+import faulttree { Analysis, Options, Order, analyze }
 import ./expectations { expect_bounds_to_hold, expect_group_bounds_to_hold, expect_in_order }
 import ./model
 import ./results { members_of, probability_of, report_in, report_without_sets }
-import ./samples
+import ./samples { with_certain }
 
 // The top event's probability, and the reduction of each cause and each group, by name.
 data Figures { probability: F64, causes: Map<Text, F64>, groups: Map<Text, F64> }
@@ -60,15 +60,6 @@ test "the answers are the model's, or the result says what it lacks" (seed: Int,
       expect size == 0 or minimal_sets.all(set => set.size > size or sets.has(set))
     }
   }
-}
-
-// In a tree without groups, that gives the same figures, though not the same sets.
-pub fn with_certain(take tree: Tree, out: [Text]) -> Tree {
-  for edit event in tree.events {
-    if out.has(event.name) { event.probability = 1.0 }
-  }
-
-  tree
 }
 
 test "a larger tree has the figures that it has written out, with those parts at 1" (seed: Int) {

@@ -1,10 +1,9 @@
 // A plant that's listed rack by rack or stage by stage is easy, however it's worded.
 import faulttree { Bounds, Gate, Options, Tree, analyze }
 import random
-import ./out_of_service_model { with_certain }
 import ./plant_samples
 import ./results { probability_of, report_without_sets }
-import ./samples
+import ./samples { with_certain }
 
 // The sets aren't listed, so only the solver can run out of steps.
 fn is_solved(tree: Tree, options: Options) -> Bool {

@@ -1,9 +1,31 @@
-// Common-cause groups that make no sense.
-import faulttree { Event, Gate, Group, InvalidTree, Reason, Tree, analyze }
-import ./samples { three_pumps }
+// What `analyze` refuses: gates, common-cause groups and names out of service that make no sense.
+// src/graph.tests has more on the faults of events and gates.
+import faulttree { Event, Gate, Group, InvalidTree, Options, Reason, Tree, analyze }
+import ./samples { three_pumps, triple, triple_of_pumps }
 
 fn expect_refusal(tree: Tree, name: Str, reason: Reason) {
   expect analyze(tree) fails refusal and refusal == InvalidTree { name, reason }
+}
+
+test "a space is part of a name" {
+  gates: List<Gate> = [Gate.any_of("top", ["pump "])]
+  expect_refusal(Tree { top: "top", gates, events: [Event("pump", 0.1)] }, "pump ", :undefined)
+}
+
+test "a gate's refusal reads as a sentence" {
+  (gate, sentence) = each(
+    (Gate.any_of("top", []), `"top" has no inputs`),
+    (
+      Gate.at_least("top", 3, ["a", "b"]),
+      `"top" needs a number of votes from 1 to its number of inputs`,
+    ),
+    (Gate.at_least("top", 2, ["a", "a"]), `"top" is a voting gate that lists "a" twice`),
+    (Gate.any_of("top", ["a", "top"]), `"top" is among its own causes`),
+    (Gate.any_of("top", ["a", "z"]), `"z" is used, but isn't an event or a gate`),
+  )
+
+  tree = Tree { top: "top", gates: [gate], events: [Event("a", 0.1), Event("b", 0.1)] }
+  expect analyze(tree) fails refusal and "{refusal}" == sentence
 }
 
 fn with_pumps(take members: List<Text>, take factors: List<F64>) -> Tree {
@@ -102,23 +124,44 @@ test "a group's refusal reads as a sentence" {
   expect "{refusal}" == `"pumps" is a group whose member "vote" is a gate`
 }
 
-test "a space is part of a name" {
-  gates: List<Gate> = [Gate.any_of("top", ["pump "])]
-  expect_refusal(Tree { top: "top", gates, events: [Event("pump", 0.1)] }, "pump ", :undefined)
+test "a gate can't be out of service" {
+  expect analyze(triple_of_pumps(), Options { out_of_service: ["a", "all"] }) fails refusal
+    and refusal == InvalidTree { name: "all", reason: :gate_out_of_service }
+    and "{refusal}" == `"all" is a gate, and only a basic event can be out of service`
 }
 
-test "a gate's refusal reads as a sentence" {
-  (gate, sentence) = each(
-    (Gate.any_of("top", []), `"top" has no inputs`),
-    (
-      Gate.at_least("top", 3, ["a", "b"]),
-      `"top" needs a number of votes from 1 to its number of inputs`,
-    ),
-    (Gate.at_least("top", 2, ["a", "a"]), `"top" is a voting gate that lists "a" twice`),
-    (Gate.any_of("top", ["a", "top"]), `"top" is among its own causes`),
-    (Gate.any_of("top", ["a", "z"]), `"z" is used, but isn't an event or a gate`),
-  )
+test "a group, a joint failure or an unknown name that's out is undefined" {
+  name = each("pumps", "pumps[a+b]", "z", "")
+  for tree in [triple_of_pumps(), three_pumps()] {
+    expect analyze(tree, Options { out_of_service: [name] }) fails refusal
+      and refusal == InvalidTree { name, reason: :undefined }
+  }
+}
 
-  tree = Tree { top: "top", gates: [gate], events: [Event("a", 0.1), Event("b", 0.1)] }
-  expect analyze(tree) fails refusal and "{refusal}" == sentence
+test "of several wrong names that are out, the same one is refused in any order" {
+  expect analyze(triple(), Options { out_of_service: ["z", "all"] }) fails InvalidTree {
+    name: "all",
+    ..,
+  }
+
+  expect analyze(triple(), Options { out_of_service: ["all", "z"] }) fails InvalidTree {
+    name: "all",
+    ..,
+  }
+}
+
+test "with parts out, the tree still has to be valid as written" {
+  var tree = triple()
+  tree.events[0].probability = 1.5
+  expect analyze(tree, Options { out_of_service: ["a"] }) fails InvalidTree {
+    name: "a",
+    reason: :bad_probability,
+  }
+
+  tree = triple_of_pumps()
+  tree.events[0].probability = 1.0
+  expect analyze(tree, Options { out_of_service: ["a"] }) fails InvalidTree {
+    reason: :unequal_probabilities,
+    ..,
+  }
 }

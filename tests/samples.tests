@@ -69,6 +69,16 @@ pub fn parts_out(tree: Tree, seed: Int) -> List<Text> {
   out
 }
 
+// Sets some events to a probability of 1. In a tree without groups, that gives the same figures as
+// taking them out of service, though not the same sets.
+pub fn with_certain(take tree: Tree, out: [Text]) -> Tree {
+  for edit event in tree.events {
+    if out.has(event.name) { event.probability = 1.0 }
+  }
+
+  tree
+}
+
 // The or gate "any" is over some trees that each use the same 24 events, and share none within
 // themselves. So each is easy, and together they're much harder.
 pub fn overlapping_trees(seed: Int) -> Tree {
@@ -236,6 +246,53 @@ pub fn three_pumps() -> Tree {
     gates: [Gate.at_least("vote", 2, ["a", "b", "c"])],
     events: [Event("a", 0.1), Event("b", 0.1), Event("c", 0.1)],
     groups: [Group("pumps", ["a", "b", "c"], [0.2, 0.5])],
+  }
+}
+
+pub fn two_pumps(factor: F64) -> Tree {
+  Tree {
+    top: "both",
+    gates: [Gate.all_of("both", ["a", "b"])],
+    events: [Event("a", 0.01), Event("b", 0.01)],
+    groups: [Group("pumps", ["a", "b"], [factor])],
+  }
+}
+
+pub fn two_of_three_pumps() -> Tree {
+  Tree {
+    ..three_pumps(),
+    top: "both",
+    gates: [Gate.all_of("both", ["a", "b"])],
+    groups: [Group("pumps", ["c", "b", "a"], [0.2, 0.5])],
+  }
+}
+
+pub fn pumps_and_valves() -> Tree {
+  Tree {
+    top: "both",
+    gates: [
+      Gate.all_of("both", ["left", "right"]),
+      Gate.any_of("left", ["a", "v"]),
+      Gate.any_of("right", ["b", "w"]),
+    ],
+    events: [Event("a", 0.1), Event("b", 0.1), Event("v", 0.2), Event("w", 0.2)],
+    groups: [Group("valves", ["v", "w"], [0.1]), Group("pumps", ["a", "b"], [0.5])],
+  }
+}
+
+pub fn triple() -> Tree {
+  Tree {
+    top: "all",
+    gates: [Gate.all_of("all", ["a", "b", "c"])],
+    events: [Event("a", 0.1), Event("b", 0.2), Event("c", 0.3)],
+  }
+}
+
+pub fn triple_of_pumps() -> Tree {
+  Tree {
+    ..triple(),
+    events: [Event("a", 0.1), Event("b", 0.1), Event("c", 0.1)],
+    groups: [Group("pumps", ["a", "b", "c"], [0.2])],
   }
 }
 
