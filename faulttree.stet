@@ -20,6 +20,7 @@ import ./src/report {
 }
 import ./src/small
 import ./src/solver
+import ./src/stages { StageSteps }
 import ./src/translation
 import ./src/tree as trees
 import ./src/trials
@@ -135,16 +136,22 @@ pub fn analyze(tree: Tree, options: Options = Options {}) -> Analysis fails Inva
   }
 
   proof translation.something_has_to_fail(graph, tree, out)
-  branches = trials.branches_to_solve(graph, whole, options.max_steps)
+  steps = StageSteps(options.max_steps)
+  branches = trials.branches_to_solve(graph, whole, steps.trying_orders)
   if not are_self_contained(graph, branches) { panic("only self-contained branches are separated") }
 
-  var solution = solver.solve(graph, branches, options.max_steps)
+  var solution = solver.solve(graph, branches, steps)
   if not solution.is_complete and options.order == :smallest_first {
-    small.seek(graph, branches, edit solution.families, options.max_steps)
+    small.seek(graph, branches, edit solution.families, steps.seeking_small_sets)
   }
 
-  (cut_sets, listing_limit, next_size) =
-    list_sets(tree, graph, Lister(graph, branches, solution.families, options.order), options)
+  (cut_sets, listing_limit, next_size) = list_sets(
+    tree,
+    graph,
+    Lister(graph, branches, solution.families, options.order),
+    options,
+    steps.listing,
+  )
 
   var reached = List<Limit>()
   if not solution.is_complete or not solution.groups.is_complete { reached.push(:max_steps) }
@@ -154,7 +161,7 @@ pub fn analyze(tree: Tree, options: Options = Options {}) -> Analysis fails Inva
   not_listed = if listing_limit is none or options.order == :smallest_first {
     next_size
   } else {
-    coverage.smallest_not_listed(graph, branches, solution.families, cut_sets, options.max_steps)
+    coverage.smallest_not_listed(graph, branches, solution.families, cut_sets, steps.listing)
   }
 
   complete_up_to: Size = min(not_found, not_listed else not_found) - 1
@@ -219,6 +226,7 @@ fn list_sets(
   graph: Graph,
   take lister: Lister,
   options: Options,
+  steps: Size,
 ) -> (List<CutSet>, Limit?, Int?) {
   spec out = options.out_of_service
   proved require graph.describes(tree, out) and lister.is_right()
@@ -233,7 +241,7 @@ fn list_sets(
 
   claim if result.1 == Limit.max_sets { result.0.size == options.max_sets }
 
-  var sets = List<CutSet>(), checker = Checker(graph), budget = Budget(options.max_steps)
+  var sets = List<CutSet>(), checker = Checker(graph), budget = Budget(steps)
   spec is_whole = will_explain_all(graph, lister)
   while lister.has_next() {
     invariant if is_whole { will_explain_the_rest(graph, lister, sets) }

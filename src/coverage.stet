@@ -53,9 +53,9 @@ pub fn smallest_not_listed(
   branches: [Branch],
   families: [Family],
   sets: [CutSet],
-  max_steps: Size,
+  steps: Size,
 ) -> Int? {
-  var lister = Lister(graph, branches, families, :smallest_first), budget = Budget(max_steps)
+  var lister = Lister(graph, branches, families, :smallest_first), budget = Budget(steps)
   for listed_size in sets.map(set => set.events.size).sorted() {
     size = lister.next_size()
     if size < listed_size { return size }

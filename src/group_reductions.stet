@@ -18,7 +18,7 @@ pub fn Estimates.group_reductions(
   graph: Graph,
   branches: [Branch],
   diagrams: [Diagram],
-  max_steps: Size,
+  steps: Size,
 ) -> GroupReductions {
   var group_of = List<Size?>.filled(graph.nodes.size, none)
   for group, joints in graph.groups {
@@ -27,7 +27,7 @@ pub fn Estimates.group_reductions(
 
   decides_top = @decides_top(graph, branches)
   var bounds = List.filled(graph.groups.size, Bounds { low: 0.0, high: 0.0 })
-  var budget = Budget(max_steps), is_complete = true
+  var budget = Budget(steps), is_complete = true
   for at in List<Size>
       .filled_by(branches.size, at => at)
       .sorted_by(at => diagrams[at].splits.size) {

@@ -11,12 +11,14 @@ import ./report { Bounds }
 import ./trials
 
 // The inputs that have been solved so far, by gate. Those that are leaves need no solving.
-pub type SolvedInputs { gates: Map<Size, Solved> = Map(), for_trials: Budget }
+pub type SolvedInputs { gates: Map<Size, Solved> = Map(), trying_orders: Budget }
 
 // `leaves` has the node of the whole tree that each of the graph's events stands for.
 data Solved { graph: Graph, leaves: List<Size>, branches: List<Branch>, diagrams: List<Diagram> }
 
-pub fn SolvedInputs.new(take for_trials: Budget) -> SolvedInputs { SolvedInputs { for_trials } }
+pub fn SolvedInputs.new(take trying_orders: Budget) -> SolvedInputs {
+  SolvedInputs { trying_orders }
+}
 
 // If the steps run out, another call carries on from the input that this one was at.
 pub fn SolvedInputs.solve(edit self, graph: Graph, branch: Branch, edit budget: Budget) {
@@ -25,7 +27,7 @@ pub fn SolvedInputs.solve(edit self, graph: Graph, branch: Branch, edit budget: 
     if is_leaf.has(input) or @gates.has(input) { continue }
 
     (part, leaves) = graph.part(input, is_leaf)
-    branches = trials.branches_of(part, edit @for_trials)
+    branches = trials.branches_of(part, edit @trying_orders)
     if not are_self_contained(part, branches) {
       panic("only self-contained branches are separated")
     }

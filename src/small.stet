@@ -9,8 +9,8 @@ import ./minimal { Family }
 
 // Adds ever larger sets to the families that lack some, until none does or the steps run out. Every
 // branch is searched for one size before any is searched for the next.
-pub fn seek(graph: Graph, branches: [Branch], edit families: List<Family>, max_steps: Size) {
-  var budget = Budget(max_steps), size = 1
+pub fn seek(graph: Graph, branches: [Branch], edit families: List<Family>, steps: Size) {
+  var budget = Budget(steps), size = 1
   var lacking = List<Size>.filled_by(branches.size, at => at)
   while not lacking.is_empty() {
     due = lacking.filter(at => families[at].smallest_missing is some(missing) and missing <= size)

@@ -10,6 +10,7 @@ import ./logic { Cutoff, is_diagram_of }
 import ./minimal { Family, has_every_set }
 import ./probability { Estimates, GroupReductions }
 import ./report { Bounds }
+import ./stages { StageSteps }
 
 pub data Solution {
   // The minimal sets that were found, for each branch.
@@ -20,8 +21,8 @@ pub data Solution {
   groups: GroupReductions,
 }
 
-// The exact pass, the approximate one and the groups' reductions may each take `max_steps`.
-pub fn solve(graph: Graph, branches: [Branch], max_steps: Size) -> Solution {
+// Runs three of the stages: solving exactly, closing in and ranking groups.
+pub fn solve(graph: Graph, branches: [Branch], steps: StageSteps) -> Solution {
   proved require are_independent(graph, branches) and are_in_order(graph, branches)
 
   // The estimates are given diagrams that agree with the gates, and the solution isn't called
@@ -37,55 +38,13 @@ pub fn solve(graph: Graph, branches: [Branch], max_steps: Size) -> Solution {
   sizes = branches.map(branch => logic.fewest_steps(graph, branch))
   by_size = positions(branches).sorted_by(at => sizes[at])
 
-  // The probabilities come before the sets, so that no expansion can take the steps that they need.
-  var exact_pass = Budget(max_steps), budget = Budget(max_steps)
-  var attempts = solve_exactly(graph, branches, by_size, edit exact_pass)
-  solve_the_starved(graph, branches, by_size, edit attempts, edit budget)
-  inputs = solve_inputs(graph, branches, attempts, Budget(max_steps / 4), edit budget)
-
-  // Expanding has what the exact pass left, or else half of what the approximate one has.
-  if exact_pass.steps_left >= budget.steps_left / 2 {
-    expand(graph, branches, by_size, edit attempts, edit exact_pass)
-  } else {
-    var half = budget.lend(budget.steps_left / 2)
-    expand(graph, branches, by_size, edit attempts, edit half)
-    budget.take_back(half)
-  }
-
-  // Each unfinished branch gets an equal share, and passes on what it doesn't use.
-  var estimates = Estimates(graph)
-  var unfinished = attempts.count(attempt => not attempt.is_complete)
-  for at, branch in branches {
-    invariant are_right(graph, branches, attempts) and estimates.sources.size == at
-    invariant every i, source in estimates.sources {
-      source.0 == branches[i] and source.1 == attempts[i].diagram
-    }
-
-    if not attempts[at].is_complete {
-      var share = budget.lend(budget.steps_left / unfinished)
-      attempts[at].approximate(graph, branch, estimates.of_leaves(branch), edit share)
-      budget.take_back(share)
-      unfinished -= 1
-    }
-
-    estimates.add(branch, attempts[at].diagram)
-    if attempts[at].needs_inputs(graph, branch) { inputs.narrow(graph, branch, edit estimates) }
-  }
+  var solving_exactly = Budget(steps.solving_exactly)
+  var attempts = solve_exactly(graph, branches, by_size, edit solving_exactly)
+  estimates = close_in(graph, branches, by_size, edit attempts, edit solving_exactly, steps)
+  groups = rank_groups(graph, branches, attempts, estimates, steps.ranking_groups)
 
   is_complete = attempts.all(attempt => attempt.is_complete)
-  groups = reduce_groups(graph, branches, attempts, estimates, max_steps)
   Solution { families: attempts.map(attempt => attempt.family), estimates, is_complete, groups }
-}
-
-fn reduce_groups(
-  graph: Graph,
-  branches: [Branch],
-  attempts: [Attempt],
-  estimates: Estimates,
-  max_steps: Size,
-) -> GroupReductions {
-  if graph.groups.is_empty() { return GroupReductions { bounds: [], is_complete: true } }
-  estimates.group_reductions(graph, branches, attempts.map(attempt => attempt.diagram), max_steps)
 }
 
 // Finds exact diagrams. Small branches go first, so that a large one can't use up the steps that
@@ -109,7 +68,41 @@ fn solve_exactly(
   attempts
 }
 
-// A branch can look small and be hard, and then the exact pass never gets to easy ones that look
+// Finishes what solving exactly left, as far as the steps allow. The probabilities come before the
+// sets, so that no expansion can take the steps that they need. Of this stage's steps:
+// - the branches that were starved of steps get up to three quarters
+// - the inputs of hard or gates get half of the rest, and have their own steps for trying orders
+// - expanding gets half of what's then left, unless solving exactly has as many to spare
+// - estimating gets all that remain
+fn close_in(
+  graph: Graph,
+  branches: [Branch],
+  by_size: [Size],
+  edit attempts: List<Attempt>,
+  edit solving_exactly: Budget,
+  steps: StageSteps,
+) -> Estimates {
+  proved require are_right(graph, branches, attempts)
+  claim are_right(graph, branches, attempts) and are_from_attempts(branches, attempts, result)
+
+  var closing_in = Budget(steps.closing_in)
+  solve_the_starved(graph, branches, by_size, edit attempts, edit closing_in)
+
+  trying_orders = Budget(steps.trying_orders.inputs)
+  inputs = solve_inputs(graph, branches, attempts, trying_orders, edit closing_in)
+
+  if solving_exactly.steps_left >= closing_in.steps_left / 2 {
+    expand(graph, branches, by_size, edit attempts, edit solving_exactly)
+  } else {
+    var half = closing_in.lend(closing_in.steps_left / 2)
+    expand(graph, branches, by_size, edit attempts, edit half)
+    closing_in.take_back(half)
+  }
+
+  estimate(graph, branches, edit attempts, inputs, edit closing_in)
+}
+
+// A branch can look small and be hard, and then solving exactly never gets to easy ones that look
 // larger. This gives each of those up to a third of the steps, and leaves a quarter for the rest of
 // the stage. It gives up at a second hard branch, since each costs the bounds a third of theirs.
 fn solve_the_starved(
@@ -139,7 +132,7 @@ fn solve_the_starved(
 
 // A hard branch may be made of many smaller ones, which mustn't all be tried before an easy one
 // beside it. For each head, this counts the branches, from the root's down to its own, that had
-// most of the exact pass's work under them.
+// most of the work of solving exactly under them.
 fn nearness_to_the_work(graph: Graph, branches: [Branch], attempts: [Attempt]) -> List<Int> {
   var work = List.filled(graph.nodes.size, 0), nearness = List.filled(graph.nodes.size, 0)
   for at, branch in branches {
@@ -153,6 +146,21 @@ fn nearness_to_the_work(graph: Graph, branches: [Branch], attempts: [Attempt]) -
   }
 
   nearness
+}
+
+// An input can be hard too, so this leaves half of the steps.
+fn solve_inputs(
+  graph: Graph,
+  branches: [Branch],
+  attempts: [Attempt],
+  take trying_orders: Budget,
+  edit budget: Budget,
+) -> SolvedInputs {
+  var inputs = SolvedInputs(trying_orders), half = budget.lend(budget.steps_left / 2)
+  hard = positions(branches).filter(at => attempts[at].needs_inputs(graph, branches[at]))
+  _ = half.share_among(hard, (at, edit share) => inputs.solve(graph, branches[at], edit share))
+  budget.take_back(half)
+  inputs
 }
 
 // Expands the exact diagrams into sets.
@@ -173,19 +181,49 @@ fn expand(
   }
 }
 
-// An input can be hard too, so this leaves half of the steps.
-fn solve_inputs(
+// Estimates each branch's probability, from the lowest up. An unfinished one is first approximated,
+// which needs its leaves' estimates. Each gets an equal share, and passes on what it doesn't use.
+fn estimate(
+  graph: Graph,
+  branches: [Branch],
+  edit attempts: List<Attempt>,
+  inputs: SolvedInputs,
+  edit budget: Budget,
+) -> Estimates {
+  proved require are_right(graph, branches, attempts)
+  claim are_right(graph, branches, attempts) and are_from_attempts(branches, attempts, result)
+
+  var estimates = Estimates(graph)
+  var unfinished = attempts.count(attempt => not attempt.is_complete)
+  for at, branch in branches {
+    invariant are_right(graph, branches, attempts) and estimates.sources.size == at
+    invariant every i, source in estimates.sources {
+      source.0 == branches[i] and source.1 == attempts[i].diagram
+    }
+
+    if not attempts[at].is_complete {
+      var share = budget.lend(budget.steps_left / unfinished)
+      attempts[at].approximate(graph, branch, estimates.of_leaves(branch), edit share)
+      budget.take_back(share)
+      unfinished -= 1
+    }
+
+    estimates.add(branch, attempts[at].diagram)
+    if attempts[at].needs_inputs(graph, branch) { inputs.narrow(graph, branch, edit estimates) }
+  }
+
+  estimates
+}
+
+fn rank_groups(
   graph: Graph,
   branches: [Branch],
   attempts: [Attempt],
-  take for_trials: Budget,
-  edit budget: Budget,
-) -> SolvedInputs {
-  var inputs = SolvedInputs(for_trials), half = budget.lend(budget.steps_left / 2)
-  hard = positions(branches).filter(at => attempts[at].needs_inputs(graph, branches[at]))
-  _ = half.share_among(hard, (at, edit share) => inputs.solve(graph, branches[at], edit share))
-  budget.take_back(half)
-  inputs
+  estimates: Estimates,
+  steps: Size,
+) -> GroupReductions {
+  if graph.groups.is_empty() { return GroupReductions { bounds: [], is_complete: true } }
+  estimates.group_reductions(graph, branches, attempts.map(attempt => attempt.diagram), steps)
 }
 
 fn positions(branches: [Branch]) -> List<Size> { List<Size>.filled_by(branches.size, at => at) }
@@ -275,6 +313,12 @@ spec fn are_from_diagrams(
     branch == branches[at]
       and is_diagram_of(graph, branch, diagram)
       and if are_exact { diagram.always_knows() }
+  }
+}
+
+spec fn are_from_attempts(branches: [Branch], attempts: [Attempt], estimates: Estimates) -> Bool {
+  estimates.sources.size == branches.size and every at, source in estimates.sources {
+    source.0 == branches[at] and source.1 == attempts[at].diagram
   }
 }
 

@@ -5,6 +5,7 @@ import ./budget { Budget, OutOfSteps }
 import ./graph { Graph }
 import ./logic { Cutoff, fewest_steps }
 import ./sequences { Sequence }
+import ./stages { TrialSteps }
 
 // The steps that each order gets in each round, as a multiple of the branch's fewest. Most easy
 // branches pass their first trial, and a hard one isn't worth more than the last.
@@ -16,10 +17,9 @@ pub fn branches_of(graph: Graph, edit budget: Budget) -> List<Branch> {
 }
 
 // The same, for a tree that's being analyzed. If parts are out of service, `whole` is its graph
-// from before they were taken out. This takes up to half of `max_steps`, and in that case a quarter
-// more. The stage's last quarter is for the inputs of hard or gates.
-pub fn branches_to_solve(graph: Graph, whole: Graph?, max_steps: Size) -> List<Branch> {
-  var half = Budget(max_steps / 2), quarter = Budget(max_steps / 4)
+// from before they were taken out.
+pub fn branches_to_solve(graph: Graph, whole: Graph?, steps: TrialSteps) -> List<Branch> {
+  var half = Budget(steps.tree), quarter = Budget(steps.parts_out)
   before = whole else return branches_of(graph, edit half)
 
   // The whole graph may be hard, so it's left alone if what remains is plainly easy.

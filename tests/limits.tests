@@ -152,7 +152,7 @@ test "a hard branch that's shared doesn't hide the outages in which it works" {
   var tree = samples.disk_grid(20, 0.2)
   tree.events.append([Event("a", 0.1), Event("b", 0.1), Event("c", 0.1)])
 
-  // This chain makes the top branch the larger, so that it's left for the approximate pass too.
+  // This chain makes the top branch the larger, so that it's left for closing in too.
   tree.gates.push(Gate.any_of("link 0", ["data loss", "a"]))
   for i in 1..=2000 { tree.gates.push(Gate.any_of("link {i}", ["link {i - 1}"])) }
   tree.gates.push(Gate.all_of("both", ["link 2000", "b", "c"]))
