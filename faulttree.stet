@@ -20,10 +20,10 @@ import ./src/report {
 }
 import ./src/small
 import ./src/solver
+import ./src/split_order
 import ./src/stages { StageSteps }
 import ./src/translation
 import ./src/tree as trees
-import ./src/trials
 import ./src/validity { are_basic_events, has_fault, is_valid, is_wrongly_out }
 import ./src/written
 
@@ -137,7 +137,8 @@ pub fn analyze(tree: Tree, options: Options = Options {}) -> Analysis fails Inva
 
   proof translation.something_has_to_fail(graph, tree, out)
   steps = StageSteps(options.max_steps)
-  branches = trials.branches_to_solve(graph, whole, steps.trying_orders)
+  var trying_orders = Budget(steps.trying_orders.tree)
+  branches = split_order.choose(graph, edit trying_orders, whole, steps.trying_orders.parts_out)
   if not are_self_contained(graph, branches) { panic("only self-contained branches are separated") }
 
   var solution = solver.solve(graph, branches, steps)

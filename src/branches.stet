@@ -1,8 +1,7 @@
-// Separates out a tree's self-contained branches, which the literature calls modules. Nothing under
-// such a branch is used outside it, so it can be solved alone, and then stands in the branch above
-// as if it were one independent event.
+// Finds the heads of a tree's self-contained branches, which the literature calls modules. Nothing
+// under such a branch is used outside it, so it can be solved alone, and then stands in the branch
+// above as if it were one independent event.
 import ./graph { Graph }
-import ./clusters { Link, in_clusters }
 import ./numbering { Visit }
 
 pub data Branch {
@@ -10,8 +9,6 @@ pub data Branch {
   gates: List<Size>,
   // The events and the heads of smaller branches that those gates use, in the order to split on.
   leaves: List<Size>,
-  // Other orders of those leaves, which are yet to be tried.
-  other_orders: List<List<Size>> = [],
 }
 
 pub fn Branch.head(self) -> Size { @gates[@gates.size - 1] }
@@ -63,177 +60,14 @@ fn Branch.paths_to_leaves(self, graph: Graph) -> List<F64> {
   @leaves.map(leaf => counts[leaf])
 }
 
-// Changes to the same branch in another order, unless that looks wider. It's only a guess, so the
-// order that loses is kept to be tried.
-pub fn Branch.prefer(edit self, take other: Branch, graph: Graph) {
-  // A difference of one is too small to tell by.
-  if other.width(graph) <= @width(graph) + 1 { swap(edit self, edit other) }
-  @other_orders.push(other.leaves)
-  @other_orders.append(other.other_orders)
-}
-
-// Roughly the most that a diagram has to remember at once. Between a gate and an input, that's the
-// input if it has more users than the gate has inputs, and otherwise the gate's count so far.
-fn Branch.width(self, graph: Graph) -> Int {
-  var users = Map<Size, Int>(), decided_at = Map<Size, Size>()
-  for level, leaf in @leaves { decided_at[leaf] = level }
-  for gate in @gates {
-    inputs = graph.nodes[gate].inputs
-    for input in inputs { users.increment(input) }
-    decided_at[gate] =
-      inputs.map(input => decided_at[input]).max() else panic("a gate has an input")
-  }
-
-  // The levels over which each node is remembered.
-  var spans = Map<Size, (Size, Size)>()
-  for gate in @gates {
-    inputs = graph.nodes[gate].inputs
-    for input in inputs {
-      (from, to) = (decided_at[input], decided_at[gate])
-      edit span =
-        spans.get_or_insert(if users[input] >= inputs.size { input } else { gate }, (from, to))
-      span = (min(span.0, from), max(span.1, to))
-    }
-  }
-
-  var changes = List.filled(@leaves.size, 0)
-  for _, (from, to) in spans {
-    changes[from] += 1
-    changes[to] -= 1
-  }
-
-  var width = 0, widest = 0
-  for change in changes {
-    width += change
-    widest = max(widest, width)
-  }
-
-  widest
-}
-
-// Returns the branches under the root, each after those that it uses. The last is the root's own.
-pub fn separate(graph: Graph) -> List<Branch> {
-  var walker = Walker {
-    graph,
-    is_head: find_heads(graph),
-    weights: leaf_counts(graph),
-    visited_at: List.filled(graph.nodes.size, 0),
-  }
-
-  var branches = List<Branch>()
-  for head in 0..graph.nodes.size {
-    if walker.is_head[head] { branches.push(walker.branch_at(head)) }
-  }
-
-  branches
-}
-
-// Finds a branch's gates and leaves. A depth-first order keeps related leaves together, which keeps
-// decision diagrams small.
-type Walker {
-  graph: read Graph,
-  is_head: List<Bool>,
-  weights: List<F64>,
-  // When each node was last visited, by a clock that runs on from one walk to the next.
-  visited_at: List<Int>,
-  now: Int = 0,
-}
-
-// A gate that a walk has entered, with its inputs in the order that they're taken.
-data Entered {
-  gate: Size,
-  inputs: List<Size>,
-  entered_at: Int,
-  // When the walk came to each input so far.
-  starts: List<Int> = [],
-  links: List<Link> = [],
-}
-
-// The first walk shows what each gate's inputs share, and a second takes them cluster by cluster.
-fn Walker.branch_at(edit self, head: Size) -> Branch {
-  (lightest_first, linked) = @walk(head, Map())
-  var orders = Map<Size, List<Size>>()
-  for entered in linked {
-    positions = in_clusters(entered.inputs.size, entered.links)
-    if not positions.is_sorted() {
-      orders[entered.gate] = positions.map(at => entered.inputs[at])
-    }
-  }
-
-  if orders.is_empty() { return lightest_first }
-  (clustered, _) = @walk(head, orders)
-
-  // Clustering one gate's inputs can part leaves that other gates need together.
-  var branch = lightest_first
-  branch.prefer(clustered, @graph)
-  branch
-}
-
-// `orders` has the inputs of the gates that are to be taken in an order of their own. This also
-// returns the gates whose inputs share something, if they have enough to be out of their clusters.
-fn Walker.walk(edit self, head: Size, orders: Map<Size, List<Size>>) -> (Branch, List<Entered>) {
-  since = @now
-  var branch = Branch { gates: [], leaves: [] }, linked = List<Entered>()
-  var path: List<Entered> = [@enter(head, orders)]
-  while not path.is_empty() {
-    edit current = path[path.size - 1]
-    input = current.inputs.get(current.starts.size) else {
-      done = path.remove(path.size - 1)
-      branch.gates.push(done.gate)
-      if done.inputs.size > 2 and not done.links.is_empty() { linked.push(done) }
-      continue
-    }
-
-    @now += 1
-    current.starts.push(@now)
-    before = replace(edit @visited_at[input], @now)
-    if before > since {
-      link_users(edit path, input, before)
-    } else if @graph.is_event(input) or @is_head[input] {
-      branch.leaves.push(input)
-    } else {
-      path.push(@enter(input, orders))
-    }
-  }
-
-  (branch, linked)
-}
-
-// A gate's lighter inputs go first, since it's cheap to add to a diagram's top and costly to add to
-// its end.
-fn Walker.enter(self, gate: Size, orders: Map<Size, List<Size>>) -> Entered {
-  inputs = orders.get(gate) else @graph.nodes[gate].inputs.sorted_by(input => @weights[input])
-  Entered { gate, inputs, entered_at: @now }
-}
-
-// The walk has come to `cause` again. The last gate that's above both visits had them under two of
-// its inputs, so those share it.
-fn link_users(edit path: List<Entered>, cause: Size, before: Int) {
-  edit above = path[path.partition_point(entered => entered.entered_at < before) - 1]
-  above.links.push(Link {
-    input: above.starts.partition_point(start => start <= before) - 1,
-    cause,
-  })
-
-  above.links.push(Link { input: above.starts.size - 1, cause })
-}
-
-// Counts the events under each node, once for each path. Sharing can make that too many for an Int.
-fn leaf_counts(graph: Graph) -> List<F64> {
-  var counts = List.filled(graph.events.size, 1.0)
-  for gate in graph.nodes[graph.events.size..] {
-    counts.push(gate.inputs.sum(input => counts[input]))
-  }
-
-  counts
-}
-
 // When a depth-first walk first came to a node, finished with its inputs, and last came to it.
 data Times { first: Int, finished: Int, last: Int }
 
-// Dutuit and Rauzy's test: a gate is self-contained if the walk only ever came to the nodes below
-// it between its first coming to the gate and its finishing with it.
-fn find_heads(graph: Graph) -> List<Bool> {
+// Says which nodes head a branch. The root always does, and a gate that isn't under it never does.
+//
+// This is Dutuit and Rauzy's test: a gate is self-contained if the walk only ever came to the nodes
+// below it between its first coming to the gate and its finishing with it.
+pub fn find_heads(graph: Graph) -> List<Bool> {
   var is_head = List.filled(graph.nodes.size, false)
 
   // These cover a node and all that's below it.

@@ -1,4 +1,5 @@
 import /tests/samples
+import /tests/step_counts { untried_branches }
 import ./tree { Event, Gate, Tree }
 
 test "gates that share a cause stay together, and a self-contained one is separated" {
@@ -13,7 +14,7 @@ test "gates that share a cause stay together, and a self-contained one is separa
     ],
   })
 
-  expect separate(graph) == [
+  expect untried_branches(graph) == [
     Branch { gates: [4], leaves: [2, 3] },
     Branch { gates: [5, 6, 7], leaves: [0, 4, 1] },
     Branch { gates: [8], leaves: [7] },
@@ -29,7 +30,7 @@ fn nodes_under(graph: Graph, id: Size) -> Set<Size> {
 
 test "a gate heads a branch exactly when nothing below it is used outside it" (seed: Int) {
   graph = Graph(samples.small_tree(seed))
-  heads = separate(graph).map(branch => branch.head())
+  heads = untried_branches(graph).map(branch => branch.head())
   used = nodes_under(graph, graph.root())
   for gate in graph.events.size..graph.nodes.size {
     inside = nodes_under(graph, gate)

@@ -1,5 +1,5 @@
 import /tests/samples
-import ./branches { separate }
+import /tests/step_counts { untried_branches }
 import ./tree { Event, Gate, Tree }
 
 // The nodes are a, b, power, left, right, top and the root, in that order.
@@ -17,7 +17,7 @@ fn two_servers() -> Graph {
 
 test "it accepts the branches that are found" (seed: Int) {
   graph = Graph(samples.small_tree(seed))
-  expect are_self_contained(graph, separate(graph))
+  expect are_self_contained(graph, untried_branches(graph))
 }
 
 test "two gates that share a cause can't be solved apart" {

@@ -8,7 +8,7 @@ import ./independence { are_self_contained }
 import ./logic { Cutoff }
 import ./probability { Estimates }
 import ./report { Bounds }
-import ./trials
+import ./split_order
 
 // The inputs that have been solved so far, by gate. Those that are leaves need no solving.
 pub type SolvedInputs { gates: Map<Size, Solved> = Map(), trying_orders: Budget }
@@ -27,7 +27,7 @@ pub fn SolvedInputs.solve(edit self, graph: Graph, branch: Branch, edit budget: 
     if is_leaf.has(input) or @gates.has(input) { continue }
 
     (part, leaves) = graph.part(input, is_leaf)
-    branches = trials.branches_of(part, edit @trying_orders)
+    branches = split_order.choose(part, edit @trying_orders)
     if not are_self_contained(part, branches) {
       panic("only self-contained branches are separated")
     }

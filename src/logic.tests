@@ -1,6 +1,6 @@
 import random
 import /tests/samples
-import ./branches { separate }
+import /tests/step_counts { untried_branches }
 
 // A leaf's probability, and how many halvings it takes to get to the most that each state's can be.
 data Leaf { bounds: Bounds, if_working: Int, if_failed: Int }
@@ -15,7 +15,7 @@ const kinds: List<Leaf> = [
 test "a diagram only gives up on a combination that's rarer than its cutoff" (seed: Int) {
   graph = Graph(samples.small_tree(seed))
   var rng = random.new(seed), budget = Budget(1_000_000)
-  for branch in separate(graph) {
+  for branch in untried_branches(graph) {
     leaves = branch.leaves.map(_ => kinds[rng.below(kinds.size)])
     for allowance in 0..10 {
       cutoff = Cutoff(allowance, leaves.map(leaf => leaf.bounds))

@@ -1,5 +1,5 @@
 import /tests/samples
-import ./branches { separate }
+import /tests/step_counts { untried_branches }
 import ./budget { Budget }
 import ./logic { Cutoff }
 
@@ -19,7 +19,7 @@ test "the bounds on a leaf's deciding its branch are the two cases' extremes, an
 ) {
   graph = Graph(samples.large_tree(seed))
   var estimates = Estimates(graph), budget = Budget(1_000_000)
-  for at, branch in separate(graph) {
+  for at, branch in untried_branches(graph) {
     diagram =
       logic.diagram_of(graph, branch, Cutoff(at % 4, estimates.of_leaves(branch)), edit budget)
     estimates.add(branch, diagram)

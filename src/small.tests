@@ -1,6 +1,6 @@
 import /tests/model
 import /tests/samples
-import ./branches { separate }
+import /tests/step_counts { untried_branches }
 import ./listing { Lister }
 
 test "the search finds just the minimal sets up to its size, and says so if there are more" (
@@ -11,7 +11,7 @@ test "the search finds just the minimal sets up to its size, and says so if ther
   graph = Graph(tree)
 
   // The whole tree is taken as one branch, so that each leaf is an event.
-  parts = separate(graph)
+  parts = untried_branches(graph)
   whole = Branch {
     gates: parts.flat_map(branch => branch.gates),
     leaves: parts.flat_map(branch => branch.leaves).filter(leaf => graph.is_event(leaf)),

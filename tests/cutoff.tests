@@ -1,6 +1,5 @@
 // Diagrams whose unlikely paths weren't worked out. Each branch gets a cutoff of its own, so that
 // uncertain branches are often nested.
-import /src/branches { separate }
 import /src/budget { Budget }
 import /src/coverage
 import /src/graph { Graph }
@@ -11,6 +10,7 @@ import /src/probability { Estimates }
 import ./expectations { expect_within }
 import ./model
 import ./samples
+import ./step_counts { untried_branches }
 
 test "at any cutoff, the sets are minimal, none of the small ones is missing and the bounds hold" (
   seed: Int,
@@ -29,7 +29,7 @@ fn check_cutoffs(seed: Int) {
   rounding = 1e-13 * truth
 
   graph = Graph(tree)
-  branches = separate(graph)
+  branches = untried_branches(graph)
   for allowance in -1..10 {
     var estimates = Estimates(graph), families = List<Family>(), budget = Budget(1_000_000)
     for at, branch in branches {

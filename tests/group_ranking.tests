@@ -1,7 +1,6 @@
 // What it would save to stop all of a common-cause group's joint failures.
 import faulttree { Bounds, Event, Gate, Group, Options, Tree, analyze }
 import random
-import /src/branches { separate }
 import /src/budget { Budget }
 import /src/graph { Graph }
 import /src/logic { Cutoff }
@@ -10,6 +9,7 @@ import ./expectations { expect_group_bounds_to_hold, expect_in_order, expect_wit
 import ./model
 import ./results { complete_report, probability_of, report_without_sets }
 import ./samples { pumps_and_valves, two_of_three_pumps, two_pumps }
+import ./step_counts { untried_branches }
 
 fn only_reduction(tree: Tree) -> F64 {
   [ranked] = complete_report(tree).group_ranking else panic("the tree has one group")
@@ -124,7 +124,7 @@ test "they hold at any cutoff, however few steps the groups have of their own" (
   tree = samples.tangled_tree_with_groups(seed)
   (truth, falls) = falls_in(tree)
   graph = Graph(tree)
-  branches = separate(graph)
+  branches = untried_branches(graph)
   for allowance in [-1, 1, 3, 6, 10, 16, 1_000_000] {
     var estimates = Estimates(graph), budget = Budget(5_000_000)
     diagrams = branches.map(branch => {

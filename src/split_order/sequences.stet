@@ -1,9 +1,11 @@
-// Orders of all of a graph's events, each of which gives an order to split its branches in.
-import ./branches { Branch }
-import ./graph { Graph }
+// The orders that come from looking at a whole tree, and not at one branch. Each puts all of the
+// tree's events in a sequence, and sorts every branch's leaves by that.
+import ../branches { Branch }
+import ../graph { Graph }
+import ./candidates { Candidates, SplitOrder, has_a_choice }
 
 // Where each node comes. A gate is where the first event under it is.
-pub type Sequence { positions: List<Int> }
+type Sequence { positions: List<Int> }
 
 // This is given the events' positions.
 fn Sequence.new(graph: Graph, take positions: List<Int>) -> Sequence {
@@ -15,12 +17,22 @@ fn Sequence.new(graph: Graph, take positions: List<Int>) -> Sequence {
   Sequence { positions }
 }
 
-pub fn Sequence.leaves_of(self, branch: Branch) -> List<Size> {
-  branch.leaves.sorted_by(leaf => @positions[leaf])
+fn Sequence.order_for(self, candidates: Candidates) -> SplitOrder {
+  candidates.orders[0].sorted_by(leaf => @positions[leaf])
 }
 
-// Keeps the order of `whole`'s branches for `rest`, which has only some of its events.
-pub fn carried_over(whole: Graph, branches: [Branch], rest: Graph) -> Sequence {
+// Returns `rest`'s branches in the order that `whole`'s have. It has only some of `whole`'s events.
+pub fn carried_over(
+  whole: Graph,
+  settled: [Branch],
+  rest: Graph,
+  by_branch: [Candidates],
+) -> List<Branch> {
+  sequence = sequence_of(whole, settled, rest)
+  by_branch.map(candidates => candidates.branch_in(sequence.order_for(candidates)))
+}
+
+fn sequence_of(whole: Graph, branches: [Branch], rest: Graph) -> Sequence {
   var counts = List.filled(whole.nodes.size, 1)
   for branch in branches {
     counts[branch.head()] = branch.leaves.sum(leaf => counts[leaf])
@@ -43,7 +55,9 @@ pub fn carried_over(whole: Graph, branches: [Branch], rest: Graph) -> Sequence {
 
 // Each of these takes a gate's inputs as they're written, from the first or from the last. That
 // keeps a plant's racks or stages together, whatever their sizes.
-pub fn as_written(graph: Graph) -> List<Sequence> {
+pub fn add_written_orders(graph: Graph, edit by_branch: List<Candidates>) {
+  if not by_branch.any(candidates => has_a_choice(candidates.gates)) { return }
+
   forward = Walk(graph, gate => Direction.forward.inputs(graph, gate))
   backward = Walk(graph, gate => Direction.backward.inputs(graph, gate))
   walks = [
@@ -52,7 +66,13 @@ pub fn as_written(graph: Graph) -> List<Sequence> {
     forward,
     backward,
   ]
-  walks.map(walk => walk.sequence(graph))
+
+  for walk in walks {
+    sequence = walk.sequence(graph)
+    for edit candidates in by_branch {
+      if has_a_choice(candidates.gates) { candidates.add(sequence.order_for(candidates)) }
+    }
+  }
 }
 
 // Where each stage is under the next, a plain walk goes all the way down before it has finished the

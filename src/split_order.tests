@@ -1,6 +1,6 @@
 import /tests/plant_samples
 import /tests/samples
-import /tests/step_counts { steps_for }
+import /tests/step_counts { steps_for, untried_branches }
 
 test "trials never make a branch costlier, however few steps they have" (seed: Int) {
   graph = Graph(match seed.floor_mod(3) {
@@ -11,10 +11,11 @@ test "trials never make a branch costlier, however few steps they have" (seed: I
 
   // A branch that takes over the limit counts as taking all of it.
   limit: Size = 100_000
-  untried = separate(graph).map(branch => steps_for(graph, [branch], :diagrams, limit) else limit)
+  untried =
+    untried_branches(graph).map(branch => steps_for(graph, [branch], :diagrams, limit) else limit)
   for steps in [Size(0), 3000, 10_000, 100_000] {
     var budget = Budget(steps)
-    for at, branch in branches_of(graph, edit budget) {
+    for at, branch in choose(graph, edit budget) {
       expect (steps_for(graph, [branch], :diagrams, limit) else limit) <= untried[at]
     }
   }
