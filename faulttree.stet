@@ -16,7 +16,7 @@ import ./src/independence { are_self_contained }
 import ./src/listing { Lister }
 import ./src/meaning { is_minimal_cut }
 import ./src/report {
-  bounds_in, causes_in, groups_in, is_probability, saves_no_more_than_all, sets_in,
+  SetList, bounds_in, causes_in, groups_in, is_probability, saves_no_more_than_all, sets_in,
 }
 import ./src/small
 import ./src/solver
@@ -146,26 +146,14 @@ pub fn analyze(tree: Tree, options: Options = Options {}) -> Analysis fails Inva
     small.seek(graph, branches, edit solution.families, steps.seeking_small_sets)
   }
 
-  (cut_sets, listing_limit, next_size) = list_sets(
-    tree,
-    graph,
-    Lister(graph, branches, solution.families, options.order),
-    options,
-    steps.listing,
-  )
+  lister = Lister(graph, branches, solution.families, options.order)
+  list = list_sets(tree, graph, lister, options, steps.listing)
+  complete_up_to =
+    coverage.complete_up_to(graph, branches, solution.families, list, options.order, steps.listing)
 
   var reached = List<Limit>()
   if not solution.is_complete or not solution.groups.is_complete { reached.push(:max_steps) }
-  if listing_limit is some(limit) { reached.push_unique(limit) }
-
-  not_found = coverage.smallest_not_found(graph, branches, solution.families)
-  not_listed = if listing_limit is none or options.order == :smallest_first {
-    next_size
-  } else {
-    coverage.smallest_not_listed(graph, branches, solution.families, cut_sets, steps.listing)
-  }
-
-  complete_up_to: Size = min(not_found, not_listed else not_found) - 1
+  if list.limit is some(limit) { reached.push_unique(limit) }
 
   reductions = solution.estimates.reductions(graph, branches)
   ranking = List.filled_by(graph.events.size, id => {
@@ -177,9 +165,15 @@ pub fn analyze(tree: Tree, options: Options = Options {}) -> Analysis fails Inva
   })
 
   probability = solution.estimates.probability(graph.root())
-  spec listed = cut_sets
+  spec listed = list.sets
   analysis = report.conclude(
-    Report<Bounds> { probability, cut_sets, ranking, complete_up_to, group_ranking },
+    Report<Bounds> {
+      probability,
+      cut_sets: take list.sets,
+      ranking,
+      complete_up_to,
+      group_ranking,
+    },
     options.order,
     reached,
   )
@@ -220,38 +214,37 @@ fn already_failed(tree: Tree, graph: Graph, options: Options) -> Analysis {
   report.conclude(found, options.order, [])
 }
 
-// Returns the sets. If the list stopped early, this also returns the limit that stopped it, and the
-// lister's `next_size` there.
+// Lists sets until none is left or a limit is reached, and checks each on the gates.
 fn list_sets(
   tree: Tree,
   graph: Graph,
   take lister: Lister,
   options: Options,
   steps: Size,
-) -> (List<CutSet>, Limit?, Int?) {
+) -> SetList {
   spec out = options.out_of_service
   proved require graph.describes(tree, out) and lister.is_right()
-  claim every set in result.0 {
+  claim every set in result.sets {
     written.is_minimal_cut(tree, out, set.events) and set.events.is_sorted()
   }
 
-  claim result.0.size <= options.max_sets
-  claim if result.1 is none and will_explain_all(graph, lister) {
-    explains_every_outage(tree, out, result.0)
+  claim result.sets.size <= options.max_sets
+  claim if result.limit is none and will_explain_all(graph, lister) {
+    explains_every_outage(tree, out, result.sets)
   }
 
-  claim if result.1 == Limit.max_sets { result.0.size == options.max_sets }
+  claim if result.limit == Limit.max_sets { result.sets.size == options.max_sets }
 
   var sets = List<CutSet>(), checker = Checker(graph), budget = Budget(steps)
   spec is_whole = will_explain_all(graph, lister)
   while lister.has_next() {
     invariant if is_whole { will_explain_the_rest(graph, lister, sets) }
 
-    size = lister.next_size()
-    if sets.size == options.max_sets { return (sets, :max_sets, size) }
+    next_size = lister.next_size()
+    if sets.size == options.max_sets { return SetList { sets, limit: :max_sets, next_size } }
     spec before = lister
     members = next_set(graph, edit lister, edit checker, edit budget) catch OutOfSteps(_) {
-      return (sets, :max_steps, size)
+      return SetList { sets, limit: :max_steps, next_size }
     }
 
     set = report.cut_set_of(graph, members)
@@ -264,7 +257,7 @@ fn list_sets(
   }
 
   proof if is_whole { nothing_is_left(tree, out, graph, lister, sets) }
-  (sets, none, none)
+  SetList { sets }
 }
 
 fn next_set(

@@ -2,11 +2,31 @@
 // solver ran out of steps, or is in the families and past where the list stopped.
 import ./branches { Branch }
 import ./budget { Budget, OutOfSteps }
+import ./catalog { Order }
 import ./diagram { answer_count, yes }
 import ./graph { Graph }
 import ./listing { Lister }
 import ./minimal { Family }
-import ./report { CutSet }
+import ./report { CutSet, SetList }
+
+// The list has every minimal cut set of this many events or fewer.
+pub fn complete_up_to(
+  graph: Graph,
+  branches: [Branch],
+  families: [Family],
+  list: SetList,
+  order: Order,
+  steps: Size,
+) -> Size {
+  not_found = smallest_not_found(graph, branches, families)
+  not_listed = if list.limit is none or order == :smallest_first {
+    list.next_size
+  } else {
+    smallest_not_listed(graph, branches, families, list.sets, steps)
+  }
+
+  min(not_found, not_listed else not_found) - 1
+}
 
 // No set has fewer events than `of_all`, and none that the families lack has fewer than
 // `of_missing`.
@@ -48,7 +68,7 @@ pub fn smallest_not_found(graph: Graph, branches: [Branch], families: [Family]) 
 
 // For a list that isn't in order of size. This goes through the families' sets, smallest first, and
 // returns the first size of which they have more than the list does, or at which the steps run out.
-pub fn smallest_not_listed(
+fn smallest_not_listed(
   graph: Graph,
   branches: [Branch],
   families: [Family],
