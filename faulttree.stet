@@ -11,12 +11,13 @@ import ./src/completeness {
   will_explain_all, will_explain_the_rest,
 }
 import ./src/coverage
+import ./src/findings { Figures, Findings, SetList }
 import ./src/graph { Graph, check_out_of_service, in_service, only_the_rest_has_to_fail }
 import ./src/independence { are_self_contained }
 import ./src/listing { Lister }
 import ./src/meaning { is_minimal_cut }
 import ./src/report {
-  SetList, bounds_in, causes_in, groups_in, is_probability, saves_no_more_than_all, sets_in,
+  bounds_in, causes_in, groups_in, is_probability, saves_no_more_than_all, sets_in,
 }
 import ./src/small
 import ./src/solver
@@ -151,32 +152,10 @@ pub fn analyze(tree: Tree, options: Options = Options {}) -> Analysis fails Inva
   complete_up_to =
     coverage.complete_up_to(graph, branches, solution.families, list, options.order, steps.listing)
 
-  var reached = List<Limit>()
-  if not solution.is_complete or not solution.groups.is_complete { reached.push(:max_steps) }
-  if list.limit is some(limit) { reached.push_unique(limit) }
-
-  reductions = solution.estimates.reductions(graph, branches)
-  ranking = List.filled_by(graph.events.size, id => {
-    Cause<Bounds> { event: graph.events[id].name, reduction: reductions[id] }
-  })
-
-  group_ranking = List.filled_by(tree.groups.size, at => {
-    RankedGroup<Bounds> { group: tree.groups[at].name, reduction: solution.groups.bounds[at] }
-  })
-
-  probability = solution.estimates.probability(graph.root())
   spec listed = list.sets
-  analysis = report.conclude(
-    Report<Bounds> {
-      probability,
-      cut_sets: take list.sets,
-      ranking,
-      complete_up_to,
-      group_ranking,
-    },
-    options.order,
-    reached,
-  )
+  findings = Findings { figures: solution.figures(graph, branches), list, complete_up_to }
+  causes = graph.events.map(event => event.name)
+  analysis = findings.into_analysis(causes, tree.groups, options.order)
 
   // A list of minimal cut sets that explains every outage has them all, in any order.
   proof sorting_loses_no_set(tree, out, listed, sets_in(analysis))
@@ -200,18 +179,26 @@ fn already_failed(tree: Tree, graph: Graph, options: Options) -> Analysis {
   }
 
   causes = in_service(graph.events.map(event => event.name), options.out_of_service)
-  reduction = Bounds { low: 0.0, high: 0.0 }
-  var found = Report<Bounds> {
+  nothing = Bounds { low: 0.0, high: 0.0 }
+  figures = Figures {
     probability: Bounds { low: 1.0, high: 1.0 },
-    cut_sets: [],
-    ranking: causes.map(event => Cause<Bounds> { event, reduction }),
-    group_ranking: tree.groups.map(group => RankedGroup<Bounds> { group: group.name, reduction }),
+    cause_reductions: List.filled(causes.size, nothing),
+    group_reductions: List.filled(tree.groups.size, nothing),
+    is_complete: true,
   }
 
-  if options.max_sets == 0 { return report.conclude(found, options.order, [:max_sets]) }
-  found.cut_sets.push(CutSet { events: [], probability: 1.0 })
-  found.complete_up_to = causes.size
-  report.conclude(found, options.order, [])
+  findings = if options.max_sets == 0 {
+    Findings {
+      figures,
+      list: SetList { sets: [], limit: :max_sets, next_size: 0 },
+      complete_up_to: 0,
+    }
+  } else {
+    empty = CutSet { events: [], probability: 1.0 }
+    Findings { figures, list: SetList { sets: [empty] }, complete_up_to: causes.size }
+  }
+
+  findings.into_analysis(causes, tree.groups, options.order)
 }
 
 // Lists sets until none is left or a limit is reached, and checks each on the gates.

@@ -4,10 +4,11 @@ import ./branches { Branch }
 import ./budget { Budget, OutOfSteps }
 import ./catalog { Order }
 import ./diagram { answer_count, yes }
+import ./findings { SetList }
 import ./graph { Graph }
 import ./listing { Lister }
 import ./minimal { Family }
-import ./report { CutSet, SetList }
+import ./report { CutSet }
 
 // The list has every minimal cut set of this many events or fewer.
 pub fn complete_up_to(

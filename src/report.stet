@@ -87,10 +87,6 @@ pub spec fn bounds_in(analysis: Analysis) -> Bounds {
 
 pub spec fn is_probability(bounds: Bounds) -> Bool { 0.0 <= bounds.low <= bounds.high <= 1.0 }
 
-// The sets as they were listed. If that stopped early, `limit` is what stopped it, and none of the
-// sets that were found and left out is smaller than `next_size`.
-pub data SetList { sets: List<CutSet>, limit: Limit? = none, next_size: Int? = none }
-
 pub fn cut_set_of(graph: Graph, members: [Size]) -> CutSet {
   proved require is_minimal_cut(graph, members)
   claim are_names_of(graph, members, result.events) and result.events.is_sorted()

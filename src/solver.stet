@@ -3,13 +3,14 @@
 import ./branches { Branch }
 import ./budget { Budget, OutOfSteps }
 import ./diagram { Diagram, no, unknown }
+import ./findings { Figures }
 import ./graph { Graph }
 import ./independence { are_in_order, are_independent }
 import ./inputs { SolvedInputs }
 import ./logic { Cutoff, is_diagram_of }
 import ./minimal { Family, has_every_set }
 import ./probability { Estimates, GroupReductions }
-import ./report { Bounds }
+import ./report { Bounds, is_probability }
 import ./stages { StageSteps }
 
 pub data Solution {
@@ -19,6 +20,17 @@ pub data Solution {
   // Whether those are all the sets, and the estimates are exact.
   is_complete: Bool,
   groups: GroupReductions,
+}
+
+pub fn Solution.figures(self, graph: Graph, branches: [Branch]) -> Figures {
+  claim is_probability(result.probability) and (@is_complete or not result.is_complete)
+
+  Figures {
+    probability: @estimates.probability(graph.root()),
+    cause_reductions: @estimates.reductions(graph, branches),
+    group_reductions: @groups.bounds,
+    is_complete: @is_complete and @groups.is_complete,
+  }
 }
 
 // Runs three of the stages: solving exactly, closing in and ranking groups.
