@@ -3,6 +3,7 @@
 
 pub module
 
+import ./src/branches { Branch }
 import ./src/budget { Budget, OutOfSteps }
 import ./src/catalog
 import ./src/checker { Checker }
@@ -12,17 +13,18 @@ import ./src/completeness {
 }
 import ./src/coverage
 import ./src/findings { Figures, Findings, SetList }
-import ./src/graph { Graph, check_out_of_service, in_service, only_the_rest_has_to_fail }
-import ./src/independence { are_self_contained }
+import ./src/graph { Graph }
+import ./src/independence { are_in_order, are_independent, are_self_contained }
 import ./src/listing { Lister }
 import ./src/meaning { is_minimal_cut }
+import ./src/problem { Problem }
 import ./src/report {
   bounds_in, causes_in, groups_in, is_probability, saves_no_more_than_all, sets_in,
 }
 import ./src/small
 import ./src/solver
 import ./src/split_order
-import ./src/stages { StageSteps }
+import ./src/stages { StageSteps, TrialSteps }
 import ./src/translation
 import ./src/tree as trees
 import ./src/validity { are_basic_events, has_fault, is_valid, is_wrongly_out }
@@ -127,21 +129,12 @@ pub fn analyze(tree: Tree, options: Options = Options {}) -> Analysis fails Inva
     not limits.is_empty() and if limits.has(:max_sets) { found.cut_sets.size == options.max_sets }
   }
 
-  var graph = Graph(tree), whole: Graph? = none
-  if not options.out_of_service.is_empty() {
-    check_out_of_service(tree, options.out_of_service)
-    rest = graph.given(options.out_of_service)
-    proof only_the_rest_has_to_fail(graph, tree, out, rest)
-    reduced = rest else return already_failed(tree, graph, options)
-    whole = replace(edit graph, reduced)
-  }
-
+  problem = Problem(tree, options.out_of_service)
+  graph = problem.graph else return already_failed(problem.causes, tree.groups, options)
   proof translation.something_has_to_fail(graph, tree, out)
-  steps = StageSteps(options.max_steps)
-  var trying_orders = Budget(steps.trying_orders.tree)
-  branches = split_order.choose(graph, edit trying_orders, whole, steps.trying_orders.parts_out)
-  if not are_self_contained(graph, branches) { panic("only self-contained branches are separated") }
 
+  steps = StageSteps(options.max_steps)
+  branches = branches_to_solve(graph, problem.whole, steps.trying_orders)
   var solution = solver.solve(graph, branches, steps)
   if not solution.is_complete and options.order == :smallest_first {
     small.seek(graph, branches, edit solution.families, steps.seeking_small_sets)
@@ -154,8 +147,7 @@ pub fn analyze(tree: Tree, options: Options = Options {}) -> Analysis fails Inva
 
   spec listed = list.sets
   findings = Findings { figures: solution.figures(graph, branches), list, complete_up_to }
-  causes = graph.events.map(event => event.name)
-  analysis = findings.into_analysis(causes, tree.groups, options.order)
+  analysis = findings.into_analysis(problem.causes, tree.groups, options.order)
 
   // A list of minimal cut sets that explains every outage has them all, in any order.
   proof sorting_loses_no_set(tree, out, listed, sets_in(analysis))
@@ -164,11 +156,9 @@ pub fn analyze(tree: Tree, options: Options = Options {}) -> Analysis fails Inva
 
 // The parts that are out cause the top event by themselves. Nothing else has to fail, so the only
 // set is the empty one, and no other fix would help.
-fn already_failed(tree: Tree, graph: Graph, options: Options) -> Analysis {
-  spec out = options.out_of_service
-  proved require graph.describes(tree, []) and written.causes_top(tree, out)
-  claim is_permutation(causes_in(result), written.failures_left(tree, out))
-  claim is_permutation(groups_in(result), tree.groups.map(group => group.name))
+fn already_failed(causes: [Text], groups: [Group], options: Options) -> Analysis {
+  claim is_permutation(causes_in(result), causes)
+  claim is_permutation(groups_in(result), groups.map(group => group.name))
   claim bounds_in(result).low == 1.0 and bounds_in(result).high == 1.0
   claim match result {
     :complete(found) => options.max_sets > 0 and found.cut_sets is [only] and only.events.is_empty()
@@ -178,12 +168,11 @@ fn already_failed(tree: Tree, graph: Graph, options: Options) -> Analysis {
       and saves_no_more_than_all(found)
   }
 
-  causes = in_service(graph.events.map(event => event.name), options.out_of_service)
   nothing = Bounds { low: 0.0, high: 0.0 }
   figures = Figures {
     probability: Bounds { low: 1.0, high: 1.0 },
     cause_reductions: List.filled(causes.size, nothing),
-    group_reductions: List.filled(tree.groups.size, nothing),
+    group_reductions: List.filled(groups.size, nothing),
     is_complete: true,
   }
 
@@ -198,7 +187,17 @@ fn already_failed(tree: Tree, graph: Graph, options: Options) -> Analysis {
     Findings { figures, list: SetList { sets: [empty] }, complete_up_to: causes.size }
   }
 
-  findings.into_analysis(causes, tree.groups, options.order)
+  findings.into_analysis(causes, groups, options.order)
+}
+
+// Separates out the self-contained branches, each in the order that it's to be split in.
+fn branches_to_solve(graph: Graph, whole: Graph?, steps: TrialSteps) -> List<Branch> {
+  claim are_independent(graph, result) and are_in_order(graph, result)
+
+  var trying_orders = Budget(steps.tree)
+  branches = split_order.choose(graph, edit trying_orders, whole, extra_steps: steps.parts_out)
+  if not are_self_contained(graph, branches) { panic("only self-contained branches are separated") }
+  branches
 }
 
 // Lists sets until none is left or a limit is reached, and checks each on the gates.
