@@ -8,6 +8,7 @@
 // 5. The inputs just as they're written, forward and then backward.
 //
 // If the first or the second looks wider than the next in line, it's put off until after the third.
+// The first isn't worked out at all if every branch is plainly easy without it.
 import ./branches { Branch, find_heads }
 import ./budget { Budget }
 import ./graph { Graph }
@@ -34,7 +35,8 @@ pub fn choose(
     if are_plainly_easy(graph, guessed, edit extra) { return guessed }
 
     // In the whole graph's order, no gate's diagram is larger for having parts out.
-    as_before = sequences.carried_over(before, choose(before, edit budget), graph, by_branch)
+    settled = try_with_written_orders(before, first_guesses(before), edit budget)
+    as_before = sequences.carried_over(before, settled, graph, by_branch)
     budget.take_back(extra)
     if are_plainly_easy(graph, as_before, edit budget) { return as_before }
     for at, branch in as_before {
@@ -42,6 +44,14 @@ pub fn choose(
     }
   }
 
+  try_with_written_orders(graph, by_branch, edit budget)
+}
+
+fn try_with_written_orders(
+  graph: Graph,
+  take by_branch: List<Candidates>,
+  edit budget: Budget,
+) -> List<Branch> {
   sequences.add_written_orders(graph, edit by_branch)
   trials.settle(graph, by_branch, edit budget)
 }
