@@ -208,6 +208,7 @@ fn estimate(
   var estimates = Estimates(graph)
   var unfinished = attempts.count(attempt => not attempt.is_complete)
   for at, branch in branches {
+    // A diagram is never changed once the estimates have taken it in.
     invariant are_right(graph, branches, attempts) and estimates.sources.size == at
     invariant every i, source in estimates.sources {
       source.0 == branches[i] and source.1 == attempts[i].diagram
